@@ -26,3 +26,10 @@ SPEC.md doesn't settle these. Each has the answer that the service gives today.
    shopper can see it.
 7. A request that's refused changes nothing, and one that's retried under the same idempotency key
    happens once.
+
+## Other rules
+- A discount or a payment is spread over its items in proportion to what's still owed for them.
+  Those that name the fewest items go first, and they're listed in that order. If two name items
+  that only partly overlap, the first can leave too little for the second, and the purchase is
+  refused. The shop can then send its own amount for each item, under the same code or reference.
+- A gift has a price of 0, isn't in a bundle, and can't earn another gift. It may be taxed.

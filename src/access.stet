@@ -1,12 +1,16 @@
 // Who is calling, and which rows they may reach. A statement takes each table from one of these
 // functions, so a handler can't forget whose rows it's reading.
 
+import error
 import json { Json }
 import keys
 import sql { Row }
 import server/auth
-import server/http { Staff }
+import server/db { Tx }
+import server/http { SignedIn, Staff }
+import server/row
 import server/tables
+import server/verbs
 
 // ## Callers
 
@@ -36,6 +40,38 @@ pub fn sign_in(request: http.SignInRequest, admin_token: keys.Key) -> auth.SignI
   })
 }
 
+// Anyone who's signed in. A shopper has a `customer`, and reaches only that customer's rows.
+pub check Viewer { pub account_id: Int, customer: Text? }
+
+pub Viewer is verbs.Caller<Text> {
+  checks = ["own orders, or any for staff"]
+  may_write = false
+  fn admit(take by: SignedIn<Text>, _given: (), edit tx: Tx) -> Viewer { viewer_of(by, edit tx) }
+}
+
+data Account is Row { id: Int, customer: Text? }
+
+fn viewer_of(by: SignedIn<Text>, edit tx: Tx) -> Viewer {
+  account = row.required(tx.one<Account>("select * from {Accounts.readable(by.owner())}"))
+  Viewer { account_id: account.id, customer: account.customer }
+}
+
+// No role includes another, so the admin can't record, move or pick goods.
+fn viewer_in(role: Role, by: SignedIn<Text>, edit tx: Tx) -> Viewer {
+  if by.role != Int(role) { fail error.forbidden() }
+  viewer_of(by, edit tx)
+}
+
+// The shop's own system, which records purchases.
+pub check Shop { pub viewer: Viewer }
+
+pub Shop is verbs.Caller<Text> {
+  checks = ["shop"]
+  fn admit(take by: SignedIn<Text>, _given: (), edit tx: Tx) -> Shop {
+    Shop { viewer: viewer_in(:shop, by, edit tx) }
+  }
+}
+
 // ## Tables
 
 pub type Accounts {}
@@ -47,4 +83,79 @@ Accounts is tables.OfMember {
 
 pub fn accounts(admin: Staff<Text>) -> sql.Writable<Accounts, sql.Everyone> {
   Accounts.whole().for_staff(admin)
+}
+
+pub type Purchases {}
+
+Purchases is tables.Shared {
+  name = "purchase"
+  fixed = ["number", "customer", "currency"]
+}
+
+pub fn purchases(viewer: Viewer) -> sql.Writable<Purchases, sql.Everyone> {
+  customer = viewer.customer else return Purchases.rows()
+  Purchases.rows().where("customer = {customer}")
+}
+
+pub type Orders {}
+
+Orders is tables.Shared {
+  name = "orders"
+  fixed = ["number", "customer", "currency"]
+}
+
+pub fn orders(viewer: Viewer) -> sql.Writable<Orders, sql.Everyone> {
+  customer = viewer.customer else return Orders.rows()
+  Orders.rows().where("customer = {customer}")
+}
+
+pub type Items {}
+
+Items is tables.OfParent {
+  Parent = Purchases
+  name = "item"
+  parent_column = "purchase_id"
+}
+
+pub fn items(viewer: Viewer) -> sql.Writable<Items, sql.Children> {
+  Items.under(purchases(viewer).as_parents()).writable()
+}
+
+pub type Discounts {}
+
+Discounts is tables.OfParent {
+  Parent = Purchases
+  name = "discount"
+  parent_column = "purchase_id"
+}
+
+pub fn discounts(viewer: Viewer) -> sql.Writable<Discounts, sql.Children> {
+  Discounts.under(purchases(viewer).as_parents()).writable()
+}
+
+pub type Payments {}
+
+Payments is tables.OfParent {
+  Parent = Purchases
+  name = "payment"
+  parent_column = "purchase_id"
+}
+
+pub fn payments(viewer: Viewer) -> sql.Writable<Payments, sql.Children> {
+  Payments.under(purchases(viewer).as_parents()).writable()
+}
+
+pub type Lines {}
+
+Lines is tables.OfParent {
+  Parent = Purchases
+  name = "line"
+  parent_column = "purchase_id"
+  mentions = ["item_key", "order_id"]
+  may_cross = ["picker_id"]
+}
+
+pub fn lines(viewer: Viewer) -> sql.Writable<Lines, sql.Children> {
+  tables.any_owner_references<Lines>()  // A line's picker isn't its customer.
+  Lines.under(purchases(viewer).as_parents()).writable()
 }

@@ -24,5 +24,80 @@ pub Migrations is db.Schema {
         insert into account (name, role) values ('admin', 'admin')
         """,
     ),
+    // A purchase is an order as the shopper placed it. These four tables never change.
+    db.step(
+      "create_purchase",
+      """
+        create table purchase (
+          id bigserial primary key,
+          number text not null unique,
+          customer text not null,
+          currency text not null,
+          recorded_at timestamptz not null default now());
+        create table item (
+          purchase_id bigint not null references purchase,
+          key text not null,
+          position integer not null,
+          sku text not null,
+          quantity bigint not null check (quantity > 0),
+          unit_price bigint not null check (unit_price >= 0),
+          tax bigint not null check (tax >= 0),
+          bundle text,
+          per_bundle bigint not null check (per_bundle > 0),
+          gift_for text[] not null,
+          primary key (purchase_id, key));
+        create table discount (
+          purchase_id bigint not null references purchase,
+          position integer not null,
+          code text not null,
+          amount bigint not null check (amount >= 0),
+          primary key (purchase_id, position));
+        create table payment (
+          purchase_id bigint not null references purchase,
+          position integer not null,
+          reference text not null,
+          amount bigint not null check (amount >= 0),
+          primary key (purchase_id, position))
+        """,
+    ),
+    // An order is what will be delivered together, and a line is some units of one item in it. A
+    // line's arrays have its share of each of its purchase's discounts and payments, by position.
+    db.step(
+      "create_orders",
+      """
+        create table orders (
+          id bigserial primary key,
+          number text not null unique,
+          purchase_id bigint not null references purchase,
+          customer text not null,
+          currency text not null,
+          recipient text not null,
+          line1 text not null,
+          line2 text,
+          city text not null,
+          region text,
+          postal_code text,
+          country text not null,
+          status text not null check (status in ('open', 'shipped', 'emptied')));
+        create index orders_by_purchase on orders (purchase_id);
+        create index orders_by_customer on orders (customer, id);
+        create index orders_by_status on orders (status, id);
+        create table line (
+          id bigserial primary key,
+          order_id bigint not null references orders,
+          purchase_id bigint not null,
+          item_key text not null,
+          quantity bigint not null check (quantity > 0),
+          tax bigint not null check (tax >= 0),
+          discounts bigint[] not null check (0 <= all (discounts)),
+          payments bigint[] not null check (0 <= all (payments)),
+          picker_id bigint references account,
+          foreign key (purchase_id, item_key) references item);
+        create index line_by_order on line (order_id);
+        create index line_by_item on line (purchase_id, item_key);
+        create unique index one_unlocked_line on line (order_id, purchase_id, item_key)
+          where picker_id is null
+        """,
+    ),
   ]
 }

@@ -1,0 +1,91 @@
+// The shop records each order that a shopper places. That's a purchase, which never changes, and
+// its goods start out in one order of the same number.
+import error
+import sql { Row }
+import server/db { Tx }
+import server/http { Created }
+import server/row
+import server/verbs { Verbs }
+import ./access { Shop }
+import ./addresses { Address }
+import ./checkout { NewPurchase }
+import ./money { Cents }
+
+pub fn add_routes(edit router: http.Router<Text>) { router.change("POST /purchases", record) }
+
+data DiscountRow is Row { position: Int, code: Text, amount: Cents }
+data PaymentRow is Row { position: Int, reference: Text, amount: Cents }
+
+data FirstOrder is Row {
+  number: Text,
+  purchase_id: Int,
+  customer: Text,
+  currency: Text,
+  address: Address,
+  status: Text,
+}
+
+data FirstLine is Row {
+  order_id: Int,
+  item_key: Text,
+  quantity: Int,
+  tax: Cents,
+  discounts: List<Cents>,
+  payments: List<Cents>,
+}
+
+fn record(shop: Shop, edit tx: Tx, new: NewPurchase) -> Created<Int> {
+  bought = new.checked_items()
+  priced = new.priced()
+
+  viewer = shop.viewer
+  NewPurchase { number, customer, currency, address, .. } = new
+  id = tx.execute_one<Int>("""
+    insert into {access.purchases(viewer)} (number, customer, currency)
+    values ({number}, {customer}, {currency}) on conflict (number) do nothing returning id
+    """)
+    else fail error.conflict("a purchase has that number already", code: "number_taken")
+
+  _ = tx.insert_all(access.items(viewer).under_parent(id), bought)
+  _ = tx.insert_all(
+    access.discounts(viewer).under_parent(id),
+    List.filled_by(priced.discounts.size, position => {
+      discount = priced.discounts[position]
+      DiscountRow { position, code: discount.code, amount: discount.amount }
+    }),
+  )
+  _ = tx.insert_all(
+    access.payments(viewer).under_parent(id),
+    List.filled_by(priced.payments.size, position => {
+      payment = priced.payments[position]
+      PaymentRow { position, reference: payment.reference, amount: payment.amount }
+    }),
+  )
+
+  tx.insert(access.orders(viewer), FirstOrder {
+    number,
+    purchase_id: id,
+    customer,
+    currency,
+    address,
+    status: "open",
+  })
+
+  order_id =
+    row.required(tx.one<Int>("select id from {access.orders(viewer)} where number = {number}"))
+  _ = tx.insert_all(
+    access.lines(viewer).under_parent(id),
+    bought.map(item => {
+      portion = priced.portions[item.position]
+      FirstLine {
+        order_id,
+        item_key: item.key,
+        quantity: portion.quantity,
+        tax: portion.tax,
+        discounts: portion.discounts,
+        payments: portion.payments,
+      }
+    }),
+  )
+  Created(id)
+}

@@ -1,0 +1,24 @@
+// Purchases for tests to record.
+
+pub const home: Str = `{"recipient":"Ann Lee","line1":"1 Elm St","city":"Leeds","country":"GB"}`
+
+// Two kits of a camera and two batteries, three films that earned an album, and a strap.
+pub fn camera_order(number: Str, customer: Str = "ann") -> Text {
+  purchase(
+    number,
+    customer,
+    `"items":[{"key":"camera","sku":"CAM","quantity":2,"unit_price":20000,"tax":3201},`
+      + `{"key":"battery","sku":"BAT","quantity":4,"unit_price":500,"tax":160},`
+      + `{"key":"film","sku":"FLM","quantity":3,"unit_price":1000,"tax":200},`
+      + `{"key":"album","sku":"ALB","quantity":1,"unit_price":0,"gift_for":["film"]},`
+      + `{"key":"strap","sku":"STR","quantity":1,"unit_price":1500,"tax":120}],`
+      + `"bundles":[{"name":"kit","quantity":2,"items":["camera","battery"]}],`
+      + `"discounts":[{"code":"WELCOME","amount":1000},`
+      + `{"code":"FILM10","amount":300,"items":["film"]}],`
+      + `"payments":[{"reference":"gift-card","amount":5000},{"reference":"visa","amount":43881}]`,
+  )
+}
+
+pub fn purchase(number: Str, customer: Str, goods: Str) -> Text {
+  "\{\"number\":\"{number}\",\"customer\":\"{customer}\",\"currency\":\"GBP\",\"address\":{home},{goods}}"
+}
