@@ -4,26 +4,16 @@ import error
 import sql { Row }
 import server/db { Tx }
 import server/http { Created }
-import server/row
 import server/verbs { Verbs }
 import ./access { Shop }
-import ./addresses { Address }
 import ./checkout { NewPurchase }
 import ./money { Cents }
+import ./orders
 
 pub fn add_routes(edit router: http.Router<Text>) { router.change("POST /purchases", record) }
 
 data DiscountRow is Row { position: Int, code: Text, amount: Cents }
 data PaymentRow is Row { position: Int, reference: Text, amount: Cents }
-
-data FirstOrder is Row {
-  number: Text,
-  purchase_id: Int,
-  customer: Text,
-  currency: Text,
-  address: Address,
-  status: Text,
-}
 
 data FirstLine is Row {
   order_id: Int,
@@ -62,23 +52,13 @@ fn record(shop: Shop, edit tx: Tx, new: NewPurchase) -> Created<Int> {
     }),
   )
 
-  tx.insert(access.orders(viewer), FirstOrder {
-    number,
-    purchase_id: id,
-    customer,
-    currency,
-    address,
-    status: "open",
-  })
-
-  order_id =
-    row.required(tx.one<Int>("select id from {access.orders(viewer)} where number = {number}"))
+  order = orders.open(edit tx, viewer, number, id, customer, currency, address)
   _ = tx.insert_all(
     access.lines(viewer).under_parent(id),
     bought.map(item => {
       portion = priced.portions[item.position]
       FirstLine {
-        order_id,
+        order_id: order.id,
         item_key: item.key,
         quantity: portion.quantity,
         tax: portion.tax,

@@ -6,6 +6,7 @@ import server/scenarios { TestClient, as_user }
 import server/test_db
 import ./database
 import ./main
+import ./samples
 
 const admin_token: Str = "the admin's token for tests"
 
@@ -28,4 +29,24 @@ pub fn account(role: Str, name: Str) -> TestClient {
   if role == "shopper" { body = body.text("customer", name) }
   id = admin().post("/accounts", body.finish()).int_at("id")
   with_token(name, admin().post("/accounts/{id}/token", "").text_at("token"))
+}
+
+pub data Team { shop: TestClient, agent: TestClient, picker: TestClient }
+
+// Runs a scene in which Ann has placed the camera order, as number 1001.
+pub fn with_order(scene: fn(Team)) {
+  with_server(() => {
+    team = Team {
+      shop: account("shop", "shop"),
+      agent: account("agent", "sam"),
+      picker: account("warehouse", "pat"),
+    }
+
+    team.record(samples.camera_order("1001"))
+    scene(team)
+  })
+}
+
+pub fn Team.record(self, purchase: Str) {
+  expect @shop.post("/purchases", purchase).status() == 201
 }

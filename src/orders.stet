@@ -1,0 +1,127 @@
+// An order is a set of lines that will be delivered together.
+import error
+import format { Flat }
+import json { Json }
+import sql { Row }
+import server/db { Page, Tx }
+import server/http
+import server/owned
+import server/verbs { Verbs }
+import ./access { Viewer }
+import ./addresses { Address }
+import ./amounts { Amounts, Totals }
+import ./lines
+import ./names { Name }
+
+pub fn add_routes(edit router: http.Router<Text>) {
+  router.query("GET /orders", list)
+  router.query("GET /orders/:number", show)
+}
+
+// An order is emptied when its last line moves to another. Only an open one can change.
+pub type Status = open | shipped | emptied
+pub Status is Json
+pub Status is Row
+
+// `purchase_id` is the purchase that it's numbered after. Its lines may be from others too.
+pub data Order is Row {
+  id: Int,
+  number: Text,
+  purchase_id: Int,
+  customer: Text,
+  currency: Text,
+  address: Address,
+  status: Status,
+}
+
+// Another shopper's order gets 404, as if it didn't exist.
+pub fn find(edit tx: Tx, viewer: Viewer, number: Str) -> Order {
+  error.found(tx.one<Order>("select * from {access.orders(viewer)} where number = {number}"))
+}
+
+data NewOrder is Row {
+  number: Text,
+  purchase_id: Int,
+  customer: Text,
+  currency: Text,
+  address: Address,
+  status: Status,
+}
+
+// Adds an order with no lines, which has to get some in the same transaction.
+pub fn open(
+  edit tx: Tx,
+  viewer: Viewer,
+  number: Str,
+  purchase_id: Int,
+  customer: Str,
+  currency: Str,
+  address: Address,
+) -> Order {
+  new = NewOrder { number, purchase_id, customer, currency, address, status: :open }
+  tx.insert(access.orders(viewer), new)
+  find(edit tx, viewer, number)
+}
+
+pub data Summary is Json, Row {
+  number: Text,
+  customer: Text,
+  currency: Text,
+  address: Address,
+  status: Status,
+}
+
+data Listed is Row { id: Int, summary: Summary }
+data Filter is http.Query { customer: Name?, status: Status? }
+
+fn list(viewer: Viewer, edit tx: Tx, filter: Filter, paging: owned.Wanted<100>) -> Page<Summary> {
+  var rows = access.orders(viewer)
+  if filter.customer is some(customer) { rows = rows.where("customer = {customer}") }
+  if filter.status is some(status) { rows = rows.where("status = {status}") }
+  page = tx.page<Listed>(rows, "id", paging.page())
+  Page { items: page.items.map(listed => listed.summary), next: page.next }
+}
+
+pub fn Order.summary(self) -> Summary {
+  Order { number, customer, currency, address, status, .. } = self
+  Summary { number, customer, currency, address, status }
+}
+
+data LineView is Json {
+  id: Int,
+  purchase: Text,
+  item: Text,
+  sku: Text,
+  quantity: Int,
+  unit_price: Int,
+  bundle: Text?,
+  gift_for: List<Text>,
+  is_locked: Bool,
+  amounts: Flat<Amounts>,
+}
+
+pub data OrderView is Json { summary: Flat<Summary>, totals: Totals, lines: List<LineView> }
+
+pub fn show(viewer: Viewer, edit tx: Tx, number: Str) -> OrderView {
+  order = find(edit tx, viewer, number)
+  held = lines.in_order(edit tx, viewer, order.id)
+  purchases = amounts.labels(edit tx, viewer, held.map(line => line.purchase_id))
+  views = held.map(line => {
+    labels = purchases.get(line.purchase_id) else panic("a line has a purchase")
+    LineView {
+      id: line.id,
+      purchase: labels.number,
+      item: line.item.key,
+      sku: line.item.sku,
+      quantity: line.portion.quantity,
+      unit_price: line.portion.unit_price,
+      bundle: line.item.bundle,
+      gift_for: line.item.gift_for,
+      is_locked: line.is_locked(),
+      amounts: Flat(labels.amounts([line.portion])),
+    }
+  })
+
+  totals = amounts.totals(held.map(line => line.portion))
+  OrderView { summary: Flat(order.summary()), totals, lines: views }
+}
