@@ -33,6 +33,10 @@ pub fn in_order(edit tx: Tx, viewer: Viewer, order_id: Int) -> List<Line> {
   load(edit tx, viewer, access.lines(viewer).where("order_id = {order_id}").read_only())
 }
 
+pub fn of_purchase(edit tx: Tx, viewer: Viewer, purchase_id: Int) -> List<Line> {
+  load(edit tx, viewer, access.lines(viewer).where("purchase_id = {purchase_id}").read_only())
+}
+
 fn load(edit tx: Tx, viewer: Viewer, rows: sql.Rows<access.Lines>) -> List<Line> {
   found = tx.all<Stored>("""
     select item.*, line.id, line.order_id, line.quantity as units, line.tax as line_tax,

@@ -13,11 +13,13 @@ import ./accounts
 import ./database
 import ./orders
 import ./purchases
+import ./tracking
 
 fn add_routes(edit router: http.Router<Text>) {
   accounts.add_routes(edit router)
   purchases.add_routes(edit router)
   orders.add_routes(edit router)
+  tracking.add_routes(edit router)
   router.health("/healthz", () => true)
 }
 

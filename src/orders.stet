@@ -39,6 +39,11 @@ pub fn find(edit tx: Tx, viewer: Viewer, number: Str) -> Order {
   error.found(tx.one<Order>("select * from {access.orders(viewer)} where number = {number}"))
 }
 
+pub fn by_id(edit tx: Tx, viewer: Viewer, ids: [Int]) -> Map<Int, Order> {
+  found = tx.all<Order>("select * from {access.orders(viewer)} where id = any({ids}) order by id")
+  Map.of(found, order => (order.id, copy order))
+}
+
 data NewOrder is Row {
   number: Text,
   purchase_id: Int,

@@ -3,14 +3,17 @@
 import error
 import sql { Row }
 import server/db { Tx }
-import server/http { Created }
+import server/http { Created, Noted }
 import server/verbs { Verbs }
 import ./access { Shop }
 import ./checkout { NewPurchase }
 import ./money { Cents }
 import ./orders
+import ./tracking { PurchaseView }
 
-pub fn add_routes(edit router: http.Router<Text>) { router.change("POST /purchases", record) }
+pub fn add_routes(edit router: http.Router<Text>) {
+  router.change_then("POST /purchases", record, show_recorded)
+}
 
 data DiscountRow is Row { position: Int, code: Text, amount: Cents }
 data PaymentRow is Row { position: Int, reference: Text, amount: Cents }
@@ -24,7 +27,7 @@ data FirstLine is Row {
   payments: List<Cents>,
 }
 
-fn record(shop: Shop, edit tx: Tx, new: NewPurchase) -> Created<Int> {
+fn record(shop: Shop, edit tx: Tx, new: NewPurchase) -> Noted<(), Text> {
   bought = new.checked_items()
   priced = new.priced()
 
@@ -67,5 +70,9 @@ fn record(shop: Shop, edit tx: Tx, new: NewPurchase) -> Created<Int> {
       }
     }),
   )
-  Created(id)
+  Noted { note: (), reply: number }
+}
+
+fn show_recorded(shop: Shop, edit tx: Tx, number: Text) -> Created<PurchaseView>? {
+  Created(tracking.show(shop.viewer, edit tx, number))
 }

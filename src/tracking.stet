@@ -1,0 +1,96 @@
+// The shopper's original order number shows where every item went, and what was paid for it.
+import error
+import format { Flat }
+import json { Json }
+import sql { Row }
+import server/db { Tx }
+import server/http
+import server/verbs { Verbs }
+import ./access { Viewer }
+import ./amounts { Amounts, Labels }
+import ./lines { Line }
+import ./orders { Order, Status, Summary }
+
+pub fn add_routes(edit router: http.Router<Text>) { router.query("GET /purchases/:number", show) }
+
+data Purchase is Row { id: Int, number: Text, customer: Text, currency: Text, recorded_at: Moment }
+
+fn find(edit tx: Tx, viewer: Viewer, number: Str) -> Purchase {
+  error.found(tx.one<Purchase>("select * from {access.purchases(viewer)} where number = {number}"))
+}
+
+// Where some of an item's units are now.
+data Placement is Json {
+  line: Int,
+  order: Text,
+  status: Status,
+  quantity: Int,
+  is_locked: Bool,
+  amounts: Flat<Amounts>,
+}
+
+data ItemView is Json {
+  key: Text,
+  sku: Text,
+  quantity: Int,
+  unit_price: Int,
+  bundle: Text?,
+  gift_for: List<Text>,
+  amounts: Flat<Amounts>,
+  lines: List<Placement>,
+}
+
+pub data PurchaseView is Json {
+  number: Text,
+  customer: Text,
+  currency: Text,
+  recorded_at: Moment,
+  amounts: Flat<Amounts>,
+  items: List<ItemView>,
+  orders: List<Summary>,  // Those that have any of its goods.
+}
+
+// Every amount is added up from the lines as they are now.
+pub fn show(viewer: Viewer, edit tx: Tx, number: Str) -> PurchaseView {
+  purchase = find(edit tx, viewer, number)
+  all_labels = amounts.labels(edit tx, viewer, [purchase.id])
+  labels = all_labels.get(purchase.id) else panic("the purchase was just found")
+  sold = lines.of_purchase(edit tx, viewer, purchase.id)
+  holders = orders.by_id(edit tx, viewer, sold.map(line => line.order_id))
+  PurchaseView {
+    number: purchase.number,
+    customer: purchase.customer,
+    currency: purchase.currency,
+    recorded_at: purchase.recorded_at,
+    amounts: Flat(labels.amounts(sold.map(line => line.portion))),
+    items: sold
+      .group_by(line => line.item.position)
+      .map((_, same) => { item_view(same, labels, holders) }),
+    orders: holders.map((_, order) => order.summary()),
+  }
+}
+
+// `same` has all of one item's lines.
+fn item_view(same: [Line], labels: Labels, holders: Map<Int, Order>) -> ItemView {
+  item = same[0].item
+  ItemView {
+    key: item.key,
+    sku: item.sku,
+    quantity: item.quantity,
+    unit_price: item.unit_price,
+    bundle: item.bundle,
+    gift_for: item.gift_for,
+    amounts: Flat(labels.amounts(same.map(line => line.portion))),
+    lines: same.map(line => {
+      order = holders.get(line.order_id) else panic("a customer's lines are in their own orders")
+      Placement {
+        line: line.id,
+        order: order.number,
+        status: order.status,
+        quantity: line.portion.quantity,
+        is_locked: line.is_locked(),
+        amounts: Flat(labels.amounts([line.portion])),
+      }
+    }),
+  }
+}

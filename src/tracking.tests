@@ -1,0 +1,38 @@
+import keys
+import server/scenarios
+import ./samples { camera_order }
+import ./scenes { account, test_keys, with_order }
+
+with scenarios, Keys, keys.KeyChecks = test_keys()
+
+test "a purchase shows what was paid, and which order has each item" {
+  with_order(_ => {
+    purchase = account("shopper", "ann").get("/purchases/1001")
+    expect purchase.json_at("payments")
+      == `[{"reference":"gift-card","amount":5000},{"reference":"visa","amount":43881}]`
+    expect purchase.json_at("discounts")
+      == `[{"code":"FILM10","amount":300},{"code":"WELCOME","amount":1000}]`
+    expect purchase.int_at("items.size") == 5 and purchase.text_at("items.2.key") == "film"
+    expect purchase.int_at("items.2.totals.paid") == 2842
+    expect purchase.text_at("items.2.lines.0.order") == "1001"
+    expect purchase.text_at("orders.0.address.city") == "Leeds"
+  })
+}
+
+test "another shopper's purchase looks like one that doesn't exist" {
+  with_order(_ => {
+    bo = account("shopper", "bo")
+    expect bo.get("/purchases/1001").status() == 404
+    expect bo.get("/purchases/1001").body == bo.get("/purchases/1009").body
+  })
+}
+
+test "the shop is sent the purchase that it recorded, and again if it retries" {
+  with_order(team => {
+    shop = team.shop.with_header("idempotency-key", "k")
+    for _ in 0..2 {
+      reply = shop.post("/purchases", camera_order("1002"))
+      expect reply.status() == 201 and reply.body == shop.get("/purchases/1002").body
+    }
+  })
+}
