@@ -80,14 +80,10 @@ pub fn NewPurchase.checked_items(self) -> List<Item> {
   }
 
   for gift in made {
-    if gift.gift_for.is_empty() { continue }
-    error.check(
-      gift.unit_price == 0 and gift.bundle is none,
-      "a gift has to be free, and can't be in a bundle",
-      code: "bad_gift",
-    )
+    if not gift.is_gift() { continue }
+    error.check(gift.unit_price == 0, "a gift has to be free", code: "bad_gift")
     for at in @positions(gift.gift_for) {
-      error.check(made[at].gift_for.is_empty(), "a gift can't earn a gift", code: "bad_gift")
+      error.check(not made[at].is_gift(), "a gift can't earn a gift", code: "bad_gift")
     }
   }
 
@@ -97,6 +93,7 @@ pub fn NewPurchase.checked_items(self) -> List<Item> {
 fn are_distinct(texts: [Text]) -> Bool { Set.of(texts).size == texts.size }
 
 fn add_to_bundle(edit item: Item, bundle: NewBundle) {
+  error.check(not item.is_gift(), "a gift can't be in a bundle", code: "bad_gift")
   error.check(item.bundle is none, "an item is in two bundles", code: "bad_bundle")
   error.check(
     item.quantity % bundle.quantity == 0,

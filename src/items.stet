@@ -16,4 +16,6 @@ pub data Item is Row {
   bundle: Text?,
   per_bundle: Quantity,  // How many units of it one bundle has, or 1 if it's in none.
   gift_for: List<Text>,  // If it's a gift, the keys of its qualifying items.
-}
+} where bundle is none or gift_for.is_empty()
+
+pub fn Item.is_gift(self) -> Bool { not @gift_for.is_empty() }

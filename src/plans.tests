@@ -1,0 +1,83 @@
+fn holding(
+  key: Str,
+  units: Quantity,
+  bundle: Text? = none,
+  per_bundle: Quantity = 1,
+  gift_for: List<Text> = [],
+  purchase_id: Int = 1,
+) -> Holding {
+  item = Item {
+    key,
+    position: 0,
+    sku: key,
+    quantity: units,
+    unit_price: 0,
+    tax: 0,
+    bundle,
+    per_bundle,
+    gift_for,
+  }
+
+  Holding { purchase_id, item, units, locked: 0, asked: 0 }
+}
+
+fn camera_order(purchase_id: Int = 1) -> List<Holding> {
+  [
+    holding("camera", 2, bundle: "kit", purchase_id: purchase_id),
+    holding("battery", 4, bundle: "kit", per_bundle: 2, purchase_id: purchase_id),
+    holding("film", 3, purchase_id: purchase_id),
+    holding("album", 1, gift_for: ["film"], purchase_id: purchase_id),
+  ]
+}
+
+fn planned(take holdings: List<Holding>, asked: [Units], locked: [Units] = []) -> List<Int> {
+  for i, units in asked { holdings[i].asked = units }
+  for i, units in locked { holdings[i].locked = units }
+  plan(holdings)
+}
+
+test "one item of a bundle takes the rest of it along" {
+  expect planned(camera_order(), [1]) == [1, 2, 0, 0]
+  expect planned(camera_order(), [0, 4]) == [2, 4, 0, 0]
+  expect planned(camera_order(), [1, 2]) == [1, 2, 0, 0]
+}
+
+test "quantities that aren't the same whole bundles are refused" {
+  expect planned(camera_order(), [0, each(1, 3)]) fails :splits_bundle
+  expect planned(camera_order(), [2, 2]) fails :splits_bundle
+}
+
+test "a gift goes with most of its qualifying units" {
+  expect planned(camera_order(), [0, 0, 1]) == [0, 0, 1, 0]
+  expect planned(camera_order(), [0, 0, 2]) == [0, 0, 2, 1]
+  expect planned(camera_order(), [0, 0, 3, 1]) == [0, 0, 3, 1]
+  expect planned(camera_order(), [0, 0, each(0, 1), 1]) fails :gift_stays_with_items
+}
+
+test "a gift for each unit goes with each unit" {
+  units = each(1..=5)
+  expect planned([holding("a", 5), holding("gift", 10, gift_for: ["a"])], [units])
+    == [units, 2 * units]
+}
+
+test "a gift for two items stays on a tie, and goes with the last of them" {
+  gift = holding("gift", 1, gift_for: ["a", "b"])
+  expect planned([holding("a", 1), holding("b", 1), gift], [1]) == [1, 0, 0]
+  expect planned([holding("b", 1), gift], [1]) == [1, 1]
+}
+
+test "a gift follows an item that goes because of its bundle" {
+  holdings = camera_order() + [holding("charger", 1, gift_for: ["battery"])]
+  expect planned(holdings, [2]) == [2, 4, 0, 0, 1]
+}
+
+test "a lock holds back the rest of its bundle, and the items that its gift would go with" {
+  expect planned(camera_order(), [1], locked: [0, 4]) fails :line_locked
+  expect planned(camera_order(), [1], locked: [0, 2]) == [1, 2, 0, 0]
+  expect planned(camera_order(), [0, 0, 3], locked: [0, 0, 0, 1]) fails :line_locked
+  expect planned(camera_order(), [0, 0, 1], locked: [2, 4, 0, 1]) == [0, 0, 1, 0]
+}
+
+test "another purchase's bundles and gifts stay, though they have the same names" {
+  expect planned(camera_order(1) + camera_order(2), [1, 0, 3]) == [1, 2, 3, 1, 0, 0, 0, 0]
+}
