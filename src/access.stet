@@ -72,6 +72,16 @@ pub Shop is verbs.Caller<Text> {
   }
 }
 
+// A support agent, who moves lines between orders.
+pub check Agent { pub viewer: Viewer }
+
+pub Agent is verbs.Caller<Text> {
+  checks = ["agent"]
+  fn admit(take by: SignedIn<Text>, _given: (), edit tx: Tx) -> Agent {
+    Agent { viewer: viewer_in(:agent, by, edit tx) }
+  }
+}
+
 // ## Tables
 
 pub type Accounts {}

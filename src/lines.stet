@@ -1,7 +1,7 @@
 // A line is some units of one item, in one order.
 import sql { Row }
 import server/db { Tx }
-import ./access { Viewer }
+import ./access { Agent, Viewer }
 import ./items { Item }
 import ./money { Cents }
 import ./portions { Portion, Units }
@@ -52,4 +52,41 @@ fn load(edit tx: Tx, viewer: Viewer, rows: sql.Rows<access.Lines>) -> List<Line>
       else panic("a line's money added up when it was saved")
     Line { id, order_id, purchase_id, item, portion, picker_id }
   })
+}
+
+pub data NewLine is Row {
+  order_id: Int,
+  item_key: Text,
+  quantity: Units,
+  tax: Cents,
+  discounts: List<Cents>,
+  payments: List<Cents>,
+}
+
+pub fn NewLine.new(order_id: Int, item: Item, portion: Portion) -> NewLine {
+  Portion { quantity, tax, discounts, payments, .. } = portion
+  NewLine { order_id, item_key: item.key, quantity, tax, discounts, payments }
+}
+
+// Moves some of a line's units to another order. A line that goes whole keeps its id.
+pub fn move(edit tx: Tx, agent: Agent, line: Line, units: Units, order_id: Int) {
+  require not line.is_locked()
+
+  rows = access.lines(agent.viewer)
+  (taken, left) = line.portion.divide(units)
+  if left.quantity == 0 {
+    return tx.must_change("update {rows} set order_id = {order_id} where id = {line.id}")
+  }
+
+  set_portion(edit tx, agent.viewer, line, left)
+  tx.insert(rows.under_parent(line.purchase_id), NewLine(order_id, line.item, taken))
+}
+
+fn set_portion(edit tx: Tx, viewer: Viewer, line: Line, portion: Portion) {
+  tx.must_change("""
+    update {access.lines(viewer)}
+    set quantity = {portion.quantity}, tax = {portion.tax},
+      discounts = {portion.discounts}::bigint[], payments = {portion.payments}::bigint[]
+    where id = {line.id}
+    """)
 }

@@ -11,6 +11,7 @@ import server/http
 import ./access { Role }
 import ./accounts
 import ./database
+import ./moves
 import ./orders
 import ./purchases
 import ./tracking
@@ -20,6 +21,7 @@ fn add_routes(edit router: http.Router<Text>) {
   purchases.add_routes(edit router)
   orders.add_routes(edit router)
   tracking.add_routes(edit router)
+  moves.add_routes(edit router)
   router.health("/healthz", () => true)
 }
 

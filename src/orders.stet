@@ -6,6 +6,7 @@ import sql { Row }
 import server/db { Page, Tx }
 import server/http
 import server/owned
+import server/row
 import server/verbs { Verbs }
 import ./access { Viewer }
 import ./addresses { Address }
@@ -66,6 +67,30 @@ pub fn open(
   new = NewOrder { number, purchase_id, customer, currency, address, status: :open }
   tx.insert(access.orders(viewer), new)
   find(edit tx, viewer, number)
+}
+
+// Opens an order to split `from` into. Those that come from 1001 are 1001.2, 1001.3 and so on.
+pub fn open_beside(edit tx: Tx, viewer: Viewer, from: Order, address: Address) -> Order {
+  count = row.required(
+    tx.one<Int>(
+      "select count(*) from {access.orders(viewer)} where purchase_id = {from.purchase_id}"
+    )
+  )
+  (original, _) = from.number.cut('.')
+  number = "{original}.{count + 1}"
+  open(edit tx, viewer, number, from.purchase_id, from.customer, from.currency, address)
+}
+
+pub fn Order.check_open(self) {
+  claim succeeds == (@status == :open)
+
+  if @status != :open {
+    fail error.conflict("the order is {@status}", code: "order_{@status}")
+  }
+}
+
+pub fn close(edit tx: Tx, viewer: Viewer, order: Order, status: Status) {
+  tx.must_change("update {access.orders(viewer)} set status = {status} where id = {order.id}")
 }
 
 pub data Summary is Json, Row {

@@ -7,6 +7,7 @@ import server/http { Created, Noted }
 import server/verbs { Verbs }
 import ./access { Shop }
 import ./checkout { NewPurchase }
+import ./lines { NewLine }
 import ./money { Cents }
 import ./orders
 import ./tracking { PurchaseView }
@@ -17,15 +18,6 @@ pub fn add_routes(edit router: http.Router<Text>) {
 
 data DiscountRow is Row { position: Int, code: Text, amount: Cents }
 data PaymentRow is Row { position: Int, reference: Text, amount: Cents }
-
-data FirstLine is Row {
-  order_id: Int,
-  item_key: Text,
-  quantity: Int,
-  tax: Cents,
-  discounts: List<Cents>,
-  payments: List<Cents>,
-}
 
 fn record(shop: Shop, edit tx: Tx, new: NewPurchase) -> Noted<(), Text> {
   bought = new.checked_items()
@@ -58,17 +50,7 @@ fn record(shop: Shop, edit tx: Tx, new: NewPurchase) -> Noted<(), Text> {
   order = orders.open(edit tx, viewer, number, id, customer, currency, address)
   _ = tx.insert_all(
     access.lines(viewer).under_parent(id),
-    bought.map(item => {
-      portion = priced.portions[item.position]
-      FirstLine {
-        order_id: order.id,
-        item_key: item.key,
-        quantity: portion.quantity,
-        tax: portion.tax,
-        discounts: portion.discounts,
-        payments: portion.payments,
-      }
-    }),
+    bought.map(item => NewLine(order.id, item, priced.portions[item.position])),
   )
   Noted { note: (), reply: number }
 }

@@ -22,3 +22,5 @@ pub fn camera_order(number: Str, customer: Str = "ann") -> Text {
 pub fn purchase(number: Str, customer: Str, goods: Str) -> Text {
   "\{\"number\":\"{number}\",\"customer\":\"{customer}\",\"currency\":\"GBP\",\"address\":{home},{goods}}"
 }
+
+pub const elsewhere: Str = `{"recipient":"Mo Lee","line1":"9 Oak Rd","city":"York","country":"GB"}`

@@ -2,7 +2,7 @@
 import json
 import keys { FakeKeys }
 import server/db { Schema }
-import server/scenarios { TestClient, as_user }
+import server/scenarios { Reply, TestClient, as_user }
 import server/test_db
 import ./database
 import ./main
@@ -49,4 +49,37 @@ pub fn with_order(scene: fn(Team)) {
 
 pub fn Team.record(self, purchase: Str) {
   expect @shop.post("/purchases", purchase).status() == 201
+}
+
+// Returns the id of the order's last line of this item.
+pub fn Team.line(self, number: Str, item: Str) -> Int {
+  order = @agent.get("/orders/{number}")
+  for at in reverse 0..order.int_at("lines.size") {
+    if order.text_at("lines.{at}.item") == item { return order.int_at("lines.{at}.id") }
+  }
+
+  panic("the order has no such item")
+}
+
+// Lists an order's lines, as in "2 camera, 4 battery".
+pub fn Team.contents(self, number: Str) -> Text {
+  order = @agent.get("/orders/{number}")
+  List
+    .filled_by(order.int_at("lines.size"), at => {
+      "{order.int_at("lines.{at}.quantity")} {order.text_at("lines.{at}.item")}"
+    })
+    .join(", ")
+}
+
+pub fn Team.picks(self, number: Str, item: Str, quantity: Int) -> Text {
+  "[{json.object().int("line", @line(number, item)).int("quantity", quantity).finish()}]"
+}
+
+pub fn Team.split(self, number: Str, item: Str, quantity: Int, address: Str = "null") -> Reply {
+  body = "\{\"lines\":{@picks(number, item, quantity)},\"address\":{address}}"
+  @agent.post("/orders/{number}/split", body)
+}
+
+pub fn expect_conflict(reply: Reply, code: Str) {
+  expect reply.status() == 409 and reply.text_at("code") == code
 }

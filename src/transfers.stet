@@ -1,0 +1,89 @@
+// Moves goods from one order to another. Every split, move and combination goes through here.
+import error
+import json { Json }
+import server/db { Tx }
+import ./access { Agent }
+import ./items { Quantity }
+import ./lines { Line }
+import ./orders { Order }
+import ./plans { Holding }
+
+// A line that an agent asks to move. With no quantity, that's all of it.
+pub data Pick is Json { line: Int, quantity: Quantity? }
+
+pub fn transfer(edit tx: Tx, agent: Agent, from: Order, to: Order, picks: [Pick]) {
+  from.check_open()
+  to.check_open()
+  held = lines.in_order(edit tx, agent.viewer, from.id)
+  leaving = departures(held, picks)
+  for (line, units) in leaving { lines.move(edit tx, agent, line, units, to.id) }
+
+  if leaving.sum(((_, units)) => units) == held.sum(line => line.portion.quantity) {
+    orders.close(edit tx, agent.viewer, from, :emptied)
+  }
+}
+
+// Returns each line that loses units, and how many. `held` has all of one order's lines.
+fn departures(held: [Line], picks: [Pick]) -> List<(Line, Int)> {
+  asked = asked_units(held, picks)
+  by_item = held.group_by(line => (line.purchase_id, line.item.position)).values()
+  going = plans.plan(by_item.map(same => holding(same, asked))) catch plans.Refusal(refusal) {
+    fail refused(refusal)
+  }
+
+  var leaving = List<(Line, Int)>()
+  for at, same in by_item {
+    if going[at] == 0 { continue }
+
+    // An order has at most one unlocked line of an item, so that has all the units that can go.
+    line = same.first_where(line => not line.is_locked()) else panic("a plan spares locked units")
+    leaving.push((line, going[at]))
+  }
+
+  leaving
+}
+
+// Returns how many units are asked for, by the line's id.
+fn asked_units(held: [Line], picks: [Pick]) -> Map<Int, Int> {
+  var asked = Map<Int, Int>()
+  for pick in picks {
+    id = pick.line
+    error.check(not asked.has(id), "line {id} is listed twice", code: "duplicate")
+    line = held.first_where(line => line.id == id)
+      else fail error.conflict("line {id} isn't in this order", code: "unknown_line")
+    if line.is_locked() {
+      fail error.conflict("line {id} is being picked", code: "line_locked")
+    }
+
+    most = line.portion.quantity
+    units = pick.quantity else most
+    if units > most {
+      fail error.conflict("line {id} has only {most}", code: "too_many")
+    }
+
+    asked[id] = units
+  }
+
+  asked
+}
+
+// `same` has all of an order's lines of one item.
+fn holding(same: [Line], asked: Map<Int, Int>) -> Holding {
+  Holding {
+    purchase_id: same[0].purchase_id,
+    item: same[0].item,
+    units: same.sum(line => line.portion.quantity),
+    locked: same.sum(line => if line.is_locked() { line.portion.quantity } else { 0 }),
+    asked: same.sum(line => asked.get(line.id) else 0),
+  }
+}
+
+fn refused(refusal: plans.Refusal) -> error.Error {
+  reason: error.Sentence = match refusal {
+    :line_locked => "a gift or part of a bundle would have to go too, and it's being picked"
+    :splits_bundle => "those quantities aren't a whole number of bundles"
+    :gift_stays_with_items => "a gift only moves with its qualifying items"
+  }
+
+  error.conflict(reason, code: "{refusal}")
+}
