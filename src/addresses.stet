@@ -1,6 +1,7 @@
 // Where an order is delivered.
 import json { Json }
 import sql { Row }
+import unicode
 import ./names { Name }
 
 type Country = Text where it.size == 2 and names.is_capitals(it), "must be two capital letters"
@@ -13,4 +14,22 @@ pub data Address is Json, Row {
   region: Name?,
   postal_code: Name?,
   country: Country,
+}
+
+// Whether every part is the same, apart from case and spacing.
+pub fn Address.agrees_with(self, other: Address) -> Bool { @spelling() == other.spelling() }
+
+fn Address.spelling(self) -> List<Text> {
+  // This names every field, so that one that's added can't be left out of the comparison.
+  Address { recipient, line1, line2, city, region, postal_code, country } = self
+  parts: List<Text> = [
+    recipient,
+    line1,
+    line2 else "",
+    city,
+    region else "",
+    postal_code else "",
+    country,
+  ]
+  parts.map(part => unicode.name_key(part.words().list().join(" ")))
 }

@@ -68,21 +68,40 @@ pub fn NewLine.new(order_id: Int, item: Item, portion: Portion) -> NewLine {
   NewLine { order_id, item_key: item.key, quantity, tax, discounts, payments }
 }
 
-// Moves some of a line's units to another order. A line that goes whole keeps its id.
-pub fn move(edit tx: Tx, agent: Agent, line: Line, units: Units, order_id: Int) {
+// Returns the unlocked line that has the same item as `line`. An order has at most one.
+pub fn unlocked_twin(in_order: [Line], line: Line) -> read Line? {
+  in_order.first_where(other => {
+    not other.is_locked()
+      and other.purchase_id == line.purchase_id
+      and other.item.key == line.item.key
+  })
+}
+
+// Moves some of a line's units to another order, where they join `twin` if there's one. Otherwise a
+// line that goes whole keeps its id.
+pub fn move(edit tx: Tx, agent: Agent, line: Line, units: Units, order_id: Int, twin: read Line?) {
   require not line.is_locked()
 
   rows = access.lines(agent.viewer)
   (taken, left) = line.portion.divide(units)
-  if left.quantity == 0 {
+  if left.quantity == 0 and twin is none {
     return tx.must_change("update {rows} set order_id = {order_id} where id = {line.id}")
   }
 
   set_portion(edit tx, agent.viewer, line, left)
-  tx.insert(rows.under_parent(line.purchase_id), NewLine(order_id, line.item, taken))
+  if twin is some(joined) {
+    set_portion(edit tx, agent.viewer, joined, joined.portion.plus(taken))
+  } else {
+    tx.insert(rows.under_parent(line.purchase_id), NewLine(order_id, line.item, taken))
+  }
 }
 
+// A line that's left with no units has no money either, and is deleted.
 fn set_portion(edit tx: Tx, viewer: Viewer, line: Line, portion: Portion) {
+  if portion.quantity == 0 {
+    return tx.must_change("delete from {access.lines(viewer)} where id = {line.id}")
+  }
+
   tx.must_change("""
     update {access.lines(viewer)}
     set quantity = {portion.quantity}, tax = {portion.tax},

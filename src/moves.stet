@@ -5,11 +5,15 @@ import server/http { Created, Noted }
 import server/verbs { Verbs }
 import ./access { Agent }
 import ./addresses { Address }
+import ./lines
+import ./names { Name }
 import ./orders { Order, OrderView }
 import ./transfers { Pick }
 
 pub fn add_routes(edit router: http.Router<Text>) {
   router.change_then("POST /orders/:number/split", split, show_created)
+  router.change_then("POST /orders/:number/move", move, show_both)
+  router.change_then("POST /orders/:number/combine", combine, show_both)
 }
 
 type Picks = List<Pick> where not it.is_empty(), "can't be empty"
@@ -21,6 +25,26 @@ fn split(agent: Agent, edit tx: Tx, number: Str, wanted: Split) -> Noted<(), Num
   from = orders.find(edit tx, agent.viewer, number)
   to = orders.open_beside(edit tx, agent.viewer, from, wanted.address else from.address)
   transfers.transfer(edit tx, agent, from, to, wanted.lines)
+  moved(from, to)
+}
+
+data Move is Json { lines: Picks, to: Name }
+
+fn move(agent: Agent, edit tx: Tx, number: Str, wanted: Move) -> Noted<(), Numbers> {
+  from = orders.find(edit tx, agent.viewer, number)
+  to = orders.find(edit tx, agent.viewer, wanted.to)
+  transfers.transfer(edit tx, agent, from, to, wanted.lines)
+  moved(from, to)
+}
+
+data Combine is Json { into: Name }
+
+fn combine(agent: Agent, edit tx: Tx, number: Str, wanted: Combine) -> Noted<(), Numbers> {
+  from = orders.find(edit tx, agent.viewer, number)
+  to = orders.find(edit tx, agent.viewer, wanted.into)
+  everything = lines.in_order(edit tx, agent.viewer, from.id)
+    .map(line => { Pick { line: line.id, quantity: none } })
+  transfers.transfer(edit tx, agent, from, to, everything)
   moved(from, to)
 }
 

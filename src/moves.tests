@@ -84,3 +84,57 @@ test "a retry doesn't split twice, even if a reply is lost" {
     expect team.contents("1001") == "2 camera, 4 battery, 2 film, 1 album, 1 strap"
   })
 }
+
+test "two orders are combined, and each line keeps its own purchase's payments" {
+  with_order(team => {
+    team.record(camera_order("1002").replace("visa", "amex").replace("1 Elm St", " 1  ELM st"))
+    before = team.agent.get("/purchases/1002")
+    reply = team.combine("1002", "1001")
+    expect reply.text_at("from.status") == "emptied" and reply.int_at("to.totals.paid") == 2 * 48881
+    expect team.contents("1001") == "{everything}, {everything}"
+    expect reply.text_at("to.lines.0.payments.1.reference") == "visa"
+    expect reply.text_at("to.lines.5.payments.1.reference") == "amex"
+
+    after = team.agent.get("/purchases/1002")
+    expect after.json_at("payments") == before.json_at("payments")
+    expect after.int_at("orders.size") == 1 and after.text_at("items.0.lines.0.order") == "1001"
+
+    expect_conflict(team.combine("1002", "1001"), "order_emptied")
+    expect_conflict(team.combine("1001", "1002"), "order_emptied")
+    expect team.combine("1001", "1001").text_at("code") == "same_order"
+    expect team.combine("1001", "1009").status() == 404
+
+    // The other purchase's kit and gift have the same names, and stay.
+    _ = team.split("1001", "camera", 2)
+    _ = team.split("1001", "film", 3)
+    expect team.contents("1001") == "{everything}, 1 strap"
+  })
+}
+
+test "goods don't join an order of another customer, currency or address" {
+  with_order(team => {
+    for at, (before, after, code) in [
+      (`"ann"`, `"Ann"`, "customer_differs"),
+      ("GBP", "EUR", "currency_differs"),
+      ("1 Elm St", "2 Elm St", "address_differs"),
+    ] {
+      team.record(camera_order("200{at}").replace(before, after))
+      expect_conflict(team.combine("200{at}", "1001"), code)
+      expect_conflict(team.move("1001", "strap", 1, "200{at}"), code)
+    }
+
+    _ = team.split("1001", "strap", 1, elsewhere)
+    expect_conflict(team.combine("1001.2", "1001"), "address_differs")
+  })
+}
+
+test "units that come back rejoin their lines, with exactly the money that they had" {
+  with_order(team => {
+    before = team.agent.get("/orders/1001")
+    _ = team.split("1001", "film", 1)
+    expect team.move("1001", "film", 1, "1001.2").status() == 200
+    expect team.move("1001", "camera", 1, "1001.2").status() == 200
+    expect team.contents("1001.2") == "1 camera, 2 battery, 2 film"
+    expect team.combine("1001.2", "1001").json_at("to") == before.body
+  })
+}

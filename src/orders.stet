@@ -89,6 +89,25 @@ pub fn Order.check_open(self) {
   }
 }
 
+pub fn Order.check_combines_with(self, other: Order) {
+  claim succeeds
+    == (@customer == other.customer
+      and @currency == other.currency
+      and @address.agrees_with(other.address))
+
+  if @customer != other.customer {
+    fail error.conflict("the orders have different customers", code: "customer_differs")
+  }
+
+  if @currency != other.currency {
+    fail error.conflict("the orders have different currencies", code: "currency_differs")
+  }
+
+  if not @address.agrees_with(other.address) {
+    fail error.conflict("the orders have different addresses", code: "address_differs")
+  }
+}
+
 pub fn close(edit tx: Tx, viewer: Viewer, order: Order, status: Status) {
   tx.must_change("update {access.orders(viewer)} set status = {status} where id = {order.id}")
 }

@@ -80,6 +80,15 @@ pub fn Team.split(self, number: Str, item: Str, quantity: Int, address: Str = "n
   @agent.post("/orders/{number}/split", body)
 }
 
+pub fn Team.move(self, number: Str, item: Str, quantity: Int, to: Str) -> Reply {
+  body = "\{\"lines\":{@picks(number, item, quantity)},\"to\":\"{to}\"}"
+  @agent.post("/orders/{number}/move", body)
+}
+
+pub fn Team.combine(self, number: Str, into: Str) -> Reply {
+  @agent.post("/orders/{number}/combine", json.object().text("into", into).finish())
+}
+
 pub fn expect_conflict(reply: Reply, code: Str) {
   expect reply.status() == 409 and reply.text_at("code") == code
 }

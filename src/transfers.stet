@@ -11,12 +11,27 @@ import ./plans { Holding }
 // A line that an agent asks to move. With no quantity, that's all of it.
 pub data Pick is Json { line: Int, quantity: Quantity? }
 
+const max_lines = 1000
+
 pub fn transfer(edit tx: Tx, agent: Agent, from: Order, to: Order, picks: [Pick]) {
   from.check_open()
   to.check_open()
+  error.check(from.id != to.id, "those are the same order", code: "same_order")
+
+  // Goods may go to a new address, but they're being combined if the order has any already.
+  there = lines.in_order(edit tx, agent.viewer, to.id)
+  if not there.is_empty() { from.check_combines_with(to) }
+
   held = lines.in_order(edit tx, agent.viewer, from.id)
   leaving = departures(held, picks)
-  for (line, units) in leaving { lines.move(edit tx, agent, line, units, to.id) }
+  added = leaving.count(((line, _)) => lines.unlocked_twin(there, line) is none)
+  if there.size + added > max_lines {
+    fail error.conflict("an order can have at most {max_lines} lines", code: "order_too_large")
+  }
+
+  for (line, units) in leaving {
+    lines.move(edit tx, agent, line, units, to.id, lines.unlocked_twin(there, line))
+  }
 
   if leaving.sum(((_, units)) => units) == held.sum(line => line.portion.quantity) {
     orders.close(edit tx, agent.viewer, from, :emptied)
