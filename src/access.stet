@@ -82,6 +82,16 @@ pub Agent is verbs.Caller<Text> {
   }
 }
 
+// One of the warehouse staff, who locks lines and ships orders.
+pub check Picker { pub viewer: Viewer }
+
+pub Picker is verbs.Caller<Text> {
+  checks = ["warehouse"]
+  fn admit(take by: SignedIn<Text>, _given: (), edit tx: Tx) -> Picker {
+    Picker { viewer: viewer_in(:warehouse, by, edit tx) }
+  }
+}
+
 // ## Tables
 
 pub type Accounts {}

@@ -1,7 +1,7 @@
 // A line is some units of one item, in one order.
 import sql { Row }
 import server/db { Tx }
-import ./access { Agent, Viewer }
+import ./access { Agent, Picker, Viewer }
 import ./items { Item }
 import ./money { Cents }
 import ./portions { Portion, Units }
@@ -35,6 +35,11 @@ pub fn in_order(edit tx: Tx, viewer: Viewer, order_id: Int) -> List<Line> {
 
 pub fn of_purchase(edit tx: Tx, viewer: Viewer, purchase_id: Int) -> List<Line> {
   load(edit tx, viewer, access.lines(viewer).where("purchase_id = {purchase_id}").read_only())
+}
+
+pub fn find(edit tx: Tx, viewer: Viewer, order_id: Int, id: Int) -> Line? {
+  rows = access.lines(viewer).where("order_id = {order_id} and id = {id}")
+  load(edit tx, viewer, rows.read_only()).first()
 }
 
 fn load(edit tx: Tx, viewer: Viewer, rows: sql.Rows<access.Lines>) -> List<Line> {
@@ -93,6 +98,23 @@ pub fn move(edit tx: Tx, agent: Agent, line: Line, units: Units, order_id: Int, 
     set_portion(edit tx, agent.viewer, joined, joined.portion.plus(taken))
   } else {
     tx.insert(rows.under_parent(line.purchase_id), NewLine(order_id, line.item, taken))
+  }
+}
+
+pub fn lock(edit tx: Tx, picker: Picker, line: Line) {
+  tx.must_change("""
+    update {access.lines(picker.viewer)} set picker_id = {picker.viewer.account_id}
+    where id = {line.id}
+    """)
+}
+
+// `twin` has any units of the same item that came while the line was locked. They now join it.
+pub fn unlock(edit tx: Tx, picker: Picker, line: Line, twin: read Line?) {
+  rows = access.lines(picker.viewer)
+  if twin is some(joining) { tx.must_change("delete from {rows} where id = {joining.id}") }
+  tx.must_change("update {rows} set picker_id = null where id = {line.id}")
+  if twin is some(joining) {
+    set_portion(edit tx, picker.viewer, line, line.portion.plus(joining.portion))
   }
 }
 

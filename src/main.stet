@@ -13,6 +13,7 @@ import ./accounts
 import ./database
 import ./moves
 import ./orders
+import ./picking
 import ./purchases
 import ./tracking
 
@@ -22,6 +23,7 @@ fn add_routes(edit router: http.Router<Text>) {
   orders.add_routes(edit router)
   tracking.add_routes(edit router)
   moves.add_routes(edit router)
+  picking.add_routes(edit router)
   router.health("/healthz", () => true)
 }
 

@@ -11,7 +11,7 @@ import server/verbs { Verbs }
 import ./access { Viewer }
 import ./addresses { Address }
 import ./amounts { Amounts, Totals }
-import ./lines
+import ./lines { Line }
 import ./names { Name }
 
 pub fn add_routes(edit router: http.Router<Text>) {
@@ -136,7 +136,7 @@ pub fn Order.summary(self) -> Summary {
   Summary { number, customer, currency, address, status }
 }
 
-data LineView is Json {
+pub data LineView is Json {
   id: Int,
   purchase: Text,
   item: Text,
@@ -154,8 +154,13 @@ pub data OrderView is Json { summary: Flat<Summary>, totals: Totals, lines: List
 pub fn show(viewer: Viewer, edit tx: Tx, number: Str) -> OrderView {
   order = find(edit tx, viewer, number)
   held = lines.in_order(edit tx, viewer, order.id)
+  totals = amounts.totals(held.map(line => line.portion))
+  OrderView { summary: Flat(order.summary()), totals, lines: line_views(edit tx, viewer, held) }
+}
+
+pub fn line_views(edit tx: Tx, viewer: Viewer, held: [Line]) -> List<LineView> {
   purchases = amounts.labels(edit tx, viewer, held.map(line => line.purchase_id))
-  views = held.map(line => {
+  held.map(line => {
     labels = purchases.get(line.purchase_id) else panic("a line has a purchase")
     LineView {
       id: line.id,
@@ -170,7 +175,4 @@ pub fn show(viewer: Viewer, edit tx: Tx, number: Str) -> OrderView {
       amounts: Flat(labels.amounts([line.portion])),
     }
   })
-
-  totals = amounts.totals(held.map(line => line.portion))
-  OrderView { summary: Flat(order.summary()), totals, lines: views }
 }

@@ -89,6 +89,14 @@ pub fn Team.combine(self, number: Str, into: Str) -> Reply {
   @agent.post("/orders/{number}/combine", json.object().text("into", into).finish())
 }
 
+pub fn Team.lock_path(self, number: Str, item: Str) -> Text {
+  "/orders/{number}/lines/{@line(number, item)}/lock"
+}
+
+pub fn Team.lock(self, number: Str, item: Str) -> Reply {
+  @picker.post(@lock_path(number, item), "")
+}
+
 pub fn expect_conflict(reply: Reply, code: Str) {
   expect reply.status() == 409 and reply.text_at("code") == code
 }

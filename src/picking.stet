@@ -1,0 +1,67 @@
+// Warehouse staff lock a line as they begin picking it, and ship an order once all of it is locked.
+import error
+import json { Json }
+import server/db { Tx }
+import server/http { Noted }
+import server/verbs { Verbs }
+import ./access { Picker }
+import ./lines { Line }
+import ./orders { LineView, OrderView }
+
+pub fn add_routes(edit router: http.Router<Text>) {
+  router.change_then("POST /orders/:number/lines/:id/lock", lock, show_locked)
+  router.change("DELETE /orders/:number/lines/:id/lock", unlock)
+  router.change_then("POST /orders/:number/ship", ship, show_shipped)
+}
+
+// A line that has moved to another order gets 404, so it isn't picked for the wrong parcel.
+fn find_line(edit tx: Tx, picker: Picker, number: Str, id: Int) -> Line {
+  order = orders.find(edit tx, picker.viewer, number)
+  order.check_open()
+  error.found(lines.find(edit tx, picker.viewer, order.id, id))
+}
+
+data Locked is Json { order_id: Int, line_id: Int }
+
+fn lock(picker: Picker, edit tx: Tx, number: Str, id: Int) -> Noted<(), Locked> {
+  line = find_line(edit tx, picker, number, id)
+  if not line.is_locked() {
+    lines.lock(edit tx, picker, line)
+  } else if line.picker_id != picker.viewer.account_id {
+    fail error.conflict("someone else is picking line {id}", code: "line_locked")
+  }
+
+  Noted { note: (), reply: Locked { order_id: line.order_id, line_id: id } }
+}
+
+// This has the quantity to pick, which an agent may have changed since the picker last looked.
+fn show_locked(picker: Picker, edit tx: Tx, locked: Locked) -> LineView? {
+  line = try lines.find(edit tx, picker.viewer, locked.order_id, locked.line_id)
+  orders.line_views(edit tx, picker.viewer, [line])[0]
+}
+
+// Any picker may unlock a line, since the one who locked it may have gone home.
+fn unlock(picker: Picker, edit tx: Tx, number: Str, id: Int) {
+  line = find_line(edit tx, picker, number, id)
+  if not line.is_locked() { return }
+  held = lines.in_order(edit tx, picker.viewer, line.order_id)
+  lines.unlock(edit tx, picker, line, lines.unlocked_twin(held, line))
+}
+
+// A line that an agent has only just moved in isn't locked, so it can't be shipped unseen.
+fn ship(picker: Picker, edit tx: Tx, number: Str) -> Noted<(), Text> {
+  order = orders.find(edit tx, picker.viewer, number)
+  order.check_open()
+  for line in lines.in_order(edit tx, picker.viewer, order.id) {
+    if not line.is_locked() {
+      fail error.conflict("line {line.id} hasn't been picked", code: "not_picked")
+    }
+  }
+
+  orders.close(edit tx, picker.viewer, order, :shipped)
+  Noted { note: (), reply: order.number }
+}
+
+fn show_shipped(picker: Picker, edit tx: Tx, number: Text) -> OrderView? {
+  orders.show(picker.viewer, edit tx, number)
+}

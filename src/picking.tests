@@ -1,0 +1,99 @@
+import keys
+import tasks
+import server/scenarios
+import ./samples { camera_order }
+import ./scenes { account, expect_conflict, test_keys, with_order }
+
+with scenarios, Keys, keys.KeyChecks = test_keys()
+
+test "a locked line doesn't move, by itself, with its bundle or as a gift" {
+  with_order(team => {
+    team.record(camera_order("1002"))
+    expect team.lock("1001", "battery").int_at("quantity") == 4
+    expect team.lock("1001", "album").status() == 200
+    expect_conflict(team.split("1001", "battery", 2), "line_locked")
+    expect_conflict(team.move("1001", "camera", 1, "1002"), "line_locked")
+    expect_conflict(team.split("1001", "film", 3), "line_locked")
+    expect_conflict(team.combine("1001", "1002"), "line_locked")
+
+    // The other lines can still leave, and others can still come.
+    expect team.split("1001", "strap", 1).status() == 201
+    expect team.combine("1002", "1001").status() == 200
+  })
+}
+
+test "a line has one picker, and can move again once it's unlocked" {
+  with_order(team => {
+    (kim, path) = (account("warehouse", "kim"), team.lock_path("1001", "strap"))
+    expect team.agent.post(path, "").status() == 403
+    for _ in 0..2 { expect team.picker.post(path, "").status() == 200 }
+    expect_conflict(kim.post(path, ""), "line_locked")
+    expect team.agent.delete(path).status() == 403
+    for _ in 0..2 { expect kim.delete(path).status() == 204 }
+    expect team.split("1001", "strap", 1).status() == 201
+    expect kim.post(path, "").status() == 404
+  })
+}
+
+test "units that come while their item is being picked wait on a line of their own" {
+  with_order(team => {
+    before = team.agent.get("/orders/1001")
+    _ = team.split("1001", "camera", 1)
+    path = team.lock_path("1001", "camera")
+    locked = team.picker.post(path, "")
+    expect team.combine("1001.2", "1001").json_at("to.lines.0") == locked.body
+    expect team.contents("1001").starts_with("1 camera, 1 camera, 4 battery")
+
+    // The bundle that isn't being picked can leave again, but the other can't.
+    expect_conflict(team.split("1001", "battery", 4), "line_locked")
+    expect team.split("1001", "battery", 2).status() == 201
+    expect team.combine("1001.3", "1001").status() == 200
+
+    expect team.picker.delete(path).status() == 204
+    expect team.agent.get("/orders/1001").body == before.body
+  })
+}
+
+test "an order ships once every line is locked, and then never changes" {
+  with_order(team => {
+    _ = team.split("1001", "strap", 1)
+    expect_conflict(team.picker.post("/orders/1001.2/ship", ""), "not_picked")
+    _ = team.lock("1001.2", "strap")
+    expect team.agent.post("/orders/1001.2/ship", "").status() == 403
+    expect team.picker.post("/orders/1001.2/ship", "").text_at("status") == "shipped"
+    expect team.agent.get("/purchases/1001").text_at("items.4.lines.0.status") == "shipped"
+
+    expect_conflict(team.picker.post("/orders/1001.2/ship", ""), "order_shipped")
+    expect_conflict(team.picker.delete(team.lock_path("1001.2", "strap")), "order_shipped")
+    expect_conflict(team.split("1001.2", "strap", 1), "order_shipped")
+    expect_conflict(team.combine("1001", "1001.2"), "order_shipped")
+  })
+}
+
+test "if a line is locked as it's moved, only one of those happens" {
+  with_order(team => {
+    path = team.lock_path("1001", "strap")
+    body = "\{\"lines\":{team.picks("1001", "strap", 1)}}"
+    statuses = simulate(only: [], () => tasks.map_index(2, i => {
+      if i == 0 { return team.picker.post(path, "").status() }
+      team.agent.post("/orders/1001/split", body).status()
+    }))
+
+    expect statuses == [200, 409] or statuses == [404, 201]
+    expect team.contents("1001").contains("strap") == (statuses[0] == 200)
+  })
+}
+
+test "if an order is shipped as another joins it, no unpicked line is shipped" {
+  with_order(team => {
+    _ = team.split("1001", "strap", 1)
+    _ = team.lock("1001.2", "strap")
+    statuses = simulate(only: [], () => tasks.map_index(2, i => {
+      if i == 0 { return team.picker.post("/orders/1001.2/ship", "").status() }
+      team.combine("1001", "1001.2").status()
+    }))
+
+    expect statuses.sorted() == [200, 409]
+    expect (team.contents("1001.2") == "1 strap") == (statuses[0] == 200)
+  })
+}
