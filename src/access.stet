@@ -179,3 +179,18 @@ pub fn lines(viewer: Viewer) -> sql.Writable<Lines, sql.Children> {
   tables.any_owner_references<Lines>()  // A line's picker isn't its customer.
   Lines.under(purchases(viewer).as_parents()).writable()
 }
+
+pub type Movements {}
+
+Movements is tables.OfParent {
+  Parent = Purchases
+  name = "movement"
+  parent_column = "purchase_id"
+  mentions = ["item_key", "from_order", "to_order"]
+  may_cross = ["agent_id"]
+}
+
+pub fn movements(viewer: Viewer) -> sql.Writable<Movements, sql.Children> {
+  tables.any_owner_references<Movements>()  // The agent who moved the goods isn't their customer.
+  Movements.under(purchases(viewer).as_parents()).writable()
+}

@@ -99,5 +99,21 @@ pub Migrations is db.Schema {
           where picker_id is null
         """,
     ),
+    db.step(
+      "create_movement",
+      """
+        create table movement (
+          id bigserial primary key,
+          purchase_id bigint not null,
+          item_key text not null,
+          quantity bigint not null check (quantity > 0),
+          from_order text not null references orders (number),
+          to_order text not null references orders (number),
+          agent_id bigint not null references account,
+          moved_at timestamptz not null default now(),
+          foreign key (purchase_id, item_key) references item);
+        create index movement_by_purchase on movement (purchase_id, id)
+        """,
+    ),
   ]
 }

@@ -3,15 +3,19 @@ import error
 import format { Flat }
 import json { Json }
 import sql { Row }
-import server/db { Tx }
+import server/db { Page, Tx }
 import server/http
+import server/owned
 import server/verbs { Verbs }
 import ./access { Viewer }
 import ./amounts { Amounts, Labels }
 import ./lines { Line }
 import ./orders { Order, Status, Summary }
 
-pub fn add_routes(edit router: http.Router<Text>) { router.query("GET /purchases/:number", show) }
+pub fn add_routes(edit router: http.Router<Text>) {
+  router.query("GET /purchases/:number", show)
+  router.query("GET /purchases/:number/moves", list_moves)
+}
 
 data Purchase is Row { id: Int, number: Text, customer: Text, currency: Text, recorded_at: Moment }
 
@@ -93,4 +97,32 @@ fn item_view(same: [Line], labels: Labels, holders: Map<Int, Order>) -> ItemView
       }
     }),
   }
+}
+
+data Movement is Row {
+  id: Int,
+  item_key: Text,
+  quantity: Int,
+  from_order: Text,
+  to_order: Text,
+  agent_id: Int,
+  moved_at: Moment,
+}
+
+Movement is Json {
+  item_key as "item"
+  from_order as "from"
+  to_order as "to"
+}
+
+// Oldest first.
+fn list_moves(
+  viewer: Viewer,
+  edit tx: Tx,
+  number: Str,
+  paging: owned.Wanted<100>,
+) -> Page<Movement> {
+  purchase = find(edit tx, viewer, number)
+  rows = access.movements(viewer).where("purchase_id = {purchase.id}")
+  tx.page<Movement>(rows, "id", paging.page())
 }

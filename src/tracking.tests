@@ -36,3 +36,23 @@ test "the shop is sent the purchase that it recorded, and again if it retries" {
     }
   })
 }
+
+test "a purchase lists each move of its own goods, and who made it" {
+  with_order(team => {
+    team.record(camera_order("1002"))
+    _ = team.split("1001", "film", 2)
+    _ = team.combine("1001.2", "1002")
+
+    moves = account("shopper", "ann").get("/purchases/1001/moves")
+    listed = List.filled_by(moves.int_at("items.size"), at => {
+      fields = ["item", "from", "to"].map(field => moves.text_at("items.{at}.{field}"))
+      "{moves.int_at("items.{at}.quantity")} {fields.join(" ")}"
+    })
+
+    expect listed
+      == ["2 film 1001 1001.2", "1 album 1001 1001.2", "2 film 1001.2 1002", "1 album 1001.2 1002"]
+    expect moves.int_at("items.0.agent_id") == 3
+    expect team.agent.get("/purchases/1002/moves").int_at("items.size") == 0
+    expect account("shopper", "bo").get("/purchases/1001/moves").status() == 404
+  })
+}

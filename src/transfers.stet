@@ -31,6 +31,11 @@ pub fn transfer(edit tx: Tx, agent: Agent, from: Order, to: Order, picks: [Pick]
 
   for (line, units) in leaving {
     lines.move(edit tx, agent, line, units, to.id, lines.unlocked_twin(there, line))
+    tx.execute("""
+      insert into {access.movements(agent.viewer).under_parent(line.purchase_id)}
+        (item_key, quantity, from_order, to_order, agent_id)
+      values ({line.item.key}, {units}, {from.number}, {to.number}, {agent.viewer.account_id})
+      """)
   }
 
   if leaving.sum(((_, units)) => units) == held.sum(line => line.portion.quantity) {
