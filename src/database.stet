@@ -1,5 +1,6 @@
 // The tables.
 import server/db
+import server/db_rules
 import server/idempotency_sql
 
 pub type Migrations {}
@@ -115,5 +116,63 @@ pub Migrations is db.Schema {
         create index movement_by_purchase on movement (purchase_id, id)
         """,
     ),
+
+    // The database checks these rules at each commit. Only a bug can break one, so that's a 500.
+    db_rules.always(
+      "item_adds_up",
+      "item",
+      """
+        quantity = (select sum(line.quantity) from line
+          where line.purchase_id = item.purchase_id and line.item_key = item.key)
+        and tax = (select sum(line.tax) from line
+          where line.purchase_id = item.purchase_id and line.item_key = item.key)
+        """,
+    ),
+    db_rules.always(
+      "discount_adds_up",
+      "discount",
+      """
+        amount = (select sum(line.discounts[discount.position + 1]) from line
+          where line.purchase_id = discount.purchase_id)
+        """,
+    ),
+    db_rules.always(
+      "payment_adds_up",
+      "payment",
+      """
+        amount = (select sum(line.payments[payment.position + 1]) from line
+          where line.purchase_id = payment.purchase_id)
+        """,
+    ),
+    db_rules.always(
+      "line_is_its_buyers",
+      "line",
+      """
+        (select orders.customer from orders where orders.id = line.order_id)
+          = (select purchase.customer from purchase where purchase.id = line.purchase_id)
+        and (select orders.currency from orders where orders.id = line.order_id)
+          = (select purchase.currency from purchase where purchase.id = line.purchase_id)
+        """,
+    ),
+    db_rules.on_update(
+      "locked_line_is_fixed",
+      "line",
+      """
+        old.picker_id is null
+        or (new.order_id, new.item_key, new.quantity, new.tax, new.discounts, new.payments)
+          = (old.order_id, old.item_key, old.quantity, old.tax, old.discounts, old.payments)
+        """,
+    ),
+    db_rules.on_delete("locked_line_stays", "line", "old.picker_id is null"),
+    db_rules.always(
+      "status_fits_lines",
+      "orders",
+      """
+        (status = 'emptied') = (not exists (select 1 from line where line.order_id = orders.id))
+        and (status <> 'shipped' or not exists (
+          select 1 from line where line.order_id = orders.id and line.picker_id is null))
+        """,
+    ),
+    db_rules.on_update("closed_order_is_fixed", "orders", "old.status = 'open'"),
   ]
 }

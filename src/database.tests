@@ -1,0 +1,63 @@
+// No route should be able to break the database's rules, so these tests write to it directly.
+import error
+import keys
+import sql
+import server/scenarios
+import server/test_db
+import ./samples { camera_order }
+import ./scenes { test_keys, with_order }
+
+with scenarios, Keys, keys.KeyChecks = test_keys()
+
+fn expect_refused(rule: Str, statement: Sql) {
+  with db.Pool = db.new_pool(), db.Db = test_db.of_scene() {
+    db.transaction(tx => tx.execute(db.unchecked(statement))) catch error.Error(e) {
+      expect e.operator_message().contains(rule)
+      return
+    }
+  }
+
+  panic("the write was saved")
+}
+
+test "the database refuses to gain or lose a unit or a cent" {
+  with_order(_ => {
+    expect_refused("item_adds_up", "update line set quantity = 2 where item_key = 'film'")
+    expect_refused("item_adds_up", "update line set tax = tax + 1 where item_key = 'film'")
+    expect_refused("item_adds_up", "delete from line where item_key = 'album'")
+    expect_refused("discount_adds_up", "update line set discounts[2] = 57 where item_key = 'film'")
+    expect_refused("payment_adds_up", "update line set payments[1] = 292 where item_key = 'film'")
+  })
+}
+
+test "the database refuses to put goods in another customer's or currency's order" {
+  with_order(team => {
+    team.record(camera_order("1002", "bo"))
+    team.record(camera_order("1003").replace("GBP", "EUR"))
+    expect_refused("line_is_its_buyers", "update line set order_id = 2 where id = 5")
+    expect_refused("line_is_its_buyers", "update line set order_id = 3 where id = 5")
+  })
+}
+
+test "the database refuses to move a locked line, or to reopen a shipped order" {
+  with_order(team => {
+    _ = team.split("1001", "strap", 1)
+    _ = team.lock("1001", "camera")
+    expect_refused("locked_line_is_fixed", "update line set order_id = 2 where item_key = 'camera'")
+    expect_refused(
+      "locked_line_stays",
+      """
+        with gone as (delete from line where item_key = 'camera' returning *)
+        insert into line (order_id, purchase_id, item_key, quantity, tax, discounts, payments)
+        select 2, purchase_id, item_key, quantity, tax, discounts, payments from gone
+        """,
+    )
+    expect_refused("status_fits_lines", "update orders set status = 'shipped' where id = 1")
+    expect_refused("status_fits_lines", "update orders set status = 'emptied' where id = 1")
+
+    _ = team.lock("1001.2", "strap")
+    expect team.picker.post("/orders/1001.2/ship", "").status() == 200
+    expect_refused("status_fits_lines", "update line set order_id = 2 where item_key = 'film'")
+    expect_refused("closed_order_is_fixed", "update orders set status = 'open' where id = 2")
+  })
+}
