@@ -42,6 +42,14 @@ pub fn find(edit tx: Tx, viewer: Viewer, order_id: Int, id: Int) -> Line? {
   load(edit tx, viewer, rows.read_only()).first()
 }
 
+pub fn most_in_a_purchase(edit tx: Tx, viewer: Viewer, purchase_ids: [Int]) -> Int {
+  counts = tx.all<Int>("""
+    select count(*) from {access.lines(viewer)}
+    where purchase_id = any({purchase_ids}) group by purchase_id
+    """)
+  counts.max() else 0
+}
+
 fn load(edit tx: Tx, viewer: Viewer, rows: sql.Rows<access.Lines>) -> List<Line> {
   found = tx.all<Stored>("""
     select item.*, line.id, line.order_id, line.quantity as units, line.tax as line_tax,

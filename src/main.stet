@@ -37,7 +37,8 @@ pub fn main() {
     fail config.invalid("ADMIN_TOKEN", "it's under 16 bytes, so it could be guessed")
   }
 
-  http_config = http.Config { max_body: 1 << 20, staff_role: Int(Role.admin) }
+  // The largest order's reply is tens of megabytes, which takes a while to write.
+  http_config = http.Config { max_body: 1 << 20, cpu: 2s, staff_role: Int(Role.admin) }
 
   // Check the settings first, since a migration can't be undone.
   http_config.validate(host)

@@ -11,7 +11,9 @@ import ./plans { Holding }
 // A line that an agent asks to move. With no quantity, that's all of it.
 pub data Pick is Json { line: Int, quantity: Quantity? }
 
-const max_lines = 1000
+// These keep an order and a purchase small enough to show in one reply.
+const max_order_lines = 1000
+const max_purchase_lines = 2000
 
 pub fn transfer(edit tx: Tx, agent: Agent, from: Order, to: Order, picks: [Pick]) {
   from.check_open()
@@ -25,8 +27,11 @@ pub fn transfer(edit tx: Tx, agent: Agent, from: Order, to: Order, picks: [Pick]
   held = lines.in_order(edit tx, agent.viewer, from.id)
   leaving = departures(held, picks)
   added = leaving.count(((line, _)) => lines.unlocked_twin(there, line) is none)
-  if there.size + added > max_lines {
-    fail error.conflict("an order can have at most {max_lines} lines", code: "order_too_large")
+  if there.size + added > max_order_lines {
+    fail error.conflict(
+      "an order can have at most {max_order_lines} lines",
+      code: "order_too_large",
+    )
   }
 
   for (line, units) in leaving {
@@ -36,6 +41,14 @@ pub fn transfer(edit tx: Tx, agent: Agent, from: Order, to: Order, picks: [Pick]
         (item_key, quantity, from_order, to_order, agent_id)
       values ({line.item.key}, {units}, {from.number}, {to.number}, {agent.viewer.account_id})
       """)
+  }
+
+  purchase_ids = leaving.map(((line, _)) => line.purchase_id)
+  if lines.most_in_a_purchase(edit tx, agent.viewer, purchase_ids) > max_purchase_lines {
+    fail error.conflict(
+      "a purchase can be divided into at most {max_purchase_lines} lines",
+      code: "purchase_too_divided",
+    )
   }
 
   if leaving.sum(((_, units)) => units) == held.sum(line => line.portion.quantity) {

@@ -1,0 +1,80 @@
+#!/usr/bin/env python3
+"""Sends the largest purchases, and the largest order, through each route."""
+import time
+
+from support.service import running
+
+ADDRESS = {"recipient": "Ann Lee", "line1": "1 Elm St", "city": "Leeds", "country": "GB"}
+WIDE = "\U0001f381"  # It takes four bytes.
+
+
+def largest_purchase(number):
+    """200 items of a million units, with 50 discounts and 50 payments, for 10^12 cents in all."""
+    keys = [f"item-{at}".ljust(16, "-") for at in range(200)]
+    goods, gifts = keys[:150], keys[150:]
+    items = [
+        {"key": key, "sku": WIDE * 100, "quantity": 10**6, "unit_price": 6000, "tax": 600_000_001}
+        for key in goods
+    ] + [
+        {"key": key, "sku": WIDE * 100, "quantity": 10**6, "unit_price": 0, "tax": 199_999_997,
+         "gift_for": goods}
+        for key in gifts
+    ]
+    assert sum(item["quantity"] * item["unit_price"] + item["tax"] for item in items) == 10**12
+    return {
+        "number": number, "customer": "ann", "currency": "GBP", "address": ADDRESS, "items": items,
+        "bundles": [{"name": "all", "quantity": 10**6, "items": goods}],
+        "discounts": [{"code": f"d{at}".ljust(100, WIDE), "amount": 10**9 + 7, "items": keys}
+                      for at in range(50)],
+        "payments": [{"reference": f"p{at}".ljust(100, WIDE), "amount": 19 * 10**9 - 7, "items": keys}
+                     for at in range(50)],
+    }
+
+
+def timed(client, method, path, body=None):
+    started = time.monotonic()
+    reply = client.ok(method, path, body)
+    print(f"{time.monotonic() - started:5.2f} s  {method} {path}", flush=True)
+    return reply
+
+
+with running() as admin:
+    shop, agent, picker = (admin.account(role) for role in ["shop", "agent", "warehouse"])
+    recorded = [timed(shop, "POST", "/purchases", largest_purchase(f"n{at}")) for at in range(6)]
+    for at in range(1, 5):
+        whole = timed(agent, "POST", f"/orders/n{at}/combine", {"into": "n0"})["to"]
+    assert len(whole["lines"]) == 1000 and whole["totals"]["paid"] == 5 * 950 * 10**9 - 1750
+
+    status, reply = agent.call("POST", "/orders/n5/combine", {"into": "n0"})
+    assert (status, reply["code"]) == (409, "order_too_large")
+
+    # One line of each purchase takes a third of every other line along.
+    picks = [{"line": line["id"], "quantity": 333_333} for line in whole["lines"][::200]]
+    part = timed(agent, "POST", "/orders/n0/split", {"lines": picks})["to"]
+    assert [line["quantity"] for line in part["lines"]] == [333_333] * 1000
+    timed(agent, "POST", "/orders/n0/move", {"lines": picks, "to": "n0.2"})
+    for before in recorded[:5]:
+        after = timed(agent, "GET", f"/purchases/{before['number']}")
+        assert all(after[part] == before[part] for part in ["totals", "discounts", "payments"])
+
+    assert timed(agent, "POST", "/orders/n0.2/combine", {"into": "n0"})["to"] == whole
+    assert timed(picker, "GET", "/orders/n0") == whole
+    timed(agent, "GET", "/purchases/n0/moves")
+
+    locks = [f"/orders/n0/lines/{line['id']}/lock" for line in whole["lines"]]
+    timed(picker, "POST", locks[0])
+    timed(picker, "DELETE", locks[0])
+    started = time.monotonic()
+    for lock in locks:
+        picker.ok("POST", lock)
+    print(f"{time.monotonic() - started:5.2f} s  locking every line")
+    assert timed(picker, "POST", "/orders/n0/ship")["status"] == "shipped"
+
+    first = {"lines": [{"line": recorded[5]["items"][0]["lines"][0]["line"], "quantity": 90_001}]}
+    for _ in range(9):
+        agent.ok("POST", "/orders/n5/split", first)
+    status, reply = agent.call("POST", "/orders/n5/split", first)
+    assert (status, reply["code"]) == (409, "purchase_too_divided")
+    divided = timed(agent, "GET", "/purchases/n5")
+    assert sum(len(item["lines"]) for item in divided["items"]) == 2000
+    assert divided["payments"] == recorded[5]["payments"]
