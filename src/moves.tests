@@ -1,4 +1,5 @@
 import keys
+import tasks
 import server/scenarios
 import ./samples { camera_order, elsewhere }
 import ./scenes { account, admin, expect_conflict, test_keys, with_order }
@@ -136,5 +137,43 @@ test "units that come back rejoin their lines, with exactly the money that they 
     expect team.move("1001", "camera", 1, "1001.2").status() == 200
     expect team.contents("1001.2") == "1 camera, 2 battery, 2 film"
     expect team.combine("1001.2", "1001").json_at("to") == before.body
+  })
+}
+
+test "a move is saved whole or not at all, whatever fails" {
+  set_time_limit(5m)
+  with_order(team => {
+    _ = team.split("1001", "strap", 1)
+    agent = team.agent.with_header("idempotency-key", "k")
+    body = "\{\"lines\":{team.picks("1001", "camera", 1)},\"to\":\"1001.2\"}"
+    _ = simulate(() => agent.post("/orders/1001/move", body))
+    moved = "1 camera, 2 battery, 1 strap"
+    expect ["1 strap", moved].has(team.contents("1001.2"))
+    expect agent.post("/orders/1001/move", body).status() == 200
+    expect team.contents("1001.2") == moved
+    expect team.contents("1001") == "1 camera, 2 battery, 3 film, 1 album"
+  })
+}
+
+test "if two orders are combined into each other at once, one ends up with everything" {
+  with_order(team => {
+    team.record(camera_order("1002"))
+    numbers = ["1001", "1002"]
+    statuses = simulate(only: [], () => {
+      tasks.map_index(2, i => team.combine(numbers[i], numbers[1 - i]).status())
+    })
+
+    expect statuses.sorted() == [200, 409]
+    expect numbers.map(number => team.contents(number)).sorted()
+      == ["", "{everything}, {everything}"]
+  })
+}
+
+test "agents who split one line at once each get units of their own, while they last" {
+  with_order(team => {
+    body = "\{\"lines\":{team.picks("1001", "film", 1)}}"
+    statuses = tasks.map_index(4, _ => team.agent.post("/orders/1001/split", body).status())
+    expect statuses.sorted() == [201, 201, 201, 409]
+    expect [2, 3, 4].map(n => team.contents("1001.{n}")) == ["1 film", "1 film", "1 film, 1 album"]
   })
 }

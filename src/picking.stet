@@ -17,8 +17,9 @@ pub fn add_routes(edit router: http.Router<Text>) {
 // A line that has moved to another order gets 404, so it isn't picked for the wrong parcel.
 fn find_line(edit tx: Tx, picker: Picker, number: Str, id: Int) -> Line {
   order = orders.find(edit tx, picker.viewer, number)
+  line = error.found(lines.find(edit tx, picker.viewer, order.id, id))
   order.check_open()
-  error.found(lines.find(edit tx, picker.viewer, order.id, id))
+  line
 }
 
 data Locked is Json { order_id: Int, line_id: Int }

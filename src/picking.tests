@@ -32,6 +32,11 @@ test "a line has one picker, and can move again once it's unlocked" {
     for _ in 0..2 { expect kim.delete(path).status() == 204 }
     expect team.split("1001", "strap", 1).status() == 201
     expect kim.post(path, "").status() == 404
+
+    // A line that has moved gets the same answer if its order was emptied.
+    last_path = team.lock_path("1001.2", "strap")
+    expect team.combine("1001.2", "1001").status() == 200
+    expect kim.post(last_path, "").status() == 404
   })
 }
 

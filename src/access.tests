@@ -1,0 +1,76 @@
+import keys
+import server/access_test { Customer }
+import server/scenarios
+import server/test_db
+import ./samples { camera_order, elsewhere }
+import ./scenes { Team, account, admin, test_keys, with_order, with_server }
+
+with scenarios, Keys, keys.KeyChecks = test_keys()
+
+// Sends each route a request that works.
+fn set_up_shopper(name: Str) -> Customer {
+  team = Team {
+    shop: account("shop", "shop of {name}"),
+    agent: account("agent", "agent of {name}"),
+    picker: account("warehouse", "picker of {name}"),
+  }
+
+  number = "order-of-{name}"
+  team.record(camera_order(number, name))
+  _ = team.split(number, "strap", 1, elsewhere)
+  _ = team.lock("{number}.2", "strap")
+  _ = team.picker.post("/orders/{number}.2/ship", "")
+  _ = team.split(number, "film", 1)
+  _ = team.move(number, "film", 1, "{number}.3")
+  _ = team.combine("{number}.3", number)
+  _ = team.lock(number, "camera")
+  _ = team.picker.delete(team.lock_path(number, "camera"))
+
+  shopper = account("shopper", name)
+  for path in ["/orders", "/purchases/{number}/moves"] {
+    _ = shopper.get("{path}?after={shopper.get("{path}?limit=1").text_at("next")}")
+  }
+
+  Customer {
+    people: [shopper],
+    staff: [team.agent, team.picker, team.shop],
+    staff_only: ["POST /purchases", "POST DELETE /orders/*"],
+    never_changes: [([shopper], "select * from line"), ([shopper], "select * from orders")],
+  }
+}
+
+// This finds each route by itself, including any that are added later.
+test "each route keeps shoppers apart" {
+  set_time_limit(5m)
+
+  // Trying the admin's routes would replace everyone's tokens, so accounts.tests covers those.
+  access_test.run(with_server, set_up_shopper, [:untested("/accounts/*")], read_rows: test_db.rows)
+}
+
+// The test above can't try a write that only works once.
+test "each write is for one role, and refuses every other" {
+  with_order(team => {
+    callers = [
+      ("shop", copy team.shop),
+      ("agent", copy team.agent),
+      ("warehouse", copy team.picker),
+      ("admin", admin()),
+      ("shopper", account("shopper", "ann")),
+    ]
+    for (role, caller) in callers {
+      for (allowed, path) in [
+        ("admin", "/accounts"),
+        ("shop", "/purchases"),
+        ("agent", "/orders/9/split"),
+        ("agent", "/orders/9/move"),
+        ("agent", "/orders/9/combine"),
+        ("warehouse", "/orders/9/lines/1/lock"),
+        ("warehouse", "/orders/9/ship"),
+      ] {
+        expect (caller.post(path, "\{}").status() == 403) == (role != allowed)
+      }
+
+      expect (caller.delete("/orders/9/lines/1/lock").status() == 403) == (role != "warehouse")
+    }
+  })
+}

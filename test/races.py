@@ -1,0 +1,81 @@
+#!/usr/bin/env python3
+"""Agents and pickers work on the same orders at once, through two copies of the server."""
+import collections
+import concurrent.futures
+import random
+
+from support.service import Client, running
+
+ADDRESS = {"recipient": "Ann Lee", "line1": "1 Elm St", "city": "Leeds", "country": "GB"}
+NUMBERS = ["1001", "1002", "1003"]
+
+
+def purchase(number):
+    return {
+        "number": number, "customer": "ann", "currency": "GBP", "address": ADDRESS,
+        "items": [
+            {"key": "camera", "sku": "CAM", "quantity": 20, "unit_price": 1000, "tax": 1601},
+            {"key": "battery", "sku": "BAT", "quantity": 40, "unit_price": 50, "tax": 163},
+            {"key": "film", "sku": "FLM", "quantity": 30, "unit_price": 100, "tax": 241},
+            {"key": "album", "sku": "ALB", "quantity": 7, "unit_price": 0, "gift_for": ["film"]},
+        ],
+        "bundles": [{"name": "kit", "quantity": 20, "items": ["camera", "battery"]}],
+        "discounts": [{"code": "WELCOME", "amount": 1003}],
+        "payments": [{"reference": "gift-card", "amount": 5000},
+                     {"reference": "visa", "amount": 21002}],
+    }
+
+
+def work(agent, picker, seed):
+    """Returns how many requests of each kind worked, and the lines that were locked."""
+    choose, done, locked = random.Random(seed), collections.Counter(), []
+    for _ in range(60):
+        numbers = [order["number"] for order in agent.ok("GET", "/orders?status=open")["items"]]
+        number, other = choose.choice(numbers), choose.choice(numbers)
+        lines = agent.ok("GET", f"/orders/{number}")["lines"]
+        if not lines:
+            continue
+        line = choose.choice(lines)
+        picks = [{"line": line["id"], "quantity": choose.randint(1, line["quantity"])}]
+        kind = choose.choices(["split", "move", "combine", "lock"], [6, 6, 3, 1])[0]
+        if number == other and kind != "lock":
+            kind = "split"
+        if kind == "lock":
+            status, reply = picker.call("POST", f"/orders/{number}/lines/{line['id']}/lock")
+            locked += [(number, reply)] if status == 200 else []
+        else:
+            bodies = {"split": {"lines": picks}, "move": {"lines": picks, "to": other},
+                      "combine": {"into": other}}
+            status, reply = agent.call("POST", f"/orders/{number}/{kind}", bodies[kind])
+        assert status in ([200, 404] if kind == "lock" else [200, 201, 409]), (kind, status, reply)
+        assert status != 409 or "code" in reply, reply
+        done[kind] += status < 300
+    return done, locked
+
+
+with running() as admin, running(1) as second:
+    shop, agent, picker = (admin.account(role) for role in ["shop", "agent", "warehouse"])
+    recorded = [shop.ok("POST", "/purchases", purchase(number)) for number in NUMBERS]
+    ports = [admin.port, second.port] * 3
+    with concurrent.futures.ThreadPoolExecutor(len(ports)) as pool:
+        results = list(pool.map(
+            lambda at: work(Client(ports[at], agent.token), Client(ports[at], picker.token), at),
+            range(len(ports))))
+    done = sum((counts for counts, _ in results), collections.Counter())
+    print(dict(done))
+    assert done["split"] and done["move"]
+
+    for number, line in (each for _, locked in results for each in locked):
+        assert line in agent.ok("GET", f"/orders/{number}")["lines"], "a locked line changed"
+
+    for before in recorded:
+        after = agent.ok("GET", f"/purchases/{before['number']}")
+        units = collections.Counter()
+        for was, now in zip(before["items"], after["items"]):
+            assert all(now[part] == was[part] for part in ["totals", "discounts", "payments"])
+            assert sum(line["quantity"] for line in now["lines"]) == was["quantity"]
+            for line in now["lines"]:
+                units[line["order"], now["key"]] += line["quantity"]
+        for number in (order["number"] for order in after["orders"]):
+            assert units[number, "battery"] == 2 * units[number, "camera"]
+            assert units[number, "film"] or not units[number, "album"]
