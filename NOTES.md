@@ -33,3 +33,19 @@ SPEC.md doesn't settle these. Each has the answer that the service gives today.
   that only partly overlap, the first can leave too little for the second, and the purchase is
   refused. The shop can then send its own amount for each item, under the same code or reference.
 - A gift has a price of 0, isn't in a bundle, and can't earn another gift. It may be taxed.
+- A quantity that an agent names moves exactly, or the request is refused. So half a bundle isn't
+  rounded up, and a gift can only be named in the quantity that would go anyway.
+- A locked line also holds back the rest of its bundle, and a locked gift refuses a move that would
+  take it along.
+- An order that's being picked can still gain and lose other lines. So if only one of two orders is
+  being picked, combine the other into it.
+- Units that move join the order's unlocked line of the same item, which keeps its id. If that item
+  is locked there, they get a line of their own, which joins it if it's unlocked again.
+- A lock covers a whole line. Locking it again does nothing for its picker, and is refused for any
+  other. Any of the warehouse staff may unlock it, until the order ships.
+- An order that loses its last line is emptied, and never takes lines again.
+- Addresses agree if every part does, including the recipient, apart from case and repeated or outer
+  spaces. The order that receives the goods keeps its spelling. Customers are compared exactly.
+- When a line is divided, half a cent of tax or discount stays behind.
+- A purchase's number has only letters, digits, hyphens and underscores, and is recorded once.
+- A repeated request's reply shows the orders as they are then.
