@@ -132,6 +132,8 @@ fn gifts_going(holdings: [Holding], goods: [Int], gift: Holding) -> Int {
   var going = 0, staying = 0
   for i, held in holdings {
     invariant going <= 0 or any j in 0..i { earns(holdings[j], gift) and goods[j] > 0 }
+
+    // Likewise, units are only counted as staying if some qualifying item does stay.
     invariant staying <= 0
       or any j in 0..i { earns(holdings[j], gift) and goods[j] < holdings[j].units }
 

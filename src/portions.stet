@@ -89,7 +89,6 @@ proof fn share_is_within_price(whole: Int, share: Int, units: Int, quantity: Int
   claim share <= units * price and whole - share <= (quantity - units) * price
 
   prove whole * units <= quantity * price * units
-  prove whole * (quantity - units) <= quantity * price * (quantity - units)
 }
 
 // Returns two portions of the same item as one.
