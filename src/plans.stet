@@ -13,30 +13,27 @@ pub type Refusal = line_locked | splits_bundle | gift_stays_with_items
 // Returns how many units of each holding go. That's exactly what was asked for, along with the rest
 // of its bundles and the gifts that it earned.
 pub fn plan(holdings: [Holding]) -> List<Int> {
-  claim if succeeds { result.size == holdings.size }
+  claim if succeeds { spares_locked_units(holdings, result) }
+  claim if succeeds { takes_what_was_asked(holdings, result) }
+  claim if succeeds { takes_whole_bundles(holdings, result) }
+  claim if succeeds { takes_earned_gifts(holdings, result) }
 
-  // Units that are being picked never go.
-  claim if succeeds {
-    every i, held in holdings { 0 <= result[i] <= held.units - held.locked }
+  // A move is only refused if there's no way to keep the rules.
+  claim every allowed: List<Int> {
+    if keeps_rules(holdings, allowed) { succeeds }
   }
 
-  // What's asked for goes, no more and no less, and no unrelated item goes with it.
-  claim if succeeds {
-    every i, held in holdings {
-      if held.asked > 0 or is_loose(held) { result[i] == held.asked }
-    }
+  // A refusal gives a true reason.
+  claim if fails :line_locked and has_whole_bundles(holdings) {
+    any held in holdings { held.locked > 0 }
   }
 
-  // The same whole number of bundles goes of each item in a bundle.
-  claim if succeeds {
-    every i, one in holdings {
-      every j, other in holdings {
-        if are_bundled(one, other) {
-          result[i] % one.item.per_bundle == 0
-            and result[i] / one.item.per_bundle == result[j] / other.item.per_bundle
-        }
-      }
-    }
+  claim if fails :splits_bundle {
+    any held in holdings { held.asked > 0 and held.item.bundle is not none }
+  }
+
+  claim if fails :gift_stays_with_items {
+    any held in holdings { held.asked > 0 and is_gift(held) }
   }
 
   // A gift never goes without a qualifying item, and is never left behind without one.
@@ -62,9 +59,28 @@ pub fn plan(holdings: [Holding]) -> List<Int> {
   }
 
   goods = holdings.map(held => goods_going(holdings, held))
+  prove if has_whole_bundles(holdings) {
+    every j, each in holdings { 0 <= goods[j] <= each.units }
+  }
+
   going = List.filled_by(holdings.size, i => {
     if holdings[i].item.is_gift() { gifts_going(holdings, goods, holdings[i]) } else { goods[i] }
   })
+
+  // This is the only plan that could keep the rules, so it's fair to refuse if it doesn't.
+  prove every allowed: List<Int> {
+    if keeps_rules(holdings, allowed) { going == allowed }
+  } by {
+    prove every i, held in holdings {
+      if not is_gift(held) { goods[i] == allowed[i] }
+    }
+
+    prove every i, gift in holdings {
+      if is_gift(gift) { going[i] == allowed[i] }
+    } by {
+      prove qualifying_going(holdings, goods, gift) == qualifying_going(holdings, allowed, gift)
+    }
+  }
 
   for i, held in holdings {
     if held.asked > 0 and going[i] != held.asked {
@@ -77,6 +93,131 @@ pub fn plan(holdings: [Holding]) -> List<Int> {
   }
 
   going
+}
+
+// ## The rules of a move
+
+// `going` has the number of units that go of each holding.
+spec fn keeps_rules(holdings: [Holding], going: [Int]) -> Bool {
+  spares_locked_units(holdings, going)
+    and takes_what_was_asked(holdings, going)
+    and takes_whole_bundles(holdings, going)
+    and takes_earned_gifts(holdings, going)
+}
+
+spec fn spares_locked_units(holdings: [Holding], going: [Int]) -> Bool {
+  going.size == holdings.size
+    and every i, held in holdings { 0 <= going[i] <= held.units - held.locked }
+}
+
+// What's asked for goes, no more and no less. Apart from gifts, anything else stays, unless it's in
+// a bundle with something that was asked for.
+spec fn takes_what_was_asked(holdings: [Holding], going: [Int]) -> Bool {
+  going.size == holdings.size and every i, held in holdings {
+    if held.asked > 0 or not (is_gift(held) or is_bundle_asked(holdings, held)) {
+      going[i] == held.asked
+    }
+  }
+}
+
+spec fn is_bundle_asked(holdings: [Holding], held: Holding) -> Bool {
+  any other in holdings { are_bundled(held, other) and other.asked > 0 }
+}
+
+// The same whole number of bundles goes of each item in a bundle.
+spec fn takes_whole_bundles(holdings: [Holding], going: [Int]) -> Bool {
+  going.size == holdings.size and every i, one in holdings {
+    every j, other in holdings {
+      if are_bundled(one, other) {
+        going[i] % one.item.per_bundle == 0
+          and going[i] / one.item.per_bundle == going[j] / other.item.per_bundle
+      }
+    }
+  }
+}
+
+// Gifts go in proportion to their qualifying units, to the nearest whole gift, and stay on a tie.
+spec fn takes_earned_gifts(holdings: [Holding], going: [Int]) -> Bool {
+  going.size == holdings.size and every i, gift in holdings {
+    if is_gift(gift) {
+      is_nearest(
+        going[i],
+        gift.units,
+        qualifying_going(holdings, going, gift),
+        qualifying(holdings, gift),
+      )
+    }
+  }
+}
+
+spec fn is_nearest(share: Int, amount: Int, part: Int, whole: Int) -> Bool {
+  -whole <= 2 * (share * whole - amount * part) < whole
+}
+
+spec fn qualifying(holdings: [Holding], gift: Holding) -> Int {
+  holdings.sum(held => if earns(held, gift) { held.units } else { 0 })
+}
+
+spec fn qualifying_going(holdings: [Holding], going: [Int], gift: Holding) -> Int {
+  range_list(0, holdings.size)
+    .sum(i => if earns(holdings[i], gift) { going.get(i) else 0 } else { 0 })
+}
+
+// The rules leave no choice about what goes.
+pub proof fn only_one_plan(holdings: [Holding], one: [Int], other: [Int]) {
+  require keeps_rules(holdings, one), keeps_rules(holdings, other)
+  claim one == other
+
+  prove every i, held in holdings {
+    if not is_gift(held) { one[i] == other[i] }
+  }
+
+  prove every i, gift in holdings {
+    if is_gift(gift) { one[i] == other[i] }
+  } by {
+    prove qualifying_going(holdings, one, gift) == qualifying_going(holdings, other, gift)
+  }
+}
+
+// An order whose bundles are whole, and whose gifts have a qualifying item, can always go as a
+// whole if none of it is being picked.
+pub proof fn whole_order_can_go(holdings: [Holding], going: [Int]) {
+  require has_whole_bundles(holdings), has_earned_gifts(holdings)
+  require going.size == holdings.size
+  require every i, held in holdings { held.locked == 0 and going[i] == held.asked == held.units }
+  claim keeps_rules(holdings, going)
+
+  prove every gift in holdings {
+    qualifying_going(holdings, going, gift) == qualifying(holdings, gift)
+  }
+}
+
+// Nor is a move from such an order refused by a panic. Nothing calls this: it's here to be proved.
+pub fn plan_never_panics(holdings: [Holding]) {
+  proved require has_whole_bundles(holdings) and has_earned_gifts(holdings)
+  require holdings.size <= 1_000_000
+  claim never panics
+
+  _ = plan(holdings)
+}
+
+spec fn has_whole_bundles(holdings: [Holding]) -> Bool {
+  every one in holdings {
+    every other in holdings {
+      if are_bundled(one, other) {
+        one.units % one.item.per_bundle == 0
+          and one.units / one.item.per_bundle == other.units / other.item.per_bundle
+      }
+    }
+  }
+}
+
+spec fn has_earned_gifts(holdings: [Holding]) -> Bool {
+  every gift in holdings {
+    if is_gift(gift) {
+      any held in holdings { earns(held, gift) }
+    }
+  }
 }
 
 spec fn is_gift(held: Holding) -> Bool { held.item.gift_for.size > 0 }
@@ -94,9 +235,12 @@ spec fn earns(held: Holding, gift: Holding) -> Bool {
     and not is_gift(held)
 }
 
+// ## Working out what goes
+
 fn goods_going(holdings: [Holding], held: Holding) -> Int {
   claim result >= 0
   claim if held.item.bundle is none { result == held.asked }
+  claim if has_whole_bundles(holdings) and holdings.has(held) { result <= held.units }
   claim if held.item.bundle is not none
       and every each in holdings { each.asked == 0 or is_loose(each) } {
     result == 0
@@ -106,10 +250,20 @@ fn goods_going(holdings: [Holding], held: Holding) -> Int {
   bundles_asked(holdings, held.purchase_id, bundle) * held.item.per_bundle
 }
 
+spec fn is_in_bundle(held: Holding, purchase_id: Int, bundle: Str) -> Bool {
+  held.purchase_id == purchase_id and held.item.bundle is some(name) and name == bundle
+}
+
 // The most whole bundles that any of the bundle's items was asked for.
 fn bundles_asked(holdings: [Holding], purchase_id: Int, bundle: Str) -> Int {
   claim result >= 0
-  claim if every held in holdings { held.asked == 0 or is_loose(held) } { result == 0 }
+  claim every held in holdings {
+    if is_in_bundle(held, purchase_id, bundle) { held.asked / held.item.per_bundle <= result }
+  }
+
+  claim result == 0 or any held in holdings {
+    is_in_bundle(held, purchase_id, bundle) and held.asked / held.item.per_bundle == result
+  }
 
   var most = 0
   for held in holdings {
@@ -125,12 +279,24 @@ fn bundles_asked(holdings: [Holding], purchase_id: Int, bundle: Str) -> Int {
 fn gifts_going(holdings: [Holding], goods: [Int], gift: Holding) -> Int {
   require goods.size == holdings.size
   claim 0 <= result <= gift.units
+  claim is_nearest(
+    result,
+    gift.units,
+    qualifying_going(holdings, goods, gift),
+    qualifying(holdings, gift),
+  )
   claim result == 0 or any i, held in holdings { earns(held, gift) and goods[i] > 0 }
   claim result == gift.units
     or any i, held in holdings { earns(held, gift) and goods[i] < held.units }
 
   var going = 0, staying = 0
   for i, held in holdings {
+    invariant if (every j, each in holdings { 0 <= goods[j] <= each.units }) {
+      going >= 0 and staying >= 0 and going + staying <= i * 1_000_000
+    }
+
+    invariant going == qualifying_going(holdings[..i], goods, gift)
+    invariant going + staying == qualifying(holdings[..i], gift)
     invariant going <= 0 or any j in 0..i { earns(holdings[j], gift) and goods[j] > 0 }
 
     // Likewise, units are only counted as staying if some qualifying item does stay.

@@ -81,3 +81,9 @@ test "a lock holds back the rest of its bundle, and the items that its gift woul
 test "another purchase's bundles and gifts stay, though they have the same names" {
   expect planned(camera_order(1) + camera_order(2), [1, 0, 3]) == [1, 2, 3, 1, 0, 0, 0, 0]
 }
+
+test "a bundle that nobody asked for stays, even if another of the same purchase goes" {
+  holdings = camera_order() + [holding("pot", 2, bundle: "tea"), holding("cup", 2, bundle: "tea")]
+  expect planned(holdings, [1]) == [1, 2, 0, 0, 0, 0]
+  expect planned(holdings, [0, 0, 0, 0, 0, 2], locked: [2, 4]) == [0, 0, 0, 0, 2, 2]
+}
