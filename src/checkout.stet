@@ -105,6 +105,22 @@ fn add_to_bundle(edit item: Item, bundle: NewBundle) {
 }
 
 fn NewPurchase.positions(self, keys: [Text]) -> Set<Int> {
+  claim succeeds == every key in keys {
+    any item in @items { item.key == key }
+  }
+
+  claim if succeeds {
+    every i, item in @items {
+      if result.has(i) { keys.has(item.key) }
+    }
+  }
+
+  claim if succeeds and has_distinct_keys(@items) {
+    every i, item in @items {
+      if keys.has(item.key) { result.has(i) }
+    }
+  }
+
   var found = Set<Int>()
   for key in keys {
     found.add(
@@ -125,6 +141,43 @@ pub data Priced {
 
 // Returns the money for each item, or fails with 400 unless it all adds up.
 pub fn NewPurchase.priced(self) -> Priced {
+  claim if succeeds {
+    is_permutation(result.discounts, @discounts) and is_permutation(result.payments, @payments)
+  }
+
+  claim if succeeds {
+    result.portions.size == @items.size and every i, portion in result.portions {
+      portion.quantity == @items[i].quantity
+        and portion.unit_price == @items[i].unit_price
+        and portion.tax == @items[i].tax
+    }
+  }
+
+  // Each is shared out in full, and only among the items whose keys it names.
+  claim if succeeds {
+    every at, discount in result.discounts {
+      is_for_named(
+        @items,
+        discount.items,
+        discount.amount,
+        result.portions.map(each => each.discounts[at]),
+      )
+    }
+  }
+
+  claim if succeeds {
+    every at, payment in result.payments {
+      is_for_named(
+        @items,
+        payment.items,
+        payment.amount,
+        result.portions.map(each => each.payments[at]),
+      )
+    }
+  }
+
+  claim if is_plainly_paid(self) { succeeds }
+
   total = @items.sum(item => i128(item.quantity) * item.unit_price + item.tax)
   error.check(total <= money.max_cents, "the total is too large", code: "total_too_large")
   goods = @items.map(item => {
@@ -132,21 +185,99 @@ pub fn NewPurchase.priced(self) -> Priced {
   })
 
   // Those for the fewest items go first, so that one for everything can't use up their goods.
-  discounts = @discounts.sorted_by(discount => @covered(discount.items).size)
-  payments = @payments.sorted_by(payment => @covered(payment.items).size)
-  portions = pricing.apportion(
-    goods,
-    discounts.map(each => Credit { amount: each.amount, covers: @covered(each.items) }),
-    payments.map(each => Credit { amount: each.amount, covers: @covered(each.items) }),
-  ) catch pricing.Refusal(refusal) {
+  discounts = @discounts.sorted_by(discount => @named_count(discount.items))
+  payments = @payments.sorted_by(payment => @named_count(payment.items))
+  off = @credits(discounts.map(each => (each.amount, each.items)))
+  paid = @credits(payments.map(each => (each.amount, each.items)))
+  prove if is_plainly_paid(self) {
+    pricing.adds_up(goods, off, paid) and pricing.all_fit(goods, off, paid)
+  } by {
+    prove pricing.total(off)
+      == discounts.sum(each => each.amount)
+      == @discounts.sum(each => each.amount)
+    prove pricing.total(paid)
+      == payments.sum(each => each.amount)
+      == @payments.sum(each => each.amount)
+    prove pricing.prices(goods).sum() == @items.sum(item => item.quantity * item.unit_price)
+    prove pricing.taxed_prices(goods).sum()
+      == @items.sum(item => item.quantity * item.unit_price + item.tax)
+    prove every credit in off {
+      every i in 0..goods.size { credit.covers.has(i) }
+    }
+
+    prove every credit in paid {
+      every i in 0..goods.size { credit.covers.has(i) }
+    }
+
+    pricing.totals_suffice(goods, off, paid)
+  }
+
+  portions = pricing.apportion(goods, off, paid) catch pricing.Refusal(refusal) {
     fail refused(refusal)
   }
 
   Priced { portions, discounts, payments }
 }
 
+// Whether every discount and payment is for the whole purchase, and the totals are right.
+spec fn is_plainly_paid(new: NewPurchase) -> Bool {
+  discount = new.discounts.sum(each => each.amount)
+  total = new.items.sum(item => item.quantity * item.unit_price + item.tax)
+  (every each in new.discounts { each.items is none })
+    and (every each in new.payments { each.items is none })
+    and total <= 1_000_000_000_000
+    and discount <= new.items.sum(item => item.quantity * item.unit_price)
+    and new.payments.sum(each => each.amount) == total - discount
+}
+
+spec fn is_for_named(items: [NewItem], keys: Keys?, amount: Int, shares: [Cents]) -> Bool {
+  shares.size == items.size
+    and shares.sum() == amount
+    and every i, item in items { shares[i] == 0 or is_named(item, keys) }
+}
+
+spec fn is_named(item: NewItem, keys: Keys?) -> Bool {
+  if keys is some(named) { named.has(item.key) } else { true }
+}
+
+spec fn has_distinct_keys(items: [NewItem]) -> Bool {
+  every i, item in items {
+    every j in 0..i { items[j].key != item.key }
+  }
+}
+
+// `named` has the amount of each discount or payment, and the keys that it names.
+fn NewPurchase.credits(self, named: [(Cents, Keys?)]) -> List<Credit> {
+  claim if (every each in named { each.1 is none }) { succeeds }
+  claim if succeeds {
+    result.size == named.size and every at, credit in result {
+      credit.amount == named[at].0 and is_cover(@items, named[at].1, credit.covers)
+    }
+  }
+
+  var made = List<Credit>()
+  for (amount, keys) in named { made.push(Credit { amount, covers: @covered(keys) }) }
+  made
+}
+
+// Whether `covers` has the positions of the items that `keys` names.
+spec fn is_cover(items: [NewItem], keys: Keys?, covers: Set<Int>) -> Bool {
+  every i, item in items {
+    if covers.has(i) {
+      is_named(item, keys)
+    } else {
+      not (is_named(item, keys) and (keys is none or has_distinct_keys(items)))
+    }
+  }
+}
+
+fn NewPurchase.named_count(self, keys: Keys?) -> Int { Set.of(keys else return @items.size).size }
+
 // A discount or a payment that names no items is for all of them.
 fn NewPurchase.covered(self, keys: Keys?) -> Set<Int> {
+  claim if succeeds { is_cover(@items, keys, result) }
+  claim if keys is none { succeeds }
+
   @positions(keys else return Set.of(List.filled_by(@items.size, at => at)))
 }
 

@@ -47,3 +47,33 @@ test "a discount for one item is applied before one for everything, whichever is
   expect priced.discounts.map(discount => discount.code) == ["FILM10", "WELCOME"]
   expect priced.portions[2].discounts == [3000, 0]
 }
+
+// Three items that cost 100, 300 and 100.
+fn priced_with(credits: Str) -> Priced {
+  goods = `"items":[{"key":"a","sku":"A","quantity":1,"unit_price":100},`
+    + `{"key":"b","sku":"B","quantity":3,"unit_price":100},`
+    + `{"key":"c","sku":"C","quantity":1,"unit_price":100}],`
+  json.decode<NewPurchase>(samples.purchase("1001", "ann", goods + credits)).priced()
+}
+
+test "a discount or a payment for some items is spread over all of those, by what they owe" {
+  priced = priced_with(
+    `"discounts":[{"code":"AB","amount":40,"items":["b","a","b"]}],"payments":[`
+      + `{"reference":"rest","amount":386},{"reference":"bc","amount":74,"items":["b","c"]}]`
+  )
+  expect priced.portions.map(each => each.discounts) == [[10], [30], [0]]
+  expect priced.portions.map(each => each.payments) == [[0, 90], [54, 216], [20, 80]]
+}
+
+test "payments whose items partly overlap can be refused, but not if they're sent item by item" {
+  expect priced_with(
+    `"payments":[{"reference":"x","amount":100,"items":["a","b"]},`
+      + `{"reference":"y","amount":400,"items":["b","c"]}]`
+  ) fails error.Error { status: 400, .. }
+
+  priced = priced_with(
+    `"payments":[{"reference":"x","amount":100,"items":["a"]},`
+      + `{"reference":"y","amount":300,"items":["b"]},{"reference":"y","amount":100,"items":["c"]}]`
+  )
+  expect priced.portions.map(each => each.payments) == [[100, 0, 0], [0, 300, 0], [0, 0, 100]]
+}

@@ -121,21 +121,21 @@ spec fn covered_by(credit: Credit, amounts: [Int]) -> Int {
   range_list(0, amounts.size).sum(i => if credit.covers.has(i) { amounts[i] } else { 0 })
 }
 
-spec fn prices(goods: [Goods]) -> [Int] { goods.map(each => each.quantity * each.unit_price) }
+pub spec fn prices(goods: [Goods]) -> [Int] { goods.map(each => each.quantity * each.unit_price) }
 
-spec fn taxed_prices(goods: [Goods]) -> [Int] {
+pub spec fn taxed_prices(goods: [Goods]) -> [Int] {
   goods.map(each => each.quantity * each.unit_price + each.tax)
 }
 
-spec fn total(credits: [Credit]) -> Int { credits.sum(credit => credit.amount) }
+pub spec fn total(credits: [Credit]) -> Int { credits.sum(credit => credit.amount) }
 
-spec fn adds_up(goods: [Goods], discounts: [Credit], payments: [Credit]) -> Bool {
+pub spec fn adds_up(goods: [Goods], discounts: [Credit], payments: [Credit]) -> Bool {
   total(discounts) + total(payments) == taxed_prices(goods).sum()
 }
 
 // Whether each discount and payment would fit its goods, even if every earlier one that has any of
 // those goods went wholly toward them.
-spec fn all_fit(goods: [Goods], discounts: [Credit], payments: [Credit]) -> Bool {
+pub spec fn all_fit(goods: [Goods], discounts: [Credit], payments: [Credit]) -> Bool {
   fit(discounts, prices(goods)) and every at, payment in payments {
     payment.amount + competing(payments[..at], payment) + competing(discounts, payment)
       <= covered_by(payment, taxed_prices(goods))
