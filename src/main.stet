@@ -11,11 +11,43 @@ import server/http
 import ./access { Role }
 import ./accounts
 import ./database
+import ./lines
 import ./moves
 import ./orders
 import ./picking
 import ./purchases
 import ./tracking
+import ./transfers
+
+// In any route, a line only leaves an open order that the same transaction has read it from. It
+// goes to an open order that agrees with that one, or else to one that's just been opened beside
+// it.
+claim before lines.move(_, _, line, _, order_id, _) inside db.change {
+  any orders.find(_, _, _) returned from {
+    from.status == :open
+      and line.picker_id is none
+      and (any lines.in_order(_, _, id) returned held { id == from.id and held.has(line) })
+      and ((any orders.find(_, _, _) returned to {
+        to.id == order_id and to.status == :open and orders.may_combine(from, to)
+      })
+        or (any orders.open_beside(_, _, beside, _) returned to {
+          beside == from and to.id == order_id
+        }))
+  }
+}
+
+// Only these functions write to the database, and only `lines.move` gives goods another order.
+claim never uses Db.write except [
+  accounts.add_account,
+  accounts.replace_token,
+  lines.lock,
+  lines.move,
+  lines.unlock,
+  orders.close,
+  orders.open,
+  purchases.record,
+  transfers.add_to_history,
+]
 
 fn add_routes(edit router: http.Router<Text>) {
   accounts.add_routes(edit router)

@@ -23,8 +23,7 @@ data Split is Json { lines: Picks, address: Address? }
 
 fn split(agent: Agent, edit tx: Tx, number: Str, wanted: Split) -> Noted<(), Numbers> {
   from = orders.find(edit tx, agent.viewer, number)
-  to = orders.open_beside(edit tx, agent.viewer, from, wanted.address else from.address)
-  transfers.transfer(edit tx, agent, from, to, wanted.lines)
+  to = transfers.split_off(edit tx, agent, from, wanted.address else from.address, wanted.lines)
   moved(from, to)
 }
 
@@ -33,7 +32,7 @@ data Move is Json { lines: Picks, to: Name }
 fn move(agent: Agent, edit tx: Tx, number: Str, wanted: Move) -> Noted<(), Numbers> {
   from = orders.find(edit tx, agent.viewer, number)
   to = orders.find(edit tx, agent.viewer, wanted.to)
-  transfers.transfer(edit tx, agent, from, to, wanted.lines)
+  transfers.join(edit tx, agent, from, to, wanted.lines)
   moved(from, to)
 }
 
@@ -44,7 +43,7 @@ fn combine(agent: Agent, edit tx: Tx, number: Str, wanted: Combine) -> Noted<(),
   to = orders.find(edit tx, agent.viewer, wanted.into)
   everything = lines.in_order(edit tx, agent.viewer, from.id)
     .map(line => { Pick { line: line.id, quantity: none } })
-  transfers.transfer(edit tx, agent, from, to, everything)
+  transfers.join(edit tx, agent, from, to, everything)
   moved(from, to)
 }
 

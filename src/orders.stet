@@ -90,10 +90,7 @@ pub fn Order.check_open(self) {
 }
 
 pub fn Order.check_combines_with(self, other: Order) {
-  claim succeeds
-    == (@customer == other.customer
-      and @currency == other.currency
-      and @address.agrees_with(other.address))
+  claim succeeds == may_combine(self, other)
 
   if @customer != other.customer {
     fail error.conflict("the orders have different customers", code: "customer_differs")
@@ -106,6 +103,12 @@ pub fn Order.check_combines_with(self, other: Order) {
   if not @address.agrees_with(other.address) {
     fail error.conflict("the orders have different addresses", code: "address_differs")
   }
+}
+
+pub spec fn may_combine(one: Order, other: Order) -> Bool {
+  one.customer == other.customer
+    and one.currency == other.currency
+    and addresses.is_same_place(one.address, other.address)
 }
 
 pub fn close(edit tx: Tx, viewer: Viewer, order: Order, status: Status) {

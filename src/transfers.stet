@@ -3,6 +3,7 @@ import error
 import json { Json }
 import server/db { Tx }
 import ./access { Agent }
+import ./addresses { Address }
 import ./items { Quantity }
 import ./lines { Line }
 import ./orders { Order }
@@ -15,15 +16,25 @@ pub data Pick is Json { line: Int, quantity: Quantity? }
 const max_order_lines = 1000
 const max_purchase_lines = 2000
 
-pub fn transfer(edit tx: Tx, agent: Agent, from: Order, to: Order, picks: [Pick]) {
+// Moves goods into a new order, which may have any address, and returns that.
+pub fn split_off(edit tx: Tx, agent: Agent, from: Order, address: Address, picks: [Pick]) -> Order {
+  from.check_open()
+  to = orders.open_beside(edit tx, agent.viewer, from, address)
+  transfer(edit tx, agent, from, to, picks)
+  to
+}
+
+// Moves goods into an order that's there already. That's combining, so the two have to agree.
+pub fn join(edit tx: Tx, agent: Agent, from: Order, to: Order, picks: [Pick]) {
   from.check_open()
   to.check_open()
   error.check(from.id != to.id, "those are the same order", code: "same_order")
+  from.check_combines_with(to)
+  transfer(edit tx, agent, from, to, picks)
+}
 
-  // Goods may go to a new address, but they're being combined if the order has any already.
+fn transfer(edit tx: Tx, agent: Agent, from: Order, to: Order, picks: [Pick]) {
   there = lines.in_order(edit tx, agent.viewer, to.id)
-  if not there.is_empty() { from.check_combines_with(to) }
-
   held = lines.in_order(edit tx, agent.viewer, from.id)
   leaving = departures(held, picks)
   added = leaving.count(((line, _)) => lines.unlocked_twin(there, line) is none)
@@ -36,11 +47,7 @@ pub fn transfer(edit tx: Tx, agent: Agent, from: Order, to: Order, picks: [Pick]
 
   for (line, units) in leaving {
     lines.move(edit tx, agent, line, units, to.id, lines.unlocked_twin(there, line))
-    tx.execute("""
-      insert into {access.movements(agent.viewer).under_parent(line.purchase_id)}
-        (item_key, quantity, from_order, to_order, agent_id)
-      values ({line.item.key}, {units}, {from.number}, {to.number}, {agent.viewer.account_id})
-      """)
+    add_to_history(edit tx, agent, line, units, from, to)
   }
 
   purchase_ids = leaving.map(((line, _)) => line.purchase_id)
@@ -56,8 +63,20 @@ pub fn transfer(edit tx: Tx, agent: Agent, from: Order, to: Order, picks: [Pick]
   }
 }
 
+fn add_to_history(edit tx: Tx, agent: Agent, line: Line, units: Int, from: Order, to: Order) {
+  tx.execute("""
+    insert into {access.movements(agent.viewer).under_parent(line.purchase_id)}
+      (item_key, quantity, from_order, to_order, agent_id)
+    values ({line.item.key}, {units}, {from.number}, {to.number}, {agent.viewer.account_id})
+    """)
+}
+
 // Returns each line that loses units, and how many. `held` has all of one order's lines.
 fn departures(held: [Line], picks: [Pick]) -> List<(Line, Int)> {
+  claim if succeeds {
+    every each in result { held.has(each.0) and each.0.picker_id is none }
+  }
+
   asked = asked_units(held, picks)
   by_item = held.group_by(line => (line.purchase_id, line.item.position)).values()
   going = plans.plan(by_item.map(same => holding(same, asked))) catch plans.Refusal(refusal) {
