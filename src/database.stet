@@ -174,5 +174,39 @@ pub Migrations is db.Schema {
         """,
     ),
     db_rules.on_update("closed_order_is_fixed", "orders", "old.status = 'open'"),
+
+    // Every item of a bundle comes to the same whole number of bundles, in each order that has any.
+    // This rule and the next avoid plain joins, which Postgres may plan as a test of every pair.
+    db_rules.always(
+      "bundles_are_whole",
+      "purchase",
+      """
+        not exists (
+          select 1 from (
+            select item.key, item.bundle, item.per_bundle,
+              count(*) over (partition by item.bundle) as items
+            from item where item.purchase_id = purchase.id and item.bundle is not null) part,
+          lateral (
+            select line.order_id, sum(line.quantity) / part.per_bundle as bundles from line
+            where line.purchase_id = purchase.id and line.item_key = part.key
+            group by line.order_id) held
+          group by part.bundle, part.items, held.order_id, held.bundles
+          having count(*) <> part.items or held.bundles % 1 <> 0)
+        """,
+    ),
+    db_rules.always(
+      "gifts_are_with_their_items",
+      "purchase",
+      """
+        not exists (
+          select 1 from line where line.purchase_id = purchase.id
+          group by line.order_id
+          having exists (
+            select 1 from item
+            where item.purchase_id = purchase.id and cardinality(item.gift_for) > 0
+              and item.key = any (array_agg(line.item_key))
+              and not (item.gift_for && array_agg(line.item_key))))
+        """,
+    ),
   ]
 }

@@ -61,3 +61,54 @@ test "the database refuses to move a locked line, or to reopen a shipped order" 
     expect_refused("closed_order_is_fixed", "update orders set status = 'open' where id = 2")
   })
 }
+
+test "the database refuses to part the items of a bundle" {
+  with_order(team => {
+    _ = team.split("1001", "strap", 1)
+    expect_refused("bundles_are_whole", "update line set order_id = 2 where item_key = 'battery'")
+
+    // Each order now has a camera and two batteries. The totals stay right in both of these.
+    _ = team.move("1001", "camera", 1, "1001.2")
+    expect_refused(
+      "bundles_are_whole",
+      "update line set quantity = 2 * order_id - 1 where item_key = 'battery'",
+    )
+    expect_refused(
+      "bundles_are_whole",
+      """
+        with gone as (delete from line where item_key = 'camera' and order_id = 2 returning *)
+        update line set quantity = 2, tax = 3201,
+          discounts = array[0, line.discounts[2] + gone.discounts[2]],
+          payments = array[line.payments[1] + gone.payments[1], line.payments[2] + gone.payments[2]]
+        from gone where line.item_key = 'camera' and line.order_id = 1
+        """,
+    )
+  })
+}
+
+test "the database refuses unequal numbers of bundles, and halves that match" {
+  with_order(team => {
+    goods = `"items":[{"key":"left","sku":"L","quantity":6,"unit_price":0},`
+      + `{"key":"right","sku":"R","quantity":6,"unit_price":0}],`
+      + `"bundles":[{"name":"two pairs","quantity":3,"items":["left","right"]}]`
+    team.record(samples.purchase("1002", "ann", goods))
+    expect team.split("1002", "left", 2).status() == 201
+    expect_refused(
+      "bundles_are_whole",
+      "update line set quantity = 6 - quantity where item_key = 'left'",
+    )
+    expect_refused("bundles_are_whole", "update line set quantity = 3 where purchase_id = 2")
+  })
+}
+
+test "the database refuses to part a gift from its own purchase's qualifying items" {
+  with_order(team => {
+    team.record(camera_order("1002"))
+    rule = "gifts_are_with_their_items"
+    expect_refused(
+      rule,
+      "update line set order_id = 2 where item_key = 'album' and purchase_id = 1",
+    )
+    expect_refused(rule, "update line set order_id = 2 where item_key = 'film' and purchase_id = 1")
+  })
+}
