@@ -208,5 +208,20 @@ pub Migrations is db.Schema {
               and not (item.gift_for && array_agg(line.item_key))))
         """,
     ),
+
+    // The other rules compare lines with these, so they'd mean little if these could change.
+    db_rules.on_update("purchase_is_fixed", "purchase", "false"),
+    db_rules.on_update("item_is_fixed", "item", "false"),
+    db_rules.on_update("discount_is_fixed", "discount", "false"),
+    db_rules.on_update("payment_is_fixed", "payment", "false"),
+    db_rules.on_update(
+      "address_is_fixed",
+      "orders",
+      """
+        (new.recipient, new.line1, new.line2, new.city, new.region, new.postal_code, new.country)
+          is not distinct from
+          (old.recipient, old.line1, old.line2, old.city, old.region, old.postal_code, old.country)
+        """,
+    ),
   ]
 }

@@ -112,3 +112,14 @@ test "the database refuses to part a gift from its own purchase's qualifying ite
     expect_refused(rule, "update line set order_id = 2 where item_key = 'film' and purchase_id = 1")
   })
 }
+
+test "the database refuses to change what was bought, or where an order goes" {
+  with_order(_ => {
+    expect_refused("purchase_is_fixed", "update purchase set number = '1009'")
+    expect_refused("item_is_fixed", "update item set bundle = null")
+    expect_refused("discount_is_fixed", "update discount set code = 'OTHER'")
+    expect_refused("payment_is_fixed", "update payment set reference = 'other'")
+    expect_refused("address_is_fixed", "update orders set city = 'York'")
+    expect_refused("address_is_fixed", "update orders set line2 = 'Flat 2'")
+  })
+}
