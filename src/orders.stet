@@ -126,12 +126,22 @@ pub data Summary is Json, Row {
 data Listed is Row { id: Int, summary: Summary }
 data Filter is http.Query { customer: Name?, status: Status? }
 
+// Oldest first. A page's `next` is its last order's number, since an id would count other
+// customers' orders.
 fn list(viewer: Viewer, edit tx: Tx, filter: Filter, paging: owned.Wanted<100>) -> Page<Summary> {
   var rows = access.orders(viewer)
   if filter.customer is some(customer) { rows = rows.where("customer = {customer}") }
   if filter.status is some(status) { rows = rows.where("status = {status}") }
-  page = tx.page<Listed>(rows, "id", paging.page())
-  Page { items: page.items.map(listed => listed.summary), next: page.next }
+  wanted = paging.page()
+  if wanted.after is some(number) {
+    last_id = tx.one<Int>("select id from {access.orders(viewer)} where number = {number}")
+      else fail error.bad_request("`after` isn't the `next` of a page")
+    rows = rows.where("id > {last_id}")
+  }
+
+  page = tx.page<Listed>(rows, "id", db.PageRequest { limit: wanted.limit })
+  items = page.items.map(listed => listed.summary)
+  Page { next: if page.next is none { none } else { items.last()?.number }, items }
 }
 
 pub fn Order.summary(self) -> Summary {

@@ -38,3 +38,17 @@ test "a shopper sees only their own orders, and staff see everyone's" {
     expect team.agent.get("/orders?after={next}").text_at("items.0.number") == "1002"
   })
 }
+
+test "pages have each order once, and a cursor doesn't count other customers' orders" {
+  with_order(team => {
+    for number in ["9", "3", "5"] { team.record(camera_order(number, "bo")) }
+    bo = account("shopper", "bo")
+    first = bo.get("/orders?limit=2")
+    expect first.text_at("items.0.number") == "9" and first.text_at("next") == "3"
+    last = bo.get("/orders?limit=1&after=3")
+    expect last.text_at("items.0.number") == "5" and not last.contains("next")
+
+    for after in ["1001", "1009", "%00"] { expect bo.get("/orders?after={after}").status() == 400 }
+    expect bo.get("/orders?after=1001").body == bo.get("/orders?after=1009").body
+  })
+}

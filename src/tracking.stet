@@ -100,7 +100,7 @@ fn item_view(same: [Line], labels: Labels, holders: Map<Int, Order>) -> ItemView
 }
 
 data Movement is Row {
-  id: Int,
+  id: Int,  // Its place in its purchase's history, from 1. The row's id would count others' moves.
   item_key: Text,
   quantity: Int,
   from_order: Text,
@@ -123,6 +123,18 @@ fn list_moves(
   paging: owned.Wanted<100>,
 ) -> Page<Movement> {
   purchase = find(edit tx, viewer, number)
-  rows = access.movements(viewer).where("purchase_id = {purchase.id}")
-  tx.page<Movement>(rows, "id", paging.page())
+  wanted = paging.page()
+  seen = count_in(wanted.after else "0")
+    else fail error.bad_request("`after` isn't the `next` of a page")
+  var items = tx.all<Movement>("""
+    select row_number() over (order by movement.id) as id,
+      item_key, quantity, from_order, to_order, agent_id, moved_at
+    from {access.movements(viewer)} where purchase_id = {purchase.id}
+    order by movement.id offset {seen} limit {wanted.limit + 1}
+    """)
+  has_more = items.size > wanted.limit
+  items.truncate(wanted.limit)
+  Page { items, next: if has_more { "{seen + wanted.limit}" } else { none } }
 }
+
+fn count_in(text: Str) -> Size? { Size.of(try text.to_int()) }

@@ -56,3 +56,24 @@ test "a purchase lists each move of its own goods, and who made it" {
     expect account("shopper", "bo").get("/purchases/1001/moves").status() == 404
   })
 }
+
+test "moves are numbered and paged within their own purchase" {
+  with_order(team => {
+    team.record(camera_order("1002", "bo"))
+    for item in ["strap", "film", "camera"] {
+      for number in ["1002", "1001"] { _ = team.split(number, item, 1) }
+    }
+
+    ann = account("shopper", "ann")
+    first = ann.get("/purchases/1001/moves?limit=2")
+    last = ann.get("/purchases/1001/moves?limit=2&after={first.text_at("next")}")
+    listed = [first, last].flat_map(page => {
+      [0, 1].map(at => "{page.int_at("items.{at}.id")} {page.text_at("items.{at}.item")}")
+    })
+
+    expect listed == ["1 strap", "2 film", "3 camera", "4 battery"] and not last.contains("next")
+    for after in ["x", "-1", "9223372036854775807"] {
+      expect ann.get("/purchases/1001/moves?after={after}").status() == 400
+    }
+  })
+}
