@@ -2,6 +2,7 @@ import keys
 import server/access_test { Customer }
 import server/scenarios
 import server/test_db
+import server/two_worlds
 import ./samples { camera_order, elsewhere }
 import ./scenes { Team, account, admin, test_keys, with_order, with_server }
 
@@ -73,4 +74,45 @@ test "each write is for one role, and refuses every other" {
       expect (caller.delete("/orders/9/lines/1/lock").status() == 403) == (role != "warehouse")
     }
   })
+}
+
+// Bo's goods are bought and moved both before and after Ann's, so any id, count or cursor that they
+// shared would tell him about hers. The test tries each word in the scene in each input, so the
+// purchases are small.
+test "no reply to a shopper depends on another customer's orders" {
+  set_time_limit(5m)
+  two_worlds.run(with_server, worlds => {
+    team = Team {
+      shop: account("shop", "shop"),
+      agent: account("agent", "agent"),
+      picker: account("warehouse", "warehouse"),
+    }
+
+    (ann, bo) = (account("shopper", "ann"), account("shopper", "bo"))
+    buy_and_split(team, "2001", "bo")
+    _ = worlds.secretly(owner: ann, outsiders: [bo], () => {
+      buy_and_split(team, "1001", "ann")
+      expect team.lock("1001.2", "mug").status() == 200
+      expect team.picker.post("/orders/1001.2/ship", "").status() == 200
+      ann.get("/purchases/1001")
+    })
+
+    buy_and_split(team, "2002", "bo")
+    expect team.combine("2001.2", "2002").status() == 200
+    for path in ["/orders", "/purchases/2001/moves"] {
+      var page = bo.get("{path}?limit=1")
+      while page.contains(`"next":"`) {
+        page = bo.get("{path}?limit=1&after={page.text_at("next")}")
+      }
+    }
+
+    worlds.also_get(["/orders?customer=ann", "/orders?status=shipped", "/orders?after=1001"])
+  })
+}
+
+fn buy_and_split(team: Team, number: Str, customer: Str) {
+  goods = `"items":[{"key":"mug","sku":"mug","quantity":2,"unit_price":1}],`
+    + `"payments":[{"reference":"mug","amount":2}]`
+  team.record(samples.purchase(number, customer, goods))
+  expect team.split(number, "mug", 1).status() == 201
 }

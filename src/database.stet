@@ -223,5 +223,15 @@ pub Migrations is db.Schema {
           (old.recipient, old.line1, old.line2, old.city, old.region, old.postal_code, old.country)
         """,
     ),
+
+    // The id that callers see. A line that has none was saved before this, and keeps its row's id.
+    db.step("add_line_public_id", "alter table line add column public_id bigint"),
+    db.step(
+      "index_line_by_public_id",
+      """
+        create unique index concurrently if not exists line_by_public_id
+          on line (order_id, coalesce(public_id, id))
+        """,
+    ),
   ]
 }

@@ -4,8 +4,9 @@ import keys
 import sql
 import server/scenarios
 import server/test_db
+import ./main
 import ./samples { camera_order }
-import ./scenes { test_keys, with_order }
+import ./scenes { account, test_keys, with_order }
 
 with scenarios, Keys, keys.KeyChecks = test_keys()
 
@@ -121,5 +122,25 @@ test "the database refuses to change what was bought, or where an order goes" {
     expect_refused("payment_is_fixed", "update payment set reference = 'other'")
     expect_refused("address_is_fixed", "update orders set city = 'York'")
     expect_refused("address_is_fixed", "update orders set line2 = 'Flat 2'")
+  })
+}
+
+test "lines that were saved before they had random ids keep the ids that they had" {
+  // The first six steps create the tables. The server runs the rest, on these rows.
+  saved: Sql = """
+    insert into purchase (number, customer, currency) values ('1001', 'ann', 'GBP');
+    insert into item values (1, 'mug', 0, 'MUG', 2, 0, 0, null, 1, array[]::text[]);
+    insert into orders (number, purchase_id, customer, currency, recipient, line1, city, country, status)
+      values ('1001', 1, 'ann', 'GBP', 'Ann Lee', '1 Elm St', 'Leeds', 'GB', 'open');
+    insert into line values (7, 1, 1, 'mug', 2, 0, array[]::bigint[], array[]::bigint[])
+    """
+  test_db.run(main.main, Migrations.steps[..6], inserts: [saved], () => {
+    (agent, picker) = (account("agent", "sam"), account("warehouse", "pat"))
+    reply = agent.post("/orders/1001/split", `{"lines":[{"line":7,"quantity":1}]}`)
+    expect reply.int_at("from.lines.0.id") == 7 and reply.text_at("to.lines.0.id").size == 15
+    expect picker.post("/orders/1001/lines/7/lock", "").int_at("quantity") == 1
+
+    // The new line's row has the id 1, which callers can't use.
+    expect picker.post("/orders/1001.2/lines/1/lock", "").status() == 404
   })
 }

@@ -1,4 +1,5 @@
 // A line is some units of one item, in one order.
+import clock
 import sql { Row }
 import server/db { Tx }
 import ./access { Agent, Picker, Viewer }
@@ -6,18 +7,22 @@ import ./items { Item }
 import ./money { Cents }
 import ./portions { Portion, Units }
 
-pub data Line {
-  id: Int,
-  order_id: Int,
-  purchase_id: Int,
-  item: Item,
-  portion: Portion,
-  picker_id: Int?,  // Who locked it, if it's being picked.
+// Callers know a line by its `id`, which is random. The row's own id counts every customer's lines,
+// so it never leaves this module.
+pub type Line {
+  row_id: Int,
+  pub readonly id: Int,
+  pub readonly order_id: Int,
+  pub readonly purchase_id: Int,
+  pub readonly item: Item,
+  pub readonly portion: Portion,
+  pub readonly picker_id: Int?,  // Who locked it, if it's being picked.
 }
 
 pub fn Line.is_locked(self) -> Bool { @picker_id is not none }
 
 data Stored is Row {
+  row_id: Int,
   id: Int,
   order_id: Int,
   purchase_id: Int,
@@ -38,7 +43,7 @@ pub fn of_purchase(edit tx: Tx, viewer: Viewer, purchase_id: Int) -> List<Line> 
 }
 
 pub fn find(edit tx: Tx, viewer: Viewer, order_id: Int, id: Int) -> Line? {
-  rows = access.lines(viewer).where("order_id = {order_id} and id = {id}")
+  rows = access.lines(viewer).where("order_id = {order_id} and coalesce(public_id, id) = {id}")
   load(edit tx, viewer, rows.read_only()).first()
 }
 
@@ -52,22 +57,34 @@ pub fn most_in_a_purchase(edit tx: Tx, viewer: Viewer, purchase_ids: [Int]) -> I
 
 fn load(edit tx: Tx, viewer: Viewer, rows: sql.Rows<access.Lines>) -> List<Line> {
   found = tx.all<Stored>("""
-    select item.*, line.id, line.order_id, line.quantity as units, line.tax as line_tax,
-      line.discounts, line.payments, line.picker_id
+    select item.*, line.id as row_id, coalesce(line.public_id, line.id) as id, line.order_id,
+      line.quantity as units, line.tax as line_tax, line.discounts, line.payments, line.picker_id
     from {rows} join {access.items(viewer)}
       on item.purchase_id = line.purchase_id and item.key = line.item_key
     order by item.purchase_id, item.position, line.id
     """)
   found.map(stored => {
-    Stored { id, order_id, purchase_id, item, units, line_tax, discounts, payments, picker_id } =
-      stored
+    Stored {
+      row_id,
+      id,
+      order_id,
+      purchase_id,
+      item,
+      units,
+      line_tax,
+      discounts,
+      payments,
+      picker_id,
+    } = stored
+
     portion = Portion.of(units, item.unit_price, line_tax, discounts, payments)
       else panic("a line's money added up when it was saved")
-    Line { id, order_id, purchase_id, item, portion, picker_id }
+    Line { row_id, id, order_id, purchase_id, item, portion, picker_id }
   })
 }
 
 pub data NewLine is Row {
+  public_id: Int,
   order_id: Int,
   item_key: Text,
   quantity: Units,
@@ -78,8 +95,11 @@ pub data NewLine is Row {
 
 pub fn NewLine.new(order_id: Int, item: Item, portion: Portion) -> NewLine {
   Portion { quantity, tax, discounts, payments, .. } = portion
-  NewLine { order_id, item_key: item.key, quantity, tax, discounts, payments }
+  NewLine { public_id: new_id(), order_id, item_key: item.key, quantity, tax, discounts, payments }
 }
+
+// It has 15 digits, which a JavaScript client reads exactly.
+fn new_id() -> Int { 100_000_000_000_000 + clock.random_id(900_000_000_000_000) }
 
 // Returns the unlocked line that has the same item as `line`. An order has at most one.
 pub fn unlocked_twin(in_order: [Line], line: Line) -> read Line? {
@@ -98,7 +118,7 @@ pub fn move(edit tx: Tx, agent: Agent, line: Line, units: Units, order_id: Int, 
   rows = access.lines(agent.viewer)
   (taken, left) = line.portion.divide(units)
   if left.quantity == 0 and twin is none {
-    return tx.must_change("update {rows} set order_id = {order_id} where id = {line.id}")
+    return tx.must_change("update {rows} set order_id = {order_id} where id = {line.row_id}")
   }
 
   set_portion(edit tx, agent.viewer, line, left)
@@ -112,15 +132,18 @@ pub fn move(edit tx: Tx, agent: Agent, line: Line, units: Units, order_id: Int, 
 pub fn lock(edit tx: Tx, picker: Picker, line: Line) {
   tx.must_change("""
     update {access.lines(picker.viewer)} set picker_id = {picker.viewer.account_id}
-    where id = {line.id}
+    where id = {line.row_id}
     """)
 }
 
 // `twin` has any units of the same item that came while the line was locked. They now join it.
 pub fn unlock(edit tx: Tx, picker: Picker, line: Line, twin: read Line?) {
   rows = access.lines(picker.viewer)
-  if twin is some(joining) { tx.must_change("delete from {rows} where id = {joining.id}") }
-  tx.must_change("update {rows} set picker_id = null where id = {line.id}")
+  if twin is some(joining) {
+    tx.must_change("delete from {rows} where id = {joining.row_id}")
+  }
+
+  tx.must_change("update {rows} set picker_id = null where id = {line.row_id}")
   if twin is some(joining) {
     set_portion(edit tx, picker.viewer, line, line.portion.plus(joining.portion))
   }
@@ -129,13 +152,13 @@ pub fn unlock(edit tx: Tx, picker: Picker, line: Line, twin: read Line?) {
 // A line that's left with no units has no money either, and is deleted.
 fn set_portion(edit tx: Tx, viewer: Viewer, line: Line, portion: Portion) {
   if portion.quantity == 0 {
-    return tx.must_change("delete from {access.lines(viewer)} where id = {line.id}")
+    return tx.must_change("delete from {access.lines(viewer)} where id = {line.row_id}")
   }
 
   tx.must_change("""
     update {access.lines(viewer)}
     set quantity = {portion.quantity}, tax = {portion.tax},
       discounts = {portion.discounts}::bigint[], payments = {portion.payments}::bigint[]
-    where id = {line.id}
+    where id = {line.row_id}
     """)
 }

@@ -1,3 +1,4 @@
+import json
 import keys
 import tasks
 import server/scenarios
@@ -65,8 +66,8 @@ test "a split that's refused changes nothing" {
     expect_conflict(team.agent.post("/orders/1002/split", body), "unknown_line")
     expect team.agent.post("/orders/1009/split", body).status() == 404
     expect team.agent.post("/orders/1001/split", `{"lines":[]}`).status() == 400
-    expect team.agent.post("/orders/1001/split", `{"lines":[{"line":3},{"line":3}]}`).status()
-      == 400
+    film = json.object().int("line", team.line("1001", "film")).finish()
+    expect team.agent.post("/orders/1001/split", "\{\"lines\":[{film},{film}]}").status() == 400
     for other in [team.shop, team.picker, admin(), account("shopper", "ann")] {
       expect other.post("/orders/1001/split", body).status() == 403
     }
