@@ -49,10 +49,26 @@ pub Viewer is verbs.Caller<Text> {
   fn admit(take by: SignedIn<Text>, _given: (), edit tx: Tx) -> Viewer { viewer_of(by, edit tx) }
 }
 
+pub spec fn Viewer.may_see(self, customer: Str) -> Bool {
+  if @customer is some(own) { own == customer } else { true }
+}
+
+// A proof can't see which rows a statement finds, so each order and purchase that's read is
+// checked.
+pub fn Viewer.check_sees(self, customer: Str) {
+  claim @may_see(customer)
+
+  if @customer is some(own) and own != customer { panic("a viewer only reads their own rows") }
+}
+
 data Account is Row { id: Int, customer: Text? }
 
 fn viewer_of(by: SignedIn<Text>, edit tx: Tx) -> Viewer {
+  // A viewer with no customer reaches every row.
+  claim if succeeds and by.role == Int(Role.shopper) { result.customer is not none }
+
   account = row.required(tx.one<Account>("select * from {Accounts.readable(by.owner())}"))
+  if by.role == Int(Role.shopper) and account.customer is none { panic("a shopper has a customer") }
   Viewer { account_id: account.id, customer: account.customer }
 }
 

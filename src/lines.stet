@@ -42,7 +42,8 @@ pub fn of_purchase(edit tx: Tx, viewer: Viewer, purchase_id: Int) -> List<Line> 
   load(edit tx, viewer, access.lines(viewer).where("purchase_id = {purchase_id}").read_only())
 }
 
-pub fn find(edit tx: Tx, viewer: Viewer, order_id: Int, id: Int) -> Line? {
+pub fn find(edit tx: Tx, picker: Picker, order_id: Int, id: Int) -> Line? {
+  viewer = picker.viewer
   rows = access.lines(viewer).where("order_id = {order_id} and coalesce(public_id, id) = {id}")
   load(edit tx, viewer, rows.read_only()).first()
 }

@@ -36,6 +36,15 @@ claim before lines.move(_, _, line, _, order_id, _) inside db.change {
   }
 }
 
+// In any route, the lines of an order or a purchase are only listed for someone who may see it.
+claim before lines.of_purchase(_, viewer, id) inside db.snapshot, db.change {
+  any tracking.find(_, _, _) returned found { found.id == id and viewer.may_see(found.customer) }
+}
+
+claim before lines.in_order(_, viewer, id) inside db.snapshot, db.change {
+  any orders.find(_, _, _) returned found { found.id == id and viewer.may_see(found.customer) }
+}
+
 // Only these functions write to the database, and only `lines.move` gives goods another order.
 claim never uses Db.write except [
   accounts.add_account,

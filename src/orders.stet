@@ -37,12 +37,27 @@ pub data Order is Row {
 
 // Another shopper's order gets 404, as if it didn't exist.
 pub fn find(edit tx: Tx, viewer: Viewer, number: Str) -> Order {
-  error.found(tx.one<Order>("select * from {access.orders(viewer)} where number = {number}"))
+  claim if succeeds { viewer.may_see(result.customer) }
+
+  order =
+    error.found(tx.one<Order>("select * from {access.orders(viewer)} where number = {number}"))
+  viewer.check_sees(order.customer)
+  order
 }
 
 pub fn by_id(edit tx: Tx, viewer: Viewer, ids: [Int]) -> Map<Int, Order> {
-  found = tx.all<Order>("select * from {access.orders(viewer)} where id = any({ids}) order by id")
-  Map.of(found, order => (order.id, copy order))
+  claim if succeeds {
+    every _, order in result { viewer.may_see(order.customer) }
+  }
+
+  rows = tx.all<Order>("select * from {access.orders(viewer)} where id = any({ids}) order by id")
+  var found = Map<Int, Order>()
+  for order in take rows {
+    viewer.check_sees(order.customer)
+    found[order.id] = order
+  }
+
+  found
 }
 
 data NewOrder is Row {
@@ -129,6 +144,14 @@ data Filter is http.Query { customer: Name?, status: Status? }
 // Oldest first. A page's `next` is its last order's number, since an id would count other
 // customers' orders.
 fn list(viewer: Viewer, edit tx: Tx, filter: Filter, paging: owned.Wanted<100>) -> Page<Summary> {
+  claim if succeeds {
+    every order in result.items { viewer.may_see(order.customer) }
+  }
+
+  claim if succeeds and result.next is some(next) {
+    any order in result.items { order.number == next }
+  }
+
   var rows = access.orders(viewer)
   if filter.customer is some(customer) { rows = rows.where("customer = {customer}") }
   if filter.status is some(status) { rows = rows.where("status = {status}") }
@@ -141,6 +164,7 @@ fn list(viewer: Viewer, edit tx: Tx, filter: Filter, paging: owned.Wanted<100>) 
 
   page = tx.page<Listed>(rows, "id", db.PageRequest { limit: wanted.limit })
   items = page.items.map(listed => listed.summary)
+  for order in items { viewer.check_sees(order.customer) }
   Page { next: if page.next is none { none } else { items.last()?.number }, items }
 }
 
@@ -165,6 +189,8 @@ pub data LineView is Json {
 pub data OrderView is Json { summary: Flat<Summary>, totals: Totals, lines: List<LineView> }
 
 pub fn show(viewer: Viewer, edit tx: Tx, number: Str) -> OrderView {
+  claim if succeeds { viewer.may_see(result.summary.value.customer) }
+
   order = find(edit tx, viewer, number)
   held = lines.in_order(edit tx, viewer, order.id)
   totals = amounts.totals(held.map(line => line.portion))

@@ -6,7 +6,7 @@ import server/http { Noted }
 import server/verbs { Verbs }
 import ./access { Picker }
 import ./lines { Line }
-import ./orders { LineView, OrderView }
+import ./orders { LineView, Order, OrderView }
 
 pub fn add_routes(edit router: http.Router<Text>) {
   router.change_then("POST /orders/:number/lines/:id/lock", lock, show_locked)
@@ -15,37 +15,37 @@ pub fn add_routes(edit router: http.Router<Text>) {
 }
 
 // A line that has moved to another order gets 404, so it isn't picked for the wrong parcel.
-fn find_line(edit tx: Tx, picker: Picker, number: Str, id: Int) -> Line {
+fn find_line(edit tx: Tx, picker: Picker, number: Str, id: Int) -> (Order, Line) {
   order = orders.find(edit tx, picker.viewer, number)
-  line = error.found(lines.find(edit tx, picker.viewer, order.id, id))
+  line = error.found(lines.find(edit tx, picker, order.id, id))
   order.check_open()
-  line
+  (order, line)
 }
 
 data Locked is Json { order_id: Int, line_id: Int }
 
 fn lock(picker: Picker, edit tx: Tx, number: Str, id: Int) -> Noted<(), Locked> {
-  line = find_line(edit tx, picker, number, id)
+  (order, line) = find_line(edit tx, picker, number, id)
   if not line.is_locked() {
     lines.lock(edit tx, picker, line)
   } else if line.picker_id != picker.viewer.account_id {
     fail error.conflict("someone else is picking line {id}", code: "line_locked")
   }
 
-  Noted { note: (), reply: Locked { order_id: line.order_id, line_id: id } }
+  Noted { note: (), reply: Locked { order_id: order.id, line_id: id } }
 }
 
 // This has the quantity to pick, which an agent may have changed since the picker last looked.
 fn show_locked(picker: Picker, edit tx: Tx, locked: Locked) -> LineView? {
-  line = try lines.find(edit tx, picker.viewer, locked.order_id, locked.line_id)
+  line = try lines.find(edit tx, picker, locked.order_id, locked.line_id)
   orders.line_views(edit tx, picker.viewer, [line])[0]
 }
 
 // Any picker may unlock a line, since the one who locked it may have gone home.
 fn unlock(picker: Picker, edit tx: Tx, number: Str, id: Int) {
-  line = find_line(edit tx, picker, number, id)
+  (order, line) = find_line(edit tx, picker, number, id)
   if not line.is_locked() { return }
-  held = lines.in_order(edit tx, picker.viewer, line.order_id)
+  held = lines.in_order(edit tx, picker.viewer, order.id)
   lines.unlock(edit tx, picker, line, lines.unlocked_twin(held, line))
 }
 

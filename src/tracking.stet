@@ -20,7 +20,12 @@ pub fn add_routes(edit router: http.Router<Text>) {
 data Purchase is Row { id: Int, number: Text, customer: Text, currency: Text, recorded_at: Moment }
 
 fn find(edit tx: Tx, viewer: Viewer, number: Str) -> Purchase {
-  error.found(tx.one<Purchase>("select * from {access.purchases(viewer)} where number = {number}"))
+  claim if succeeds { viewer.may_see(result.customer) }
+
+  rows = access.purchases(viewer)
+  purchase = error.found(tx.one<Purchase>("select * from {rows} where number = {number}"))
+  viewer.check_sees(purchase.customer)
+  purchase
 }
 
 // Where some of an item's units are now.
@@ -56,6 +61,11 @@ pub data PurchaseView is Json {
 
 // Every amount is added up from the lines as they are now.
 pub fn show(viewer: Viewer, edit tx: Tx, number: Str) -> PurchaseView {
+  claim if succeeds { viewer.may_see(result.customer) }
+  claim if succeeds {
+    every order in result.orders { viewer.may_see(order.customer) }
+  }
+
   purchase = find(edit tx, viewer, number)
   all_labels = amounts.labels(edit tx, viewer, [purchase.id])
   labels = all_labels.get(purchase.id) else panic("the purchase was just found")
