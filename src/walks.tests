@@ -98,6 +98,94 @@ fn expect_fair_change(before: [Order], after: [Order], step: Step) {
 
 fn unit_count(order: Order) -> Int { order.lines.sum(line => line.quantity) }
 
+// Some units of one item, and the purchase that they're from.
+data Goods { purchase: Text, item: Text, units: Int }
+
+// Returns what should leave when these units of a line are asked for, or none if that's refused.
+fn Order.should_go(self, line: Line, units: Int) -> List<Goods>? {
+  purchase = line.purchase
+  going: List<(Str, Int)> = match line.item {
+    "camera" => [("camera", units), ("battery", 2 * units)]
+    "battery" if units % 2 == 0 => [("camera", units / 2), ("battery", units)]
+    "film" if 2 * units > @units(purchase, "film") => [
+      ("film", units),
+      ("album", @units(purchase, "album")),
+    ]
+    "film" | "strap" => [(line.item[..], units)]
+    else => return none
+  }
+
+  unlocked = Order { ..copy self, lines: @lines.filter(each => not each.is_locked) }
+  if line.is_locked or going.any(((item, n)) => n > unlocked.units(purchase, item)) { return none }
+  going.map(((item, n)) => Goods { purchase, item, units: n })
+}
+
+fn Order.can_join(self, other: Order) -> Bool {
+  @status == "open"
+    and other.status == "open"
+    and @number != other.number
+    and @address == other.address
+}
+
+// Returns where a step should take goods from and to, and which, or none if it should move nothing.
+fn expected_move(orders: [Order], step: Step) -> (Int, Int, List<Goods>)? {
+  match step {
+    :split(from, at, units, _) => {
+      (_, line) = try choose(orders, from, at)
+      going = try orders[from % orders.size].should_go(line, 1 + units % line.quantity)
+      (from % orders.size, orders.size, going)
+    }
+    :move(from, at, units, to) => {
+      if not orders[from % orders.size].can_join(orders[to % orders.size]) { return none }
+      (source, _, going) = try expected_move(orders, :split(from, at, units, false))
+      (source, to % orders.size, going)
+    }
+    :combine(from, into) => {
+      order = orders[from % orders.size]
+      if not order.can_join(orders[into % orders.size]) { return none }
+      if order.lines.any(line => line.is_locked) { return none }
+      going = order.lines.map(line => Goods {
+        purchase: line.purchase,
+        item: line.item,
+        units: line.quantity,
+      })
+
+      (from % orders.size, into % orders.size, going)
+    }
+    else => none
+  }
+}
+
+// Counts each order's units of each item.
+fn placement(orders: [Order]) -> Map<(Int, Text, Text), Int> {
+  var units = Map<(Int, Text, Text), Int>()
+  for at, order in orders {
+    for line in order.lines {
+      units.get_or_insert((at, copy line.purchase, copy line.item), 0) += line.quantity
+    }
+  }
+
+  units
+}
+
+// A fair move has to be accepted, and has to take just what it should.
+fn expect_exact_move(before: [Order], after: [Order], step: Step, reply: Reply) {
+  var expected = placement(before)
+  if expected_move(before, step) is some((from, to, going)) {
+    expect reply.status() < 400
+    for Goods { purchase, item, units } in going {
+      expected.get_or_insert((from, copy purchase, copy item), 0) -= units
+      expected.get_or_insert((to, copy purchase, copy item), 0) += units
+    }
+
+    expected.retain((_, units) => units != 0)
+  } else {
+    expect reply.status() >= 400 or step is :lock(_, _) | :unlock(_, _) | :pick_and_ship(_)
+  }
+
+  expect placement(after) == expected
+}
+
 // Returns the step's last reply, or none if the order that it chose has no lines.
 fn take_step(team: Team, orders: [Order], step: Step) -> Reply? {
   match step {
@@ -155,6 +243,7 @@ test "no sequence of steps breaks a rule" (walk: Walk) {
       expect reply.status() is 200 | 201 | 204 | 409 or reply.text_at("code") == "same_order"
       expect reply.status() < 400 or after == before
       expect_fair_change(before, after, step)
+      expect_exact_move(before, after, step, reply)
       before = after
     }
 
