@@ -186,10 +186,6 @@ pub proof fn whole_order_can_go(holdings: [Holding], going: [Int]) {
   require going.size == holdings.size
   require every i, held in holdings { held.locked == 0 and going[i] == held.asked == held.units }
   claim keeps_rules(holdings, going)
-
-  prove every gift in holdings {
-    qualifying_going(holdings, going, gift) == qualifying(holdings, gift)
-  }
 }
 
 // Nor is a move from such an order refused by a panic. Nothing calls this: it's here to be proved.

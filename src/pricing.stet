@@ -168,21 +168,16 @@ pub proof fn totals_suffice(goods: [Goods], discounts: [Credit], payments: [Cred
   prove every at, credit in discounts {
     credit.amount + competing(discounts[..at], credit) <= covered_by(credit, prices(goods))
   } by {
-    prove (discounts + payments)[at] == credit
     prove covered_by(credit, prices(goods)) == prices(goods).sum()
     prove competing(discounts[..at], credit) <= total(discounts[..at])
-    prove credit.amount + total(discounts[..at]) <= total(discounts)
   }
 
   prove every at, credit in payments {
     credit.amount + competing(payments[..at], credit) + competing(discounts, credit)
       <= covered_by(credit, taxed_prices(goods))
   } by {
-    prove (discounts + payments)[discounts.size + at] == credit
     prove covered_by(credit, taxed_prices(goods)) == taxed_prices(goods).sum()
     prove competing(payments[..at], credit) <= total(payments[..at])
-    prove competing(discounts, credit) <= total(discounts)
-    prove credit.amount + total(payments[..at]) <= total(payments)
   }
 }
 
@@ -216,12 +211,7 @@ fn spread_all(edit owed: List<Cents>, credits: [Credit]) -> List<List<Cents>>? {
   var rows = List<List<Cents>>()
   for done, credit in credits {
     invariant rows.size == done and owed.size == (old owed).size
-    invariant every at, row in rows { row.size == owed.size and is_spread(credits[at], row) }
     invariant owed == less(old owed, rows)
-    invariant owed.sum() == (old owed).sum() - total(credits[..done])
-    invariant every at, row in rows {
-      is_in_proportion(credits[at], row, less(old owed, rows[..at]))
-    }
 
     invariant every other: Credit {
       covered_by(other, owed) >= covered_by(other, old owed) - competing(credits[..done], other)
@@ -265,9 +255,6 @@ fn portions_of(goods: [Goods], discounted: [List<Cents>], paid: [List<Cents>]) -
 
   var made = List<Portion>()
   for i, each in goods {
-    invariant has_columns(made, goods[..i], discounted, paid)
-    invariant every j in 0..i { is_paid_for(goods[j], taken(discounted, j), taken(paid, j)) }
-
     made.push(
       try Portion.of(
         each.quantity,

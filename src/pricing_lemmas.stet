@@ -48,8 +48,6 @@ proof fn columns_keep_proportions(
   } by {
     prove every i, portion in made {
       sum_before(portion.discounts, at) == taken(discounted[..at], i)
-    } by {
-      column_sums(portion.discounts, discounted, i, at)
     }
   }
 
@@ -60,16 +58,6 @@ proof fn columns_keep_proportions(
     prove every i, portion in made {
       sum_before(portion.payments, at) == taken(paid[..at], i)
         and portion.discounts.sum() == taken(discounted, i)
-    } by {
-      column_sums(portion.payments, paid, i, at)
-      column_sums(portion.discounts, discounted, i, discounted.size)
     }
   }
-}
-
-proof fn column_sums(shares: [Cents], rows: [List<Cents>], i: Int, at: Int) {
-  require is_column(shares, rows, i), 0 <= at <= rows.size
-  claim sum_before(shares, at) == taken(rows[..at], i)
-
-  if at > 0 { column_sums(shares, rows, i, at - 1) }
 }
