@@ -23,7 +23,7 @@ SPEC.md doesn't settle these. Each has the answer that the service gives today.
 4. A line that's being picked never moves or changes, and a shipped order never changes.
 5. Orders are only combined if their customer, currency and delivery address agree.
 6. My original order number shows where every item went and what was paid for it, and no other
-   shopper can see it.
+   shopper can see it. No reply to another shopper depends on my orders, even in an id or a cursor.
 7. A request that's refused changes nothing, and one that's retried under the same idempotency key
    happens once.
 
@@ -41,6 +41,8 @@ SPEC.md doesn't settle these. Each has the answer that the service gives today.
   being picked, combine the other into it.
 - Units that move join the order's unlocked line of the same item, which keeps its id. If that item
   is locked there, they get a line of their own, which joins it if it's unlocked again.
+- A new line's id is a random number of 15 digits. A move's id is its place in its purchase's
+  history, from 1.
 - A lock covers a whole line. Locking it again does nothing for its picker, and is refused for any
   other. Any of the warehouse staff may unlock it, until the order ships.
 - An order that loses its last line is emptied, and never takes lines again.
@@ -48,4 +50,5 @@ SPEC.md doesn't settle these. Each has the answer that the service gives today.
   spaces. The order that receives the goods keeps its spelling. Customers are compared exactly.
 - When a line is divided, half a cent of tax or discount stays behind.
 - A purchase's number has only letters, digits, hyphens and underscores, and is recorded once.
+- An order's address never changes. To send its goods elsewhere, split them all off.
 - A repeated request's reply shows the orders as they are then.

@@ -39,9 +39,11 @@ Once it's listening, add three accounts, record a purchase, and send one mug els
       "discounts": [{"code": "MUGS", "amount": 100, "items": ["mug"]}],
       "payments": [{"reference": "ch_1", "amount": 6100}]}'
 
-    call "$agent" /orders/1001/split '{"lines": [{"line": 1, "quantity": 1}],
+    line() { call "$agent" /orders/1001 | grep -o '"id":[0-9]*' | sed -n "$1s/.*://p"; }
+    mugs=$(line 1) pot=$(line 3)
+    call "$agent" /orders/1001/split '{"lines": [{"line": '$mugs', "quantity": 1}],
       "address": {"recipient": "Mo Lee", "line1": "9 Oak Rd", "city": "York", "country": "GB"}}'
-    call "$warehouse" /orders/1001/lines/3/lock '{}'
+    call "$warehouse" "/orders/1001/lines/$pot/lock" '{}'
     call "$agent" /purchases/1001
 
 Order 1001.2 now has one mug and one coaster, with 33 of the discount, 67 of the tax and 1034 of the
@@ -83,27 +85,69 @@ payment. The tea set is being picked, so it can't move.
 NOTES.md has the rules, and the questions that SPEC.md leaves open.
 
 ## What's proved, and what isn't
-**Proved,** of the functions that work out the amounts and decide what moves:
-- When a purchase is accepted, each discount and payment is shared out in full, and only among the
-  items that it's for.
+A proof can't see what a SQL statement reads or writes. So the proofs are about the functions that
+decide, and the calls that routes make, and the database checks what's saved. Unless it says so, a
+proof doesn't rule out a panic, which would fail that request with 500 and save nothing.
+
+**Proved of pricing a purchase:**
+- Each discount and payment is shared out in full, and only among the items that it names. Each
+  item's share is less than a cent from its proportion of what the earlier ones left owing.
+- Pricing succeeds if no discount or payment names items, the discounts are within the price, and
+  the payments equal a total of at most 10^12.
+- If some name items, the spreading succeeds if the total is right and each would fit its items even
+  if all the earlier ones that share any item with it went wholly toward them. Discounts come before
+  payments. Nothing is proved about accepting a purchase that fits more tightly than that.
+- The proofs of proportion and of that last rule start from the items' positions. That keys become
+  the right positions is proved too, if the keys are distinct. Handing all of those on, the order in
+  which discounts and payments are applied, and the checks on keys, bundles and gifts are only
+  tested.
+
+**Proved of a line's money:**
 - Dividing a line, or joining two, keeps its units, its tax, and each discount and payment exactly.
   When it's divided, each part's tax and total discount are within half a cent of their proportion.
 - A line's payments always equal its price, less its discounts, plus its tax, and its discounts are
   never more than its price.
-- The plan for a move takes no locked unit, takes exactly the quantities that were asked for, and
-  takes the same whole number of bundles from each item in a bundle. It neither takes a gift without
-  a qualifying item nor leaves one without. If nothing in the order is locked, it never refuses
-  items that are neither gifts nor in a bundle.
-- The check on combining two orders passes just when their customer and currency are equal and their
-  addresses agree. Comparing the addresses, and that each route makes the check, are only tested.
 
-**Checked by the database at every commit:** a purchase's lines add up to each item's quantity and
-tax, and to each discount and payment. Goods are only in orders of their own customer and currency.
-A locked line isn't moved, changed or deleted, every line of a shipped order is locked, and a
-shipped or emptied order isn't reopened.
+**Proved of the plan for a move,** given each item's units, and how many are locked and asked for:
+- It takes no locked unit, and exactly the quantities that were asked for. It takes the same whole
+  number of bundles from each item of a bundle that was named, and gifts in proportion to their
+  qualifying units, to the nearest whole gift and staying on a tie. Nothing else goes.
+- Those rules allow only one plan, and a move is only refused if they allow none.
+- A gift is neither taken nor left without a qualifying item.
+- If an order's bundles are whole and its gifts are with their items, planning never panics, and if
+  none of it is locked, all of it can go at once.
+- Counting those units from the request and the lines, and saving the plan, are only tested. A route
+  may also refuse a fair plan, as it does for the limits above.
 
-**Only tested:** turning requests and rows into those functions' inputs and saving their results,
-that fair purchases and moves of bundles are accepted, how many gifts go, how a line's share is
-divided among several discounts or payments, what replies show, who may see and do what, and
-retries, crashes and races. The scripts in test/ send the largest orders through the built program,
-and race two copies of it.
+**Proved of every route,** including any that's added later:
+- A line is only moved if the same transaction read it, unlocked, from an open order. It goes either
+  to a new order that the transaction split from that one, or to an open order with the same
+  customer and currency and an address that agrees.
+- Addresses agree just when their countries are equal, and each other part is equal once its case
+  and spacing are evened out. Evening out one part's text is only tested.
+- Apart from migrations, only the functions that src/main.stet lists write to the service's tables.
+  That their statements do what their names say is only tested.
+
+**Checked on every call:** each order and purchase that's read for a shopper is their customer's, or
+the request fails with 500. It's proved that today's routes show no order or purchase without that
+check, and that no route lists the lines of one that hasn't passed it. A purchase's history of moves
+is outside that proof.
+
+**Checked by the database at every commit:**
+- A purchase's lines add up to each item's quantity and tax, and to each discount and payment.
+- Each order has whole bundles, and each gift in it is with a qualifying item of the same purchase.
+- Goods are only in orders of their own customer and currency.
+- A locked line isn't moved, changed or deleted, every line of a shipped order is locked, and a
+  shipped or emptied order isn't reopened.
+- A purchase, its items, discounts and payments, and an order's address are never edited.
+
+**Only tested:**
+- That no reply to a shopper depends on another customer's orders. That hangs on which rows the
+  statements find, so it can't be proved here. One test plays a scene with and without another
+  customer's orders, tries every route, and compares the replies byte for byte, including ids,
+  cursors and refusals. It doesn't compare how long they take.
+- That routes accept fair moves and save just what was planned, which random sequences of splits,
+  moves and locks compare with a plain model.
+- How a line's share is divided among several discounts or payments, what replies show, which role
+  may do what, and retries, crashes and races. The scripts in test/ send the largest orders through
+  the built program, and race two copies of it.
