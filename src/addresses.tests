@@ -10,6 +10,13 @@ test "case, spacing and how an accent was typed don't matter" {
   expect agrees_after("Zoë", "ZOE\u{308}")
 }
 
+test "a no-break space or a full-width one is a space too" {
+  space = each("\u{a0}", "\u{202f}", "\u{3000}")
+  expect agrees_after("1 Elm St", "1 {space}Elm St")
+  expect agrees_after("LS1 4AP", "LS1{space}4AP")
+  expect not agrees_after("1 Elm St", "1{space}1 Elm St")
+}
+
 test "every part matters" {
   expect not agrees_after(each("Ng", "Elm", "Flat", "Leeds", "Yorks", "4AP", "GB"), "XX")
   expect not agrees_after(`"line2":"Flat 2",`, "")
