@@ -47,7 +47,8 @@ SPEC.md doesn't settle these. Each has the answer that the service gives today.
   other. Any of the warehouse staff may unlock it, until the order ships.
 - An order that loses its last line is emptied, and never takes lines again.
 - Addresses agree if every part does, including the recipient, apart from case and repeated or outer
-  spaces. The order that receives the goods keeps its spelling. Customers are compared exactly.
+  spaces. A no-break or a full-width space counts as a space. The order that receives the goods
+  keeps its spelling. Customers are compared exactly.
 - When a line is divided, half a cent of tax or discount stays behind.
 - A purchase's number has only letters, digits, hyphens and underscores, and is recorded once.
 - An order's address never changes. To send its goods elsewhere, split them all off.

@@ -52,4 +52,4 @@ fn Address.spelling(self) -> List<Text> {
 }
 
 // Evens out case, spacing and how accents were typed. The claims share this, so it's only tested.
-fn folded(part: Str) -> Text { unicode.name_key(part.words().list().join(" ")) }
+fn folded(part: Str) -> Text { unicode.name_key(unicode.words(part).join(" ")) }
