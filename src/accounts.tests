@@ -1,6 +1,6 @@
 import keys
 import server/scenarios { anonymous }
-import ./scenes { account, admin, test_keys, with_server }
+import ./scenes { account, admin, expect_conflict, test_keys, with_server }
 
 with scenarios, Keys, keys.KeyChecks = test_keys()
 
@@ -13,6 +13,13 @@ test "only the admin hands out tokens, and a new token ends the last one" {
     expect admin().post("/accounts/9/token", "").status() == 404
     expect admin().post("/accounts/2/token", "").status() == 201
     expect sam.post("/accounts/2/token", "").status() == 401
+  })
+}
+
+test "the first admin's token is a setting, so no route says that it has replaced it" {
+  with_server(() => {
+    expect_conflict(admin().post("/accounts/1/token", ""), "token_is_a_setting")
+    expect admin().get("/orders").status() == 200
   })
 }
 
