@@ -233,5 +233,15 @@ pub Migrations is db.Schema {
           on line (order_id, coalesce(public_id, id))
         """,
     ),
+
+    // The first admin signs in by ADMIN_TOKEN alone, so changing that ends all of its access.
+    db.step(
+      "first_admin_has_no_stored_token",
+      """
+        update account set token_hash = null where id = 1;
+        alter table account
+          add constraint first_admin_has_no_stored_token check (id <> 1 or token_hash is null)
+        """,
+    ).ignorable(),
   ]
 }

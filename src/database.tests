@@ -144,3 +144,15 @@ test "lines that were saved before they had random ids keep the ids that they ha
     expect picker.post("/orders/1001.2/lines/1/lock", "").status() == 404
   })
 }
+
+test "the first admin has no stored token, even if an earlier build gave it one" {
+  saved: Sql = "update account set token_hash = sha256('old')"
+  test_db.run(main.main, Migrations.steps[..6], inserts: [saved], () => {
+    _ = account("admin", "second admin")
+    expect test_db.rows("select id from account where token_hash is not null") == [[some("2")]]
+    expect_refused(
+      "first_admin_has_no_stored_token",
+      "update account set token_hash = sha256(name::bytea)",
+    )
+  })
+}
