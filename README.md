@@ -67,6 +67,7 @@ payment. The tea set is being picked, so it can't move.
 | `POST /orders/:number/ship` | warehouse | None. Every line has to be locked |
 | `GET /healthz` | no token | |
 
+- Account 1 is the admin who has ADMIN_TOKEN. To replace that token, change the setting and restart.
 - A `shopper` sees only their own customer's purchases and orders. The other roles see all.
 - Money is in the currency's smallest unit, and an item's `tax` is for all of its units. A discount
   or a payment with no `items` is for all of them. An address may also have a `line2`, a `region`

@@ -33,6 +33,10 @@ fn add_account(admin: Staff<Text>, edit tx: Tx, new: NewAccount) -> Created<Adde
 
 // The account's last token stops working.
 fn replace_token(admin: Staff<Text>, edit tx: Tx, id: Int) -> http.Response {
+  if id == access.first_admin_id {
+    fail error.conflict("this account's token is ADMIN_TOKEN", code: "token_is_a_setting")
+  }
+
   token = auth.new_token()
   tx.must_change("update {access.accounts(admin)} set token_hash = {token.hash} where id = {id}")
   http.json_with_token(201, "token", token)
