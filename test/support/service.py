@@ -17,7 +17,8 @@ class Client:
         connection = http.client.HTTPConnection("127.0.0.1", self.port, timeout=60)
         with contextlib.closing(connection):
             headers = {"authorization": f"Bearer {self.token}", "content-type": "application/json"}
-            connection.request(method, path, None if body is None else json.dumps(body), headers)
+            sent = None if body is None else json.dumps(body, ensure_ascii=False).encode()
+            connection.request(method, path, sent, headers)
             reply = connection.getresponse()
             return reply.status, json.loads(reply.read() or "null")
 
