@@ -14,7 +14,7 @@ pub type Line {
   pub readonly id: Int,
   pub readonly order_id: Int,
   pub readonly purchase_id: Int,
-  pub readonly item: Item,
+  pub readonly item: Frozen<Item>,  // An item can be large, so its lines share it.
   pub readonly portion: Portion,
   pub readonly picker_id: Int?,  // Who locked it, if it's being picked.
 }
@@ -26,7 +26,7 @@ data Stored is Row {
   id: Int,
   order_id: Int,
   purchase_id: Int,
-  item: Item,
+  item_key: Text,
   units: Units,
   line_tax: Cents,
   discounts: List<Cents>,
@@ -57,20 +57,20 @@ pub fn most_in_a_purchase(edit tx: Tx, viewer: Viewer, purchase_ids: [Int]) -> I
 }
 
 fn load(edit tx: Tx, viewer: Viewer, rows: sql.Rows<access.Lines>) -> List<Line> {
+  bought = items_of(edit tx, viewer, rows)
   found = tx.all<Stored>("""
-    select item.*, line.id as row_id, coalesce(line.public_id, line.id) as id, line.order_id,
-      line.quantity as units, line.tax as line_tax, line.discounts, line.payments, line.picker_id
-    from {rows} join {access.items(viewer)}
-      on item.purchase_id = line.purchase_id and item.key = line.item_key
-    order by item.purchase_id, item.position, line.id
+    select line.id as row_id, coalesce(line.public_id, line.id) as id, line.order_id,
+      line.purchase_id, line.item_key, line.quantity as units, line.tax as line_tax,
+      line.discounts, line.payments, line.picker_id
+    from {rows} order by line.id
     """)
-  found.map(stored => {
+  var loaded = found.map(stored => {
     Stored {
       row_id,
       id,
       order_id,
       purchase_id,
-      item,
+      item_key,
       units,
       line_tax,
       discounts,
@@ -78,10 +78,29 @@ fn load(edit tx: Tx, viewer: Viewer, rows: sql.Rows<access.Lines>) -> List<Line>
       picker_id,
     } = stored
 
+    item = bought.get((purchase_id, copy item_key)) else panic("a line has an item")
     portion = Portion.of(units, item.unit_price, line_tax, discounts, payments)
       else panic("a line's money added up when it was saved")
     Line { row_id, id, order_id, purchase_id, item, portion, picker_id }
   })
+
+  loaded.sort_by(line => (line.purchase_id, line.item.position))
+  loaded
+}
+
+data StoredItem is Row { purchase_id: Int, item: Item }
+
+// Reads each of these lines' items once, and returns them by their purchase's id and their key.
+fn items_of(
+  edit tx: Tx,
+  viewer: Viewer,
+  rows: sql.Rows<access.Lines>,
+) -> Map<(Int, Text), Frozen<Item>> {
+  found = tx.all<StoredItem>("""
+    select item.* from {access.items(viewer)}
+    where (item.purchase_id, item.key) in (select line.purchase_id, line.item_key from {rows})
+    """)
+  Map.of(found, each => ((each.purchase_id, copy each.item.key), Frozen.of(each.item)))
 }
 
 pub data NewLine is Row {

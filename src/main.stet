@@ -78,8 +78,13 @@ pub fn main() {
     fail config.invalid("ADMIN_TOKEN", "it's under 16 bytes, so it could be guessed")
   }
 
-  // The largest order's reply is tens of megabytes, which takes a while to write.
-  http_config = http.Config { max_body: 1 << 20, cpu: 2s, staff_role: Int(Role.admin) }
+  // The largest reply is about 200 MB (slow/heaviest.py), which takes a while to write.
+  http_config = http.Config {
+    max_body: 1 << 20,
+    memory: 1 << 30,
+    cpu: 2s,
+    staff_role: Int(Role.admin),
+  }
 
   // Check the settings first, since a migration can't be undone.
   http_config.validate(host)

@@ -1,11 +1,16 @@
 #!/usr/bin/env python3
 """Whatever the limits let in can be shown, moved and shipped.
 
-largest.py has the most items and money. This has the most text on each line, and as many such
-lines as an order and a purchase may have, so it takes the most memory.
+test/largest.py has the most items and money. This has the most text on each line, and as many such
+lines as an order and a purchase may have, so it takes the most memory. After `stet build`, run:
+
+    DATA=$(mktemp -d) PROGRAM=tmp/main PORT=8090 kit/bin/with-database slow/heaviest.py
 """
+import pathlib
+import sys
 import time
 
+sys.path.append(str(pathlib.Path(__file__).parent.parent / "test"))
 from support.service import running
 
 WIDE = "\U0001f381"  # It takes four bytes.
@@ -15,7 +20,8 @@ def longest(start=""):
     return str(start).ljust(100, WIDE)
 
 
-ADDRESS = {part: longest() for part in ["recipient", "line1", "line2", "city", "region", "postal_code"]}
+PARTS = ["recipient", "line1", "line2", "city", "region", "postal_code"]
+ADDRESS = {part: longest() for part in PARTS} | {"country": "GB"}
 
 
 def heaviest_purchase(number):
@@ -25,7 +31,7 @@ def heaviest_purchase(number):
               "tax": 5 * 10**10, "gift_for": [item["key"]] * 200} for at in range(12)]
     return {
         "number": number, "customer": longest(), "currency": "GBP",
-        "address": {**ADDRESS, "country": "GB"}, "items": [item] + gifts,
+        "address": ADDRESS, "items": [item] + gifts,
         "discounts": [{"code": longest(at), "amount": 10**9} for at in range(50)],
         "payments": [{"reference": longest(at), "amount": 19 * 10**9} for at in range(50)],
     }
