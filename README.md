@@ -125,6 +125,8 @@ proof doesn't rule out a panic, which would fail that request with 500 and save 
 - A line is only moved if the same transaction read it, unlocked, from an open order. It goes either
   to a new order that the transaction split from that one, or to an open order with the same
   customer and currency and an address that agrees.
+- Units that move only join an unlocked line of the same item, in the order that they're going to.
+  A line that's unlocked only takes in such a line from its own order.
 - Addresses agree just when their countries are equal, and each other part is equal once its case
   and spacing are evened out. Evening out one part's text is only tested.
 - Apart from migrations, only the functions that src/main.stet lists write to the service's tables.

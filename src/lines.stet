@@ -123,11 +123,17 @@ fn new_id() -> Int { 100_000_000_000_000 + clock.random_id(900_000_000_000_000) 
 
 // Returns the unlocked line that has the same item as `line`. An order has at most one.
 pub fn unlocked_twin(in_order: [Line], line: Line) -> read Line? {
+  claim if result is some(twin) { in_order.has(twin) and is_unlocked_twin(twin, line) }
+
   in_order.first_where(other => {
     not other.is_locked()
       and other.purchase_id == line.purchase_id
       and other.item.key == line.item.key
   })
+}
+
+pub spec fn is_unlocked_twin(twin: Line, line: Line) -> Bool {
+  twin.picker_id is none and twin.purchase_id == line.purchase_id and twin.item.key == line.item.key
 }
 
 // Moves some of a line's units to another order, where they join `twin` if there's one. Otherwise a

@@ -36,6 +36,25 @@ claim before lines.move(_, _, line, _, order_id, _) inside db.change {
   }
 }
 
+// Units that join another line end up in that line's order, whichever order was named. So it has to
+// be an unlocked line of the same item, read from the order where they belong.
+claim before lines.move(_, _, line, _, order_id, twin) inside db.change {
+  if twin is some(joined) {
+    lines.is_unlocked_twin(joined, line)
+      and any lines.in_order(_, _, id) returned there { id == order_id and there.has(joined) }
+  }
+}
+
+claim before lines.unlock(_, _, line, twin) inside db.change {
+  if twin is some(joining) {
+    lines.is_unlocked_twin(joining, line) and any lines.in_order(_, _, id) returned held {
+      held.has(joining) and any lines.find(_, _, order_id, _) returned found {
+        order_id == id and found == some(line)
+      }
+    }
+  }
+}
+
 // In any route, the lines of an order or a purchase are only listed for someone who may see it.
 claim before lines.of_purchase(_, viewer, id) inside db.snapshot, db.change {
   any tracking.find(_, _, _) returned found { found.id == id and viewer.may_see(found.customer) }
