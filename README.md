@@ -75,7 +75,8 @@ payment. The tea set is being picked, so it can't move.
 - Each of `lines` has a `line` id, and a `quantity` unless all of it goes. The rest of its bundles
   and its gifts go too. The reply has both orders, as `from` and `to`.
 - A list has up to 100 `items`, or `limit`. Pass its `next` as `after` to get more.
-- Send an `Idempotency-Key` header with a write, and a retry within a day isn't done twice.
+- Send an `Idempotency-Key` header with a write, and a retry within a day isn't done twice. The
+  exception is a request for a token, which makes a new one each time.
 - An error has a message in `error`, and most have a `code`. A move that's refused gets 409, with
   `line_locked`, `splits_bundle`, `gift_stays_with_items`, `customer_differs`, `currency_differs`,
   `address_differs`, `order_shipped`, `order_emptied`, `unknown_line`, `too_many`,
@@ -94,11 +95,11 @@ proof doesn't rule out a panic, which would fail that request with 500 and save 
 **Proved of pricing a purchase:**
 - Each discount and payment is shared out in full, and only among the items that it names. Each
   item's share is less than a cent from its proportion of what the earlier ones left owing.
-- Pricing succeeds if no discount or payment names items, the discounts are within the price, and
-  the payments equal a total of at most 10^12.
+- Pricing succeeds if no discount or payment names items, the price and tax come to at most 10^12,
+  the discounts are within the price, and the payments equal what's left.
 - If some name items, the spreading succeeds if the total is right and each would fit its items even
   if all the earlier ones that share any item with it went wholly toward them. Discounts come before
-  payments. Nothing is proved about accepting a purchase that fits more tightly than that.
+  payments. A purchase that fits more tightly than that may be refused, though it's fully paid.
 - The proofs of proportion and of that last rule start from the items' positions. That keys become
   the right positions is proved too, if the keys are distinct. Handing all of those on, the order in
   which discounts and payments are applied, and the checks on keys, bundles and gifts are only
@@ -106,7 +107,8 @@ proof doesn't rule out a panic, which would fail that request with 500 and save 
 
 **Proved of a line's money:**
 - Dividing a line, or joining two, keeps its units, its tax, and each discount and payment exactly.
-  When it's divided, each part's tax and total discount are within half a cent of their proportion.
+  When it's divided, each part's tax and total discount are within half a cent of their proportion
+  of that line. Over several moves, those halves can add up.
 - A line's payments always equal its price, less its discounts, plus its tax, and its discounts are
   never more than its price.
 
@@ -154,4 +156,5 @@ is outside that proof.
   moves and locks compare with a plain model.
 - How a line's share is divided among several discounts or payments, what replies show, which role
   may do what, and retries, crashes and races. The scripts in test/ send the largest orders through
-  the built program, and race two copies of it.
+  the built program, and race two copies of it. slow/heaviest.py, which the gate doesn't run, sends
+  the orders that take the most memory.
