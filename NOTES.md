@@ -34,8 +34,8 @@ SPEC.md doesn't settle these. Each has the answer that the service gives today.
   text. Refusing those marks would also refuse some Arabic and Hebrew addresses.
 - **Should accounts be listed or closed?** Neither is possible. The admin shuts one out by replacing
   its token, and has to know its id. Accounts that an admin added outlast a change of ADMIN_TOKEN.
-- **May a shopper see which agent moved their goods?** Yes, as an `agent_id`, which also hints at how
-  many accounts there are.
+- **May a shopper see which agent moved their goods?** Yes, as an `agent_id`, which also hints at
+  how many accounts there are.
 - **Should `/healthz` fail while the database is down?** It doesn't, though other routes get 503.
 
 ## Rules that must always hold

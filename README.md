@@ -82,8 +82,8 @@ payment. The tea set is being picked, so it can't move.
   `address_differs`, `order_shipped`, `order_emptied`, `unknown_line`, `too_many`,
   `order_too_large` or `purchase_too_divided`.
 - A purchase may have 200 items of a million units each, 50 discounts, 50 payments and a total of
-  10^12, in a body of 1 MiB. It may be divided into 2,000 lines, and an order may have 1,000. With the
-  longest texts, a reply can then be 200 MB, so one request may use up to 1 GiB of memory.
+  10^12, in a body of 1 MiB. It may be divided into 2,000 lines, and an order may have 1,000. With
+  the longest texts, a reply can then be 200 MB, so one request may use up to 1 GiB of memory.
 
 NOTES.md has the rules, and the questions that SPEC.md leaves open.
 
