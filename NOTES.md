@@ -13,30 +13,9 @@ SPEC.md doesn't settle these. Each has the answer that the service gives today.
   The shop can send its own amount for each item, under the same code or reference, but each counts
   toward the limit of 50. The alternative is to search for any spreading that fits, and then shares
   would no longer always be in proportion.
-- **Does moving some lines into an existing order count as combining?** Yes, so the customer,
-  currency and address have to agree. To add an item to a parcel that's going elsewhere, split it
-  off to that address, and then combine the two.
-- **Where does a gift go when only some of its qualifying units move?** Gifts go in proportion to
-  those units, to the nearest whole gift, and stay on a tie. So a gift is always with at least one
-  qualifying unit, but the units that earned it together may be parted. Each move is
-  rounded by itself: of 6 films with 2 gifts, 3 moved at once take a gift, and 3 moved one by one
-  take none. Tax and discounts can likewise drift by half a cent a move. The alternative is to round
-  by what the receiving order ends up with.
-- **Does a new address change the tax?** No. The tax that was charged is divided, and never worked
-  out again, even for another country.
-- **What about delivery fees, and orders that aren't fully paid?** Neither is known here. Payments
-  have to equal the goods, less discounts, plus tax.
 - **Should a retried lock say whether it's still this picker's?** Today a retry under the same key
   gets 200 and the line as it is now, even if someone has since unlocked it or locked it themselves.
   `is_locked` shows the first of those, and nothing shows the second. The alternative is a 409.
-- **Which characters may a name or an address have?** Any but those below the space, so a label
-  printer or a terminal may be sent other control characters, or marks that change the direction of
-  text. Refusing those marks would also refuse some Arabic and Hebrew addresses.
-- **Should accounts be listed or closed?** Neither is possible. The admin shuts one out by replacing
-  its token, and has to know its id. Accounts that an admin added outlast a change of ADMIN_TOKEN.
-- **May a shopper see which agent moved their goods?** Yes, as an `agent_id`, which also hints at
-  how many accounts there are.
-- **Should `/healthz` fail while the database is down?** It doesn't, though other routes get 503.
 
 ## Rules that must always hold
 1. However my order is split or combined, its quantities, discounts, tax and payments add up to
@@ -55,6 +34,12 @@ SPEC.md doesn't settle these. Each has the answer that the service gives today.
 - A discount or a payment is spread over its items in proportion to what's still owed for them.
   Those that name the fewest items go first, and they're listed in that order. Discounts go before
   payments. If the earlier ones leave too little owing for a later one, the purchase is refused.
+- A purchase that isn't fully paid is refused, and there are no delivery fees.
+- Tax is divided, and never worked out again, even for a new address in another country.
+- Moving lines into an existing order counts as combining, so rule 5 applies.
+- Gifts go in proportion to their qualifying units, to the nearest whole gift, and stay on a tie.
+  Each move is rounded by itself: of 6 films with 2 gifts, 3 moved at once take a gift, and 3 moved
+  one by one take none.
 - A gift has a price of 0, isn't in a bundle, and can't earn another gift. It may be taxed.
 - A quantity that an agent names moves exactly, or the request is refused. So half a bundle isn't
   rounded up, and a gift can only be named in the quantity that would go anyway.
@@ -77,3 +62,8 @@ SPEC.md doesn't settle these. Each has the answer that the service gives today.
 - A purchase's number has only letters, digits, hyphens and underscores, and is recorded once.
 - An order's address never changes. To send its goods elsewhere, split them all off.
 - A repeated request's reply shows the orders as they are then.
+- A name or an address may have any character but those below the space.
+- Accounts can't be listed or closed. The admin shuts one out by replacing its token, and those that
+  an admin added outlast a change of ADMIN_TOKEN.
+- A shopper sees who moved their goods, as an `agent_id`.
+- `/healthz` gets 200 even while the database is down, when other routes get 503.
