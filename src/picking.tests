@@ -102,3 +102,35 @@ test "if an order is shipped as another joins it, no unpicked line is shipped" {
     expect (team.contents("1001.2") == "1 strap") == (statuses[0] == 200)
   })
 }
+
+test "a retried lock is refused once the line is unlocked or someone else's" {
+  with_order(team => {
+    (kim, path) = (account("warehouse", "kim"), team.lock_path("1001", "strap"))
+    pat = team.picker.with_header("idempotency-key", "k")
+    for _ in 0..2 { expect pat.post(path, "").status() == 200 }
+
+    expect kim.delete(path).status() == 204
+    expect_conflict(pat.post(path, ""), "lock_lost")
+    expect team.agent.get("/orders/1001").json_at("lines.4.is_locked") == "false"
+
+    expect kim.post(path, "").status() == 200
+    expect_conflict(pat.post(path, ""), "lock_lost")
+    expect_conflict(team.picker.with_header("idempotency-key", "new").post(path, ""), "line_locked")
+    expect kim.post(path, "").status() == 200
+  })
+}
+
+test "a retried lock is refused once the line has left its order" {
+  with_order(team => {
+    path = team.lock_path("1001", "strap")
+    pat = team.picker.with_header("idempotency-key", "m")
+    expect pat.post(path, "").status() == 200
+    expect account("warehouse", "kim").delete(path).status() == 204
+    expect team.split("1001", "strap", 1).status() == 201
+
+    expect_conflict(pat.post(path, ""), "lock_lost")
+    for number in ["1001", "1001.2"] {
+      expect not team.agent.get("/orders/{number}").contains(`"is_locked":true`)
+    }
+  })
+}
