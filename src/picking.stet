@@ -37,6 +37,15 @@ fn lock(picker: Picker, edit tx: Tx, number: Str, id: Int) -> Noted<(), Locked> 
 
 // This has the quantity to pick, which an agent may have changed since the picker last looked.
 fn show_locked(picker: Picker, edit tx: Tx, locked: Locked) -> LineView? {
+  // A picker is only shown a line that's theirs as it's read.
+  claim if succeeds and result is not none {
+    any lines.find(_, _, order_id, id) returned some(line) {
+      order_id == locked.order_id
+        and id == locked.line_id
+        and line.picker_id == some(picker.viewer.account_id)
+    }
+  }
+
   line = try lines.find(edit tx, picker, locked.order_id, locked.line_id)
   orders.line_views(edit tx, picker.viewer, [line])[0]
 }

@@ -134,3 +134,64 @@ test "a retried lock is refused once the line has left its order" {
     }
   })
 }
+
+type OneOfTwo = Int where 0 <= it <= 1
+type Lock { picker: OneOfTwo, order: OneOfTwo, key: OneOfTwo? }
+
+// `retry` sends one of the earlier locks again, counting back from the last.
+type Step = lock(Lock) | retry(u8) | unlock(OneOfTwo) | move
+type Steps = List<Step> where it.size <= 20
+
+// Two pickers want one strap, which an agent moves back and forth between two orders.
+test "a picker is told that a line is theirs just while it is" (steps: Steps) {
+  set_time_limit(5m)
+  with_order(team => {
+    team.record(camera_order("1002"))
+    pickers = [copy team.picker, account("warehouse", "kim")]
+    (numbers, id) = (["1001", "1002"], team.line("1001", "strap"))
+    paths = numbers.map(number => "/orders/{number}/lines/{id}/lock")
+    var holder: Int? = none, place = 0, sent = List<Lock>(), done = List<Lock>()
+    for step in [Step.lock(Lock { picker: 0, order: 0, key: 0 })] + steps {
+      lock = match step {
+        :lock(new) => new
+        :retry(back) => sent[sent.size - 1 - back % sent.size]
+        :unlock(picker) => {
+          expect pickers[picker].delete(paths[place]).status() == 204
+          holder = none
+          continue
+        }
+        :move => {
+          body = "\{\"lines\":[\{\"line\":{id}}],\"to\":\"{numbers[1 - place]}\"}"
+          status = team.agent.post("/orders/{numbers[place]}/move", body).status()
+          expect status == if holder is none { 200 } else { 409 }
+          if holder is none { place = 1 - place }
+          continue
+        }
+      }
+
+      var picker = copy pickers[lock.picker]
+      if lock.key is some(key) {
+        picker = picker.with_header("idempotency-key", "{lock.order}-{key}")
+      }
+
+      reply = picker.post(paths[lock.order], "")
+      sent.push(lock)
+
+      is_retry = lock.key is not none and done.has(lock)
+      if not is_retry and lock.order == place and holder is none { holder = lock.picker }
+      if lock.order == place and holder == some(lock.picker) {
+        expect reply.status() == 200 and reply.json_at("is_locked") == "true"
+        done.push(lock)
+      } else if is_retry {
+        expect_conflict(reply, "lock_lost")
+      } else if lock.order == place {
+        expect_conflict(reply, "line_locked")
+      } else {
+        expect reply.status() == 404
+      }
+
+      is_locked = team.agent.get("/orders/{numbers[place]}").contains(`"is_locked":true`)
+      expect is_locked == (holder is not none)
+    }
+  })
+}
