@@ -13,9 +13,6 @@ SPEC.md doesn't settle these. Each has the answer that the service gives today.
   The shop can send its own amount for each item, under the same code or reference, but each counts
   toward the limit of 50. The alternative is to search for any spreading that fits, and then shares
   would no longer always be in proportion.
-- **Should a retried lock say whether it's still this picker's?** Today a retry under the same key
-  gets 200 and the line as it is now, even if someone has since unlocked it or locked it themselves.
-  `is_locked` shows the first of those, and nothing shows the second. The alternative is a 409.
 
 ## Rules that must always hold
 1. However my order is split or combined, its quantities, discounts, tax and payments add up to
@@ -29,6 +26,7 @@ SPEC.md doesn't settle these. Each has the answer that the service gives today.
    shopper can see it. No reply to another shopper depends on my orders, even in an id or a cursor.
 7. A request that's refused changes nothing, and one that's retried under the same idempotency key
    happens once.
+8. A picker is only told that a line is theirs while it is.
 
 ## Other rules
 - A discount or a payment is spread over its items in proportion to what's still owed for them.
@@ -53,6 +51,9 @@ SPEC.md doesn't settle these. Each has the answer that the service gives today.
   history, from 1.
 - A lock covers a whole line. Locking it again does nothing for its picker, and is refused for any
   other. Any of the warehouse staff may unlock it, until the order ships.
+- A retried lock gets 200 if its picker holds the line, even by a later request or after shipping.
+  A first try also gets `lock_lost` if someone unlocks the line before the reply is made. A try that
+  was refused, or was over a day ago, doesn't count, so sending it again is a new request.
 - An order that loses its last line is emptied, and never takes lines again.
 - Addresses agree if every part does, including the recipient, apart from case and repeated or outer
   spaces. A no-break or a full-width space counts as a space. The order that receives the goods

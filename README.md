@@ -77,6 +77,8 @@ payment. The tea set is being picked, so it can't move.
 - A list has up to 100 `items`, or `limit`. Pass its `next` as `after` to get more.
 - Send an `Idempotency-Key` header with a write, and a retry within a day isn't done twice. The
   exception is a request for a token, which makes a new one each time.
+- A retried lock never takes the line again. It gets 200 while that picker holds the line in that
+  order, and otherwise 409 `lock_lost`.
 - An error has a message in `error`, and most have a `code`. A move that's refused gets 409, with
   `line_locked`, `splits_bundle`, `gift_stays_with_items`, `customer_differs`, `currency_differs`,
   `address_differs`, `order_shipped`, `order_emptied`, `unknown_line`, `too_many`,
@@ -122,6 +124,10 @@ proof doesn't rule out a panic, which would fail that request with 500 and save 
   none of it is locked, all of it can go at once.
 - Counting those units from the request and the lines, and saving the plan, are only tested. A route
   may also refuse a fair plan, as it does for the limits above.
+
+**Proved of a lock's reply,** first or retried: it only shows the line if it has just looked that line
+up in the order, and found that the caller holds it. That a retry changes nothing, and that the
+holder gets 200 and anyone else `lock_lost`, are only tested.
 
 **Proved of every route,** including any that's added later:
 - A line is only moved if the same transaction read it, unlocked, from an open order. It goes either

@@ -2,7 +2,7 @@
 import error
 import json { Json }
 import server/db { Tx }
-import server/http { Noted }
+import server/http { Attempt, Noted }
 import server/verbs { Verbs }
 import ./access { Picker }
 import ./lines { Line }
@@ -35,10 +35,11 @@ fn lock(picker: Picker, edit tx: Tx, number: Str, id: Int) -> Noted<(), Locked> 
   Noted { note: (), reply: Locked { order_id: order.id, line_id: id } }
 }
 
-// This has the quantity to pick, which an agent may have changed since the picker last looked.
-fn show_locked(picker: Picker, edit tx: Tx, locked: Locked) -> LineView? {
+// This has the quantity to pick, which an agent may have changed since the picker last looked. A
+// retry skips `lock` and comes straight here, when the line may no longer be this picker's.
+fn show_locked(picker: Picker, edit tx: Tx, locked: Locked) -> Attempt<LineView>? {
   // A picker is only shown a line that's theirs as it's read.
-  claim if succeeds and result is not none {
+  claim if succeeds and result is some(:passed(_)) {
     any lines.find(_, _, order_id, id) returned some(line) {
       order_id == locked.order_id
         and id == locked.line_id
@@ -46,8 +47,13 @@ fn show_locked(picker: Picker, edit tx: Tx, locked: Locked) -> LineView? {
     }
   }
 
-  line = try lines.find(edit tx, picker, locked.order_id, locked.line_id)
-  orders.line_views(edit tx, picker.viewer, [line])[0]
+  found = lines.find(edit tx, picker, locked.order_id, locked.line_id)
+  if found is some(line) and line.picker_id == picker.viewer.account_id {
+    return :passed(orders.line_views(edit tx, picker.viewer, [line])[0])
+  }
+
+  // Returning none would say that it's already done, and failing would give a 5xx.
+  :refused(error.conflict("line {locked.line_id} is no longer yours", code: "lock_lost"))
 }
 
 // Any picker may unlock a line, since the one who locked it may have gone home.

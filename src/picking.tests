@@ -195,3 +195,25 @@ test "a picker is told that a line is theirs just while it is" (steps: Steps) {
     }
   })
 }
+
+test "if a lock is retried as a colleague takes the line, it's never taken back" {
+  with_order(team => {
+    (kim, path) = (account("warehouse", "kim"), team.lock_path("1001", "strap"))
+    pat = team.picker.with_header("idempotency-key", "k")
+    expect pat.post(path, "").status() == 200
+    replies = simulate(only: [], () => tasks.map_index(2, i => {
+      if i == 0 { return pat.post(path, "") }
+      expect kim.delete(path).status() == 204
+      kim.post(path, "")
+    }))
+
+    if replies[0].status() == 200 {
+      expect replies[0].json_at("is_locked") == "true"
+    } else {
+      expect_conflict(replies[0], "lock_lost")
+    }
+
+    expect replies[1].status() == 200
+    expect_conflict(pat.post(path, ""), "lock_lost")
+  })
+}
