@@ -57,6 +57,11 @@ pub fn apportion(goods: [Goods], discounts: [Credit], payments: [Credit]) -> Lis
   claim if adds_up(goods, discounts, payments) and all_fit(goods, discounts, payments) { succeeds }
   claim if succeeds { adds_up(goods, discounts, payments) }
 
+  // It's only refused if no spreading fits.
+  claim every rows: Spreading {
+    if fits(goods, discounts, payments, rows) { succeeds }
+  }
+
   var owed: List<Cents> = goods.map(each => each.quantity * each.unit_price)
   prove owed == prices(goods)
   discounted = spread_all(edit owed, discounts) else fail Refusal.discount_too_large
@@ -84,6 +89,36 @@ pub fn apportion(goods: [Goods], discounts: [Credit], payments: [Credit]) -> Lis
 }
 
 // ## The rules of pricing
+
+// A row of shares for each discount and then each payment, with a share for each of the goods.
+pub type Spreading = List<List<Cents>>
+
+// Whether everything is placed, and each of the goods is paid for exactly, tax included.
+pub spec fn fits(
+  goods: [Goods],
+  discounts: [Credit],
+  payments: [Credit],
+  rows: [List<Cents>],
+) -> Bool {
+  is_placed(goods, discounts + payments, discounts.size, rows)
+    and every i, due in taxed_prices(goods) { taken(rows, i) == due }
+}
+
+// Whether each credit is shared out, and none of the goods gets too much. The first
+// `discount_count` credits are discounts, which can't go toward tax.
+spec fn is_placed(
+  goods: [Goods],
+  credits: [Credit],
+  discount_count: Int,
+  rows: [List<Cents>],
+) -> Bool {
+  0 <= discount_count <= credits.size == rows.size
+    and (every at, row in rows { row.size == goods.size and is_spread(credits[at], row) })
+    and every i, each in goods {
+      taken(rows[..discount_count], i) <= each.quantity * each.unit_price
+        and taken(rows, i) <= each.quantity * each.unit_price + each.tax
+    }
+}
 
 // Whether the shares add up to the credit, and only goods that it covers have any.
 spec fn is_spread(credit: Credit, shares: [Cents]) -> Bool {
