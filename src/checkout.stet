@@ -189,9 +189,7 @@ pub fn NewPurchase.priced(self) -> Priced {
   payments = @payments.sorted_by(payment => @named_count(payment.items))
   off = @credits(discounts.map(each => (each.amount, each.items)))
   paid = @credits(payments.map(each => (each.amount, each.items)))
-  prove if is_plainly_paid(self) {
-    pricing.adds_up(goods, off, paid) and pricing.all_fit(goods, off, paid)
-  } by {
+  prove if is_plainly_paid(self) { pricing.is_plain(goods, off, paid) } by {
     prove pricing.total(off)
       == discounts.sum(each => each.amount)
       == @discounts.sum(each => each.amount)
@@ -208,8 +206,6 @@ pub fn NewPurchase.priced(self) -> Priced {
     prove every credit in paid {
       every i in 0..goods.size { credit.covers.has(i) }
     }
-
-    pricing.totals_suffice(goods, off, paid)
   }
 
   portions = pricing.apportion(goods, off, paid) catch pricing.Refusal(refusal) {

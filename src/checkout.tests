@@ -65,11 +65,12 @@ test "a discount or a payment for some items is spread over all of those, by wha
   expect priced.portions.map(each => each.payments) == [[0, 90], [54, 216], [20, 80]]
 }
 
-test "payments whose items partly overlap can be refused, but not if they're sent item by item" {
-  expect priced_with(
+test "payments whose items partly overlap are accepted, as they are if they're sent item by item" {
+  overlapping = priced_with(
     `"payments":[{"reference":"x","amount":100,"items":["a","b"]},`
       + `{"reference":"y","amount":400,"items":["b","c"]}]`
-  ) fails error.Error { status: 400, .. }
+  )
+  expect overlapping.portions.map(each => each.payments) == [[100, 0], [0, 300], [0, 100]]
 
   priced = priced_with(
     `"payments":[{"reference":"x","amount":100,"items":["a"]},`

@@ -25,6 +25,7 @@ pub fn draw(edit balances: List<Cents>, amount: Cents) -> List<Cents> {
   claim result.size == balances.size == (old balances).size
   claim result.sum() == amount and balances.sum() == (old balances).sum() - amount
   claim every i in 0..result.size { result[i] + balances[i] == (old balances)[i] }
+  claim is_division(result, amount, old balances)
 
   // Each share is less than a cent from its exact proportion.
   claim every i in 0..result.size {
@@ -44,6 +45,19 @@ pub fn draw(edit balances: List<Cents>, amount: Cents) -> List<Cents> {
   taken
 }
 
+// Whether these are just the shares that `draw` takes from such balances.
+pub spec fn is_division(shares: [Cents], amount: Cents, balances: [Int]) -> Bool {
+  shares.size == balances.size <= 1 << 48
+    and (every balance in balances { 0 <= balance <= max_cents })
+    and amount <= balances.sum()
+    and if amount == 0 {
+      every share in shares { share == 0 }
+    } else {
+      decimal.split_by_weights(amount, balances) is some(split)
+        and every i, share in shares { share == split[i] }
+    }
+}
+
 // Puts `amounts` back into `balances`, each into the one at its own position.
 pub fn deposit(edit balances: List<Cents>, amounts: [Cents]) {
   require amounts.size == balances.size
@@ -51,4 +65,13 @@ pub fn deposit(edit balances: List<Cents>, amounts: [Cents]) {
   claim every i in 0..amounts.size { balances[i] == (old balances)[i] + amounts[i] }
 
   for i, amount in amounts { balances[i] += amount }
+}
+
+// Takes `amounts` out of `balances`, each from the one at its own position.
+pub fn withdraw(edit balances: List<Cents>, amounts: [Cents]) {
+  require amounts.size == balances.size
+  claim balances.size == amounts.size and balances.sum() == (old balances).sum() - amounts.sum()
+  claim every i in 0..amounts.size { balances[i] == (old balances)[i] - amounts[i] }
+
+  for i, amount in amounts { balances[i] -= amount }
 }

@@ -183,3 +183,35 @@ test "a purchase is refused just when no spreading fits, and for the first reaso
   expect basket.expected_refusal() is none
   basket.expect_fits(shares)
 }
+
+// ## Making room
+
+const plain = Goods { quantity: 1, unit_price: 1_000, tax: 0 }
+
+test "a share that gives way leaves and lands in proportion" {
+  goods = [1_000, 3_000, 2_000, 4_000].map(unit_price => Goods { ..plain, unit_price })
+  made =
+    apportion(goods, [credit(1_000, [0, 1, 2, 3])], [credit(3_720, [0, 1]), credit(5_280, [2, 3])])
+  expect made.map(each => each.discounts[0]) == [70, 210, 240, 480]
+}
+
+test "a payment gives way before a discount does" {
+  made = apportion([plain, plain], [credit(200)], [credit(900), credit(900, [0])])
+  expect made.map(each => each.discounts + each.payments) == [[100, 0, 900], [100, 900, 0]]
+}
+
+test "room is made through as many credits as it takes" {
+  made = apportion(
+    [plain, plain, plain, plain],
+    [credit(1_000, [2, 3]), credit(1_000, [1, 2])],
+    [credit(1_000, [0, 1]), credit(1_000, [0])],
+  )
+  expect made.map(each => (each.discounts + each.payments).find(1_000) else -1) == [3, 2, 1, 0]
+}
+
+test "a discount that gives way never lands on tax" {
+  goods = [plain, Goods { ..plain, tax: 500 }]
+  made = apportion(goods, [credit(1_000)], [credit(500, [1]), credit(1_000, [0])])
+  expect made.map(each => each.discounts + each.payments) == [[0, 0, 1_000], [1_000, 500, 0]]
+  expect apportion(goods, [credit(1_001)], [credit(499, [1]), credit(1_000, [0])]) fails :overpaid
+}
