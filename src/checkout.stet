@@ -6,7 +6,7 @@ import ./items { Item, Quantity }
 import ./money { Cents }
 import ./names { Name }
 import ./portions { Portion }
-import ./pricing { Credit, Goods }
+import ./pricing { Credit, Goods, Spreading }
 
 // A shop's number has no dot, so it can't clash with that of an order that's split off.
 const number_characters = ascii_set_where(c => c is 'a'..='z' | 'A'..='Z' | '0'..='9' | '-' | '_')
@@ -176,6 +176,13 @@ pub fn NewPurchase.priced(self) -> Priced {
     }
   }
 
+  // It's only refused over its money if no spreading fits.
+  claim every rows: Spreading {
+    if is_well_formed(self) and fits(@items, @ordered_discounts(), @ordered_payments(), rows) {
+      succeeds
+    }
+  }
+
   claim if is_plainly_paid(self) { succeeds }
 
   total = @items.sum(item => i128(item.quantity) * item.unit_price + item.tax)
@@ -184,9 +191,8 @@ pub fn NewPurchase.priced(self) -> Priced {
     Goods { quantity: item.quantity, unit_price: item.unit_price, tax: item.tax }
   })
 
-  // Those for the fewest items go first, so that one for everything can't use up their goods.
-  discounts = @discounts.sorted_by(discount => @named_count(discount.items))
-  payments = @payments.sorted_by(payment => @named_count(payment.items))
+  discounts = @ordered_discounts()
+  payments = @ordered_payments()
   off = @credits(discounts.map(each => (each.amount, each.items)))
   paid = @credits(payments.map(each => (each.amount, each.items)))
   prove if is_plainly_paid(self) { pricing.is_plain(goods, off, paid) } by {
@@ -208,11 +214,63 @@ pub fn NewPurchase.priced(self) -> Priced {
     }
   }
 
+  prove every rows: Spreading {
+    if has_distinct_keys(@items) and fits(@items, discounts, payments, rows) {
+      pricing.fits(goods, off, paid, rows)
+    }
+  }
+
   portions = pricing.apportion(goods, off, paid) catch pricing.Refusal(refusal) {
     fail refused(refusal)
   }
 
   Priced { portions, discounts, payments }
+}
+
+// Those for the fewest items go first, so that one for everything doesn't use up their goods.
+fn NewPurchase.ordered_discounts(self) -> List<NewDiscount> {
+  @discounts.sorted_by(discount => @named_count(discount.items))
+}
+
+fn NewPurchase.ordered_payments(self) -> List<NewPayment> {
+  @payments.sorted_by(payment => @named_count(payment.items))
+}
+
+// Whether the total is within the limit, and each key that's named is that of just one item.
+spec fn is_well_formed(new: NewPurchase) -> Bool {
+  new.items.sum(item => item.quantity * item.unit_price + item.tax) <= 1_000_000_000_000
+    and has_distinct_keys(new.items)
+    and (every each in new.discounts { are_known(new.items, each.items) })
+    and (every each in new.payments { are_known(new.items, each.items) })
+}
+
+spec fn are_known(items: [NewItem], keys: Keys?) -> Bool {
+  if keys is some(named) {
+    every key in named {
+      any item in items { item.key == key }
+    }
+  } else {
+    true
+  }
+}
+
+// Whether each discount and payment is shared out in full among the items that it names, no item's
+// discounts exceed its price, and each item is paid for exactly.
+spec fn fits(
+  items: [NewItem],
+  discounts: [NewDiscount],
+  payments: [NewPayment],
+  rows: [List<Cents>],
+) -> Bool {
+  rows.size == discounts.size + payments.size
+    and (every at, each in discounts { is_for_named(items, each.items, each.amount, rows[at]) })
+    and (every at, each in payments {
+      is_for_named(items, each.items, each.amount, rows[discounts.size + at])
+    })
+    and every i, item in items {
+      pricing.taken(rows[..discounts.size], i) <= item.quantity * item.unit_price
+        and pricing.taken(rows, i) == item.quantity * item.unit_price + item.tax
+    }
 }
 
 // Whether every discount and payment is for the whole purchase, and the totals are right.
@@ -244,7 +302,7 @@ spec fn has_distinct_keys(items: [NewItem]) -> Bool {
 
 // `named` has the amount of each discount or payment, and the keys that it names.
 fn NewPurchase.credits(self, named: [(Cents, Keys?)]) -> List<Credit> {
-  claim if (every each in named { each.1 is none }) { succeeds }
+  claim if (every each in named { are_known(@items, each.1) }) { succeeds }
   claim if succeeds {
     result.size == named.size and every at, credit in result {
       credit.amount == named[at].0 and is_cover(@items, named[at].1, credit.covers)
@@ -272,7 +330,7 @@ fn NewPurchase.named_count(self, keys: Keys?) -> Int { Set.of(keys else return @
 // A discount or a payment that names no items is for all of them.
 fn NewPurchase.covered(self, keys: Keys?) -> Set<Int> {
   claim if succeeds { is_cover(@items, keys, result) }
-  claim if keys is none { succeeds }
+  claim if are_known(@items, keys) { succeeds }
 
   @positions(keys else return Set.of(List.filled_by(@items.size, at => at)))
 }

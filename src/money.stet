@@ -46,9 +46,8 @@ pub fn draw(edit balances: List<Cents>, amount: Cents) -> List<Cents> {
 }
 
 // Whether these are just the shares that `draw` takes from such balances.
-pub spec fn is_division(shares: [Cents], amount: Cents, balances: [Int]) -> Bool {
-  shares.size == balances.size <= 1 << 48
-    and (every balance in balances { 0 <= balance <= max_cents })
+pub spec fn is_division(shares: [Cents], amount: Cents, balances: [Cents]) -> Bool {
+  shares.size == balances.size
     and amount <= balances.sum()
     and if amount == 0 {
       every share in shares { share == 0 }

@@ -1,5 +1,5 @@
 // Works out which of a purchase's goods each discount and payment was for.
-part pricing_ledger
+part pricing_ledger, pricing_lemmas
 
 import ./money { Cents }
 import ./portions { Portion, Units }
@@ -55,10 +55,47 @@ pub fn apportion(goods: [Goods], discounts: [Credit], payments: [Credit]) -> Lis
 
   var ledger = Ledger(goods, discounts, payments)
   count = discounts.size + payments.size
+  proof discounts_alone(goods, discounts, payments)
   for at in 0..count {
+    invariant ledger.goods == goods
+      and identical(ledger.credits, discounts + payments)
+      and ledger.discount_count == discounts.size
+    invariant every row in 0..count {
+      ledger.rows[row].sum() == if row < at { ledger.credits[row].amount } else { 0 }
+    }
+
+    invariant every rows: Spreading {
+      if is_in_proportion(goods, discounts + payments, discounts.size, rows) {
+        ledger.rows[..at] == rows[..at]
+      }
+    }
+
+    proof room_is_owing(ledger, at)
+    proof room_for_all(ledger, discounts, payments, at)
     if not ledger.place(at) {
+      proof stuck_is_final(ledger, at, if at < discounts.size { discounts.size } else { count })
+      prove identical(ledger.credits[..discounts.size], discounts)
+        and identical(ledger.credits[..count], discounts + payments)
+      prove if at >= discounts.size { can_place(goods, discounts, discounts.size) } by {
+        placed_so_far(ledger, discounts.size)
+      }
+
       fail if at < discounts.size { Refusal.discount_too_large } else { Refusal.overpaid }
     }
+  }
+
+  proof placed_so_far(ledger, count)
+  prove identical(ledger.credits[..count], discounts + payments)
+  proof totals_decide(goods, discounts, payments, ledger.rows[..count])
+  prove every rows: Spreading {
+    if fits(goods, discounts, payments, rows) { adds_up(goods, discounts, payments) }
+  } by {
+    totals_decide(goods, discounts, payments, rows)
+  }
+
+  prove every i in 0..goods.size {
+    taken(ledger.rows[..count], i)
+      == taken(ledger.rows[..discounts.size], i) + taken(ledger.rows[discounts.size..count], i)
   }
 
   portions_of(goods, ledger.rows[..discounts.size], ledger.rows[discounts.size..count])
@@ -115,7 +152,9 @@ spec fn is_in_proportion(
 ) -> Bool {
   credits.size == rows.size and every at, credit in credits {
     due = if at < discount_count { prices(goods) } else { taxed_prices(goods) }
-    money.is_division(rows[at], credit.amount, owing(credit, due, rows[..at]))
+    any owed: List<Cents> {
+      owed == owing(credit, due, rows[..at]) and money.is_division(rows[at], credit.amount, owed)
+    }
   }
 }
 
@@ -175,7 +214,7 @@ fn column(rows: [List<Cents>], at: Int) -> List<Cents> {
   rows.map(row => row[at])
 }
 
-spec fn taken(rows: [List<Cents>], i: Int) -> Int { rows.sum(row => row.get(i) else 0) }
+pub spec fn taken(rows: [List<Cents>], i: Int) -> Int { rows.sum(row => row.get(i) else 0) }
 
 spec fn is_paid_for(goods: Goods, discount: Int, paid: Int) -> Bool {
   discount <= goods.quantity * goods.unit_price

@@ -12,8 +12,24 @@ type Ledger {
   rows: List<List<Cents>>,
   net_prices: List<Cents>,  // Each price, less its discounts so far.
 }
+  claim 0 <= @discount_count <= @credits.size and @credits.size == @covers.size == @rows.size - 1
+  claim @net_prices.size == @goods.size and every row in @rows { row.size == @goods.size }
+  claim every at, credit in @credits {
+    @covers[at].size == @goods.size and every i in 0..@goods.size {
+      @covers[at][i] == credit.covers.has(i) and (@rows[at][i] == 0 or credit.covers.has(i))
+    }
+  }
+
+  claim every i, each in @goods {
+    taken(@rows, i) == each.quantity * each.unit_price + each.tax
+      and taken(@rows[..@discount_count], i) == each.quantity * each.unit_price - @net_prices[i]
+  }
 
 fn Ledger.new(goods: [Goods], discounts: [Credit], payments: [Credit]) -> Ledger {
+  claim result.goods == goods and identical(result.credits, discounts + payments)
+  claim result.discount_count == discounts.size
+  claim every at in 0..result.credits.size { result.rows[at].sum() == 0 }
+
   credits = discounts + payments
   covers = credits.map(credit => List.filled_by(goods.size, i => credit.covers.has(i)))
   var rows = List<List<Cents>>()
@@ -33,18 +49,54 @@ fn Ledger.owed_row(self) -> Int { @credits.size }
 
 // Shares out the credit at `at`. Returns false if it can't be placed beside the earlier ones.
 fn Ledger.place(edit self, at: Int) -> Bool {
+  require 0 <= at < @credits.size, @rows[at].sum() == 0
+  claim @is_for_same(old self)
+  claim every other in 0..@credits.size {
+    other == at or @rows[other].sum() == (old @rows)[other].sum()
+  }
+
+  claim if result { @rows[at].sum() == @credits[at].amount }
+  claim if not result { @rows[at].sum() < @credits[at].amount and @is_stuck(at) }
+
+  // If what's owed has room for it, nothing else moves.
+  claim if @credits[at].amount <= (old self).room(at, @credits.size).sum() {
+    result
+      and money.is_division(@rows[at], @credits[at].amount, (old self).room(at, @credits.size))
+      and every other in 0..@credits.size { other == at or @rows[other] == (old @rows)[other] }
+  }
+
   fitting = min(@credits[at].amount, @room(at, @owed_row()).sum())
   @shift(at, @owed_row(), fitting)
 
+  spec first_rows = @rows
   var left = @credits[at].amount - fitting
   while left > 0 {
+    invariant @is_for_same(old self) and @rows[at].sum() + left == @credits[at].amount and left >= 0
+    invariant every other in 0..@credits.size {
+      other == at or @rows[other].sum() == (old @rows)[other].sum()
+    }
+
+    invariant if fitting == @credits[at].amount { left == 0 and @rows == first_rows }
+
     chain = @shortest_chain(at) else return false
     var amount = left
     for step in 1..chain.size {
       amount = min(amount, @room(chain[step - 1], chain[step]).sum())
     }
 
-    for step in 1..chain.size { @shift(chain[step - 1], chain[step], amount) }
+    spec before = @rows
+    for step in 1..chain.size {
+      invariant @is_for_same(old self)
+      invariant every row in 0..@credits.size {
+        @rows[row].sum()
+          == before[row].sum()
+            + (if row == at { amount } else { 0 })
+            - (if row == chain[step - 1] { amount } else { 0 })
+      }
+
+      @shift(chain[step - 1], chain[step], amount)
+    }
+
     left -= amount
   }
 
@@ -54,53 +106,158 @@ fn Ledger.place(edit self, at: Int) -> Bool {
 // Returns the fewest rows that lead from `first` to what's owed, where each can take over some of
 // the next one's shares. Later rows are tried first, so a payment gives way before a discount.
 fn Ledger.shortest_chain(self, first: Int) -> List<Int>? {
-  var chains: List<List<Int>> = [[first]], done = 0
-  var is_reached = List.filled_by(@rows.size, at => at == first)
+  require 0 <= first < @credits.size
+  claim if result is some(chain) {
+    chain.size >= 2 and chain[0] == first and chain[chain.size - 1] == @credits.size
+  }
+
+  claim if result is none { @is_stuck(first) }
+
+  var reached: List<Int> = [first], done = 0
+  var chains = List.filled(@rows.size, List<Int>())  // The one to each row that's been reached.
+  chains[first] = [first]
 
   // Each of the goods is only searched once for the discounts, and once for the payments.
-  var is_searched = List.filled(2, List.filled(@goods.size, false))
-  while done < chains.size {
-    chain = chains[done]
-    taker = chain[chain.size - 1]
-    kind = if taker < @discount_count { 0 } else { 1 }
-    var fresh = List<Int>()
-    for i in 0..@goods.size {
-      if @covers[taker][i] and not is_searched[kind][i] {
-        is_searched[kind][i] = true
-        fresh.push(i)
+  var for_discounts = List.filled(@goods.size, false), for_payments = copy for_discounts
+  while done < reached.size {
+    invariant 0 <= done <= reached.size and reached.has(first) and chains.size == @rows.size
+    invariant for_discounts.size == for_payments.size == @goods.size
+    invariant every row in reached { 0 <= row < @credits.size }
+    invariant every row, chain in chains {
+      reached.has(row) == (chain.size > 0) and (chain.size == 0 or chain[0] == first)
+    }
+
+    invariant @has_givers(reached, true, for_discounts)
+      and @has_givers(reached, false, for_payments)
+    invariant every row in reached[..done] {
+      every i in 0..@goods.size {
+        if @covers[row][i] {
+          if row < @discount_count { for_discounts[i] } else { for_payments[i] }
+        }
       }
     }
 
+    taker = reached[done]
+    is_discount = taker < @discount_count
+    fresh = if is_discount {
+      mark(edit for_discounts, @covers[taker])
+    } else {
+      mark(edit for_payments, @covers[taker])
+    }
+
+    spec before = reached
     for giver in reverse 0..@rows.size {
-      if is_reached[giver] or fresh.all(i => @room_on(taker, giver, i) == 0) { continue }
-      if giver == @owed_row() { return chain + [giver] }
-      is_reached[giver] = true
-      chains.push(chain + [giver])
+      invariant before.is_prefix_of(reached) and chains.size == @rows.size
+      invariant every row in before { reached.has(row) }
+      invariant every row in reached { 0 <= row < @credits.size }
+      invariant every row, chain in chains {
+        reached.has(row) == (chain.size > 0) and (chain.size == 0 or chain[0] == first)
+      }
+
+      invariant every row in giver..@rows.size {
+        reached.has(row) or every i in fresh { @room_on(is_discount, row, i) == 0 }
+      }
+
+      if not chains[giver].is_empty() or fresh.all(i => @room_on(is_discount, giver, i) == 0) {
+        continue
+      }
+
+      if giver == @owed_row() { return chains[taker] + [giver] }
+      chains[giver] = chains[taker] + [giver]
+      reached.push(giver)
     }
 
     done += 1
   }
 
+  prove @is_closed(reached)
   none
+}
+
+// Marks the wanted positions, and returns those that weren't marked already.
+fn mark(edit is_marked: List<Bool>, is_wanted: [Bool]) -> List<Int> {
+  require is_marked.size == is_wanted.size
+  claim is_marked.size == is_wanted.size and every i in result { 0 <= i < is_wanted.size }
+  claim every i, was_marked in old is_marked {
+    is_marked[i] == (was_marked or is_wanted[i]) and (is_marked[i] == was_marked or result.has(i))
+  }
+
+  var fresh = List<Int>()
+  for i in 0..is_wanted.size {
+    if is_wanted[i] and not is_marked[i] {
+      is_marked[i] = true
+      fresh.push(i)
+    }
+  }
+
+  fresh
 }
 
 // Returns how much of `giver`'s share of each of the goods `taker` could take over.
 fn Ledger.room(self, taker: Int, giver: Int) -> List<Cents> {
-  List.filled_by(@goods.size, i => if @covers[taker][i] { @room_on(taker, giver, i) } else { 0 })
+  require 0 <= taker < @credits.size, 0 <= giver < @rows.size
+
+  List.filled_by(@goods.size, i => if @covers[taker][i] {
+    @room_on(taker < @discount_count, giver, i)
+  } else {
+    0
+  })
 }
 
 // A discount can't go toward tax, so unless it replaces another, the net price limits it too.
-fn Ledger.room_on(self, taker: Int, giver: Int, i: Int) -> Cents {
+fn Ledger.room_on(self, is_discount: Bool, giver: Int, i: Int) -> Cents {
   share = @rows[giver][i]
-  if taker < @discount_count <= giver { min(share, @net_prices[i]) } else { share }
+  if is_discount and giver >= @discount_count { min(share, @net_prices[i]) } else { share }
 }
 
 // Has `taker` take over `amount` of `giver`'s shares, in proportion to the room on each.
 fn Ledger.shift(edit self, taker: Int, giver: Int, amount: Cents) {
+  require 0 <= taker < @credits.size, 0 <= giver < @rows.size, taker != giver
+  claim @is_for_same(old self)
+  claim every row in 0..@rows.size {
+    row == taker or row == giver or @rows[row] == (old @rows)[row]
+  }
+
+  claim @rows[taker].sum() == (old @rows)[taker].sum() + amount
+  claim @rows[giver].sum() == (old @rows)[giver].sum() - amount
+  claim if (old @rows)[taker].sum() == 0 {
+    money.is_division(@rows[taker], amount, (old self).room(taker, giver))
+  }
+
   var room = @room(taker, giver)
   shares = money.draw(edit room, amount)
+  spec before = @rows
   money.withdraw(edit @rows[giver], shares)
+  spec between = @rows
   money.deposit(edit @rows[taker], shares)
+  proof one_row_changed(before, between, giver, @discount_count)
+  proof one_row_changed(between, @rows, taker, @discount_count)
   if giver < @discount_count { money.deposit(edit @net_prices, shares) }
   if taker < @discount_count { money.withdraw(edit @net_prices, shares) }
+}
+
+spec fn Ledger.is_for_same(self, other: Ledger) -> Bool {
+  @goods == other.goods
+    and identical(@credits, other.credits)
+    and @discount_count == other.discount_count
+}
+
+// Whether `first` is in a group of credits that have no room anywhere but in each other's shares.
+spec fn Ledger.is_stuck(self, first: Int) -> Bool {
+  any group: List<Int> { @is_closed(group) and group.has(first) }
+}
+
+spec fn Ledger.is_closed(self, group: [Int]) -> Bool {
+  every taker in group {
+    0 <= taker < @credits.size and @has_givers(group, taker < @discount_count, @covers[taker])
+  }
+}
+
+// Whether `group` has every row where a discount, or else a payment, has room on the chosen goods.
+spec fn Ledger.has_givers(self, group: [Int], is_discount: Bool, is_chosen: [Bool]) -> Bool {
+  is_chosen.size == @goods.size and every giver in 0..@rows.size {
+    every i in 0..@goods.size {
+      group.has(giver) or not is_chosen[i] or @room_on(is_discount, giver, i) == 0
+    }
+  }
 }
