@@ -120,8 +120,6 @@ fn Ledger.shortest_chain(self, first: Int) -> List<Int>? {
   // Each of the goods is only searched once for the discounts, and once for the payments.
   var for_discounts = List.filled(@goods.size, false), for_payments = copy for_discounts
   while done < reached.size {
-    invariant 0 <= done <= reached.size and reached.has(first) and chains.size == @rows.size
-    invariant for_discounts.size == for_payments.size == @goods.size
     invariant every row in reached { 0 <= row < @credits.size }
     invariant every row, chain in chains {
       reached.has(row) == (chain.size > 0) and (chain.size == 0 or chain[0] == first)
@@ -129,13 +127,6 @@ fn Ledger.shortest_chain(self, first: Int) -> List<Int>? {
 
     invariant @has_givers(reached, true, for_discounts)
       and @has_givers(reached, false, for_payments)
-    invariant every row in reached[..done] {
-      every i in 0..@goods.size {
-        if @covers[row][i] {
-          if row < @discount_count { for_discounts[i] } else { for_payments[i] }
-        }
-      }
-    }
 
     taker = reached[done]
     is_discount = taker < @discount_count
@@ -145,10 +136,7 @@ fn Ledger.shortest_chain(self, first: Int) -> List<Int>? {
       mark(edit for_payments, @covers[taker])
     }
 
-    spec before = reached
     for giver in reverse 0..@rows.size {
-      invariant before.is_prefix_of(reached) and chains.size == @rows.size
-      invariant every row in before { reached.has(row) }
       invariant every row in reached { 0 <= row < @credits.size }
       invariant every row, chain in chains {
         reached.has(row) == (chain.size > 0) and (chain.size == 0 or chain[0] == first)

@@ -9,9 +9,6 @@ proof fn one_row_changed(before: [List<Cents>], after: [List<Cents>], at: Int, c
   claim every i in 0..after[at].size {
     taken(after[..count], i) - taken(before[..count], i)
       == if at < count { after[at][i] - before[at][i] } else { 0 }
-  } by {
-    prove after[..count]
-      == if at < count { before[..count].with_item_at(at, after[at]) } else { before[..count] }
   }
 }
 
@@ -55,7 +52,6 @@ proof fn group_is_full(ledger: Ledger, group: [Int], count: Int, other: [List<Ce
 
   mine = ledger.rows[..count]
   discounts = ledger.discount_count
-  prove every at in count..ledger.credits.size { ledger.rows[at][i] == 0 }
   if any at in discounts..count { group.has(at) and ledger.covers[at][i] } {
     // The group has the whole price, and the tax.
     prove every at, row in ledger.rows { group.has(at) or row[i] == 0 }
@@ -69,11 +65,9 @@ proof fn group_is_full(ledger: Ledger, group: [Int], count: Int, other: [List<Ce
       nothing_after(ledger.rows, discounts, i)
     }
 
-    prove mine[..discounts] == ledger.rows[..discounts]
     held_at_least(group, mine, discounts, i)
     held_at_most(group, other, discounts, i)
   } else {
-    held_at_least(group, mine, 0, i)
     held_at_most(group, other, 0, i)
   }
 }
@@ -157,7 +151,6 @@ proof fn totals_decide(
     == total(discounts + payments)
     == total(discounts) + total(payments)
   given = range_list(0, goods.size).map(i => taken(rows, i))
-  prove given.sum() == total(discounts) + total(payments)
   equal_if_sums_are(given, taxed_prices(goods))
 }
 
@@ -192,15 +185,6 @@ proof fn placed_so_far(ledger: Ledger, count: Int) {
     ledger.rows[..count],
   )
   claim can_place(ledger.goods, ledger.credits[..count], ledger.discount_count)
-
-  prove ledger.rows[..count][..ledger.discount_count] == ledger.rows[..ledger.discount_count]
-  prove every i in 0..ledger.goods.size { taken(ledger.rows[..count], i) <= taken(ledger.rows, i) }
-  prove is_placed(
-    ledger.goods,
-    ledger.credits[..count],
-    ledger.discount_count,
-    ledger.rows[..count],
-  )
 }
 
 // Until a credit is placed, its room in what's owed is what the earlier ones left owing.
@@ -219,14 +203,6 @@ proof fn room_is_owing(ledger: Ledger, at: Int) {
       and if at < ledger.discount_count {
         taken(ledger.rows[..ledger.discount_count], i) == taken(ledger.rows[..at], i)
       }
-  } by {
-    prove every later in at..count { ledger.rows[later][i] == 0 }
-    nothing_after(ledger.rows[..count], at, i)
-    prove ledger.rows[..count][..at] == ledger.rows[..at]
-    if at < ledger.discount_count {
-      nothing_after(ledger.rows[..ledger.discount_count], at, i)
-      prove ledger.rows[..ledger.discount_count][..at] == ledger.rows[..at]
-    }
   }
 }
 
@@ -250,12 +226,7 @@ proof fn room_for_all(ledger: Ledger, discounts: [Credit], payments: [Credit], a
   due = if at < ledger.discount_count { prices(ledger.goods) } else { taxed_prices(ledger.goods) }
   prove total(ledger.credits[..at]) + ledger.credits[at].amount <= due.sum() by {
     prove total(ledger.credits) == total(discounts) + total(payments)
-    if at < discounts.size {
-      prove identical(ledger.credits[..at], discounts[..at])
-      total_so_far(discounts, at)
-    } else {
-      total_so_far(ledger.credits, at)
-    }
+    if at < discounts.size { total_so_far(discounts, at) }
   }
 
   owing_for_all(ledger.credits[at], due, earlier)
