@@ -79,28 +79,39 @@ fn Ledger.place(edit self, at: Int) -> Bool {
     invariant if fitting == @credits[at].amount { left == 0 and @rows == first_rows }
 
     chain = @shortest_chain(at) else return false
-    var amount = left
-    for step in 1..chain.size {
-      amount = min(amount, @room(chain[step - 1], chain[step]).sum())
-    }
-
-    spec before = @rows
-    for step in 1..chain.size {
-      invariant @is_for_same(old self)
-      invariant every row in 0..@credits.size {
-        @rows[row].sum()
-          == before[row].sum()
-            + (if row == at { amount } else { 0 })
-            - (if row == chain[step - 1] { amount } else { 0 })
-      }
-
-      @shift(chain[step - 1], chain[step], amount)
-    }
-
-    left -= amount
+    left -= @shift_along(chain, left)
   }
 
   true
+}
+
+// Has each row take over the same amount from the next, and returns that amount. The chain has to
+// be a shortest one, or an early step could use up the room of a later one.
+fn Ledger.shift_along(edit self, chain: [Int], most: Cents) -> Cents {
+  require chain.size >= 2, chain[chain.size - 1] == @credits.size
+  claim @is_for_same(old self) and result <= most
+  claim every row in 0..@credits.size {
+    @rows[row].sum() == (old @rows)[row].sum() + if row == chain[0] { result } else { 0 }
+  }
+
+  var amount = most
+  for step in 1..chain.size {
+    amount = min(amount, @room(chain[step - 1], chain[step]).sum())
+  }
+
+  for step in 1..chain.size {
+    invariant @is_for_same(old self)
+    invariant every row in 0..@credits.size {
+      @rows[row].sum()
+        == (old @rows)[row].sum()
+          + (if row == chain[0] { amount } else { 0 })
+          - (if row == chain[step - 1] { amount } else { 0 })
+    }
+
+    @shift(chain[step - 1], chain[step], amount)
+  }
+
+  amount
 }
 
 // Returns the fewest rows that lead from `first` to what's owed, where each can take over some of
@@ -185,11 +196,9 @@ fn mark(edit is_marked: List<Bool>, is_wanted: [Bool]) -> List<Int> {
 fn Ledger.room(self, taker: Int, giver: Int) -> List<Cents> {
   require 0 <= taker < @credits.size, 0 <= giver < @rows.size
 
-  List.filled_by(@goods.size, i => if @covers[taker][i] {
-    @room_on(taker < @discount_count, giver, i)
-  } else {
-    0
-  })
+  covers = @covers[taker]
+  is_discount = taker < @discount_count
+  List.filled_by(@goods.size, i => if covers[i] { @room_on(is_discount, giver, i) } else { 0 })
 }
 
 // A discount can't go toward tax, so unless it replaces another, the net price limits it too.
@@ -223,6 +232,8 @@ fn Ledger.shift(edit self, taker: Int, giver: Int, amount: Cents) {
   if giver < @discount_count { money.deposit(edit @net_prices, shares) }
   if taker < @discount_count { money.withdraw(edit @net_prices, shares) }
 }
+
+// ## Terms for the claims above
 
 spec fn Ledger.is_for_same(self, other: Ledger) -> Bool {
   @goods == other.goods

@@ -121,7 +121,7 @@ proof fn held_adds_up(group: [Int], rows: [List<Cents>], size: Int) {
   )
 }
 
-// ## Totals
+// ## Totals and proportions
 
 proof fn rows_add_up(rows: [List<Cents>], size: Int) {
   require size >= 0, every row in rows { row.size == size }
@@ -161,6 +161,7 @@ proof fn equal_if_sums_are(less: [Int], more: [Int]) {
   if less.size > 0 { equal_if_sums_are(less[1..], more[1..]) }
 }
 
+// If the discounts can be placed along with the payments, they can be placed without them.
 proof fn discounts_alone(goods: [Goods], discounts: [Credit], payments: [Credit]) {
   claim if can_place(goods, discounts + payments, discounts.size) {
     can_place(goods, discounts, discounts.size)
