@@ -1,24 +1,13 @@
 # Notes
 
 ## Open questions
-SPEC.md doesn't settle these. Each has the answer that the service gives today.
-
-- **Should a fully paid purchase be recorded even if its payments don't fit the service's own
-  spreading?** Today it gets 400, so its order can't be split or combined. For three items of 1000:
-  - 1500 paid for the first two, and 1500 for the last two, is refused.
-  - With 300 off them all, a voucher of 1000 for the first is refused, as that now costs 900.
-  - With 100 off them all, payments of 967, 967 and 966 for one each are refused, as the service
-    takes the odd cent off the first.
-
-  The shop can send its own amount for each item, under the same code or reference, but each counts
-  toward the limit of 50. The alternative is to search for any spreading that fits, and then shares
-  would no longer always be in proportion.
+There are none.
 
 ## Rules that must always hold
 1. However my order is split or combined, its quantities, discounts, tax and payments add up to
    what I bought and paid, to the unit and the cent.
 2. Each line is paid for exactly, by my original order's payments, and a discount or a payment that
-   was for certain goods stays with those goods.
+   was for certain goods stays with those goods, however it was spread.
 3. A bundle arrives whole, and a free gift arrives with an item that earned it.
 4. A line that's being picked never moves or changes, and a shipped order never changes.
 5. Orders are only combined if their customer, currency and delivery address agree.
@@ -27,11 +16,10 @@ SPEC.md doesn't settle these. Each has the answer that the service gives today.
 7. A request that's refused changes nothing, and one that's retried under the same idempotency key
    happens once.
 8. A picker is only told that a line is theirs while it is.
+9. A purchase is only refused over its money if no spreading fits.
 
 ## Other rules
-- A discount or a payment is spread over its items in proportion to what's still owed for them.
-  Those that name the fewest items go first, and they're listed in that order. Discounts go before
-  payments. If the earlier ones leave too little owing for a later one, the purchase is refused.
+- Discounts and payments are listed in the order that they're spread, which README.md gives.
 - A purchase that isn't fully paid is refused, and there are no delivery fees.
 - Tax is divided, and never worked out again, even for a new address in another country.
 - Moving lines into an existing order counts as combining, so rule 5 applies.

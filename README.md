@@ -87,7 +87,25 @@ payment. The tea set is being picked, so it can't move.
   10^12, in a body of 1 MiB. It may be divided into 2,000 lines, and an order may have 1,000. With
   the longest texts, a reply can then be 200 MB, so one request may use up to 1 GiB of memory.
 
-NOTES.md has the rules, and the questions that SPEC.md leaves open.
+NOTES.md has the rules.
+
+## How discounts and payments are spread
+A purchase is recorded whenever some spreading *fits*: each discount and payment is shared out in
+full, in whole cents, among the items that it names, no item's discounts exceed its price, and each
+item is paid for exactly, tax included. The same purchase always gets the same shares:
+
+1. Discounts go before payments. Of each, those that name the fewest items go first, and otherwise
+   they keep the order that they were sent in.
+2. Each is spread in proportion to what's still owed for its items, leaving out tax for a discount.
+   Odd cents go to the shares that were rounded down the most, and to the first item on a tie.
+3. **If that's too little, an earlier one gives way by just what's missing.** It gives up its shares
+   of those items in proportion, and spreads that amount as in step 2. If that's too little in turn,
+   another gives way to it. The shortest such chain is used first, and of two that tie, the one
+   through the later discount or payment, as often as it takes.
+
+So with 300 off three items of 1000, a voucher of 1000 for the first leaves 150 off each of the
+others. If no spreading fits, the answer is 400: `discount_too_large` if the discounts alone can't
+be placed, else `overpaid` if the discounts and payments together can't, else `underpaid`.
 
 ## What's proved, and what isn't
 A proof can't see what a SQL statement reads or writes. So the proofs are about the functions that
@@ -95,17 +113,18 @@ decide, and the calls that routes make, and the database checks what's saved. Un
 proof doesn't rule out a panic, which would fail that request with 500 and save nothing.
 
 **Proved of pricing a purchase:**
-- Each discount and payment is shared out in full, and only among the items that it names. Each
-  item's share is less than a cent from its proportion of what the earlier ones left owing.
-- Pricing succeeds if no discount or payment names items, the price and tax come to at most 10^12,
-  the discounts are within the price, and the payments equal what's left.
-- If some name items, the spreading succeeds if the total is right and each would fit its items even
-  if all the earlier ones that share any item with it went wholly toward them. Discounts come before
-  payments. A purchase that fits more tightly than that may be refused, though it's fully paid.
-- The proofs of proportion and of that last rule start from the items' positions. That keys become
-  the right positions is proved too, if the keys are distinct. Handing all of those on, the order in
-  which discounts and payments are applied, and the checks on keys, bundles and gifts are only
-  tested.
+- Each discount and payment is shared out in full, and only among the items that it names.
+- If any spreading fits, pricing doesn't refuse the purchase, given that its items' keys are
+  distinct, it names no other key, and its price and tax come to at most 10^12. In particular, if no
+  discount or payment names items, it's enough that the totals are right and the discounts are
+  within the price.
+- If step 2 alone fits, the shares are exactly those, and each is less than a cent from its
+  proportion. If nothing fits, the refusal is the first of the three that applies. Those two proofs
+  start from the items' positions. That keys become the right positions is proved too, but handing
+  them on, and turning a refusal into its code, are only tested.
+- These are only tested: the order in step 1, which shares give way in step 3, the checks on keys,
+  bundles and gifts, and that pricing ends without a panic. test/tight.py sends the slowest shape
+  that a search found, at the largest size, and allows two seconds.
 
 **Proved of a line's money:**
 - Dividing a line, or joining two, keeps its units, its tax, and each discount and payment exactly.
