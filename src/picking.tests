@@ -135,6 +135,20 @@ test "a retried lock is refused once the line has left its order" {
   })
 }
 
+test "a retried lock gets 200 once its picker holds the line again, and after it's shipped" {
+  with_order(team => {
+    _ = team.split("1001", "strap", 1)
+    path = team.lock_path("1001.2", "strap")
+    pat = team.picker.with_header("idempotency-key", "k")
+    first = pat.post(path, "")
+    expect team.picker.delete(path).status() == 204
+    expect team.picker.post(path, "").status() == 200
+    expect pat.post(path, "").body == first.body
+    expect team.picker.post("/orders/1001.2/ship", "").status() == 200
+    expect pat.post(path, "").body == first.body
+  })
+}
+
 type OneOfTwo = Int where 0 <= it <= 1
 type Lock { picker: OneOfTwo, order: OneOfTwo, key: OneOfTwo? }
 
