@@ -77,8 +77,8 @@ payment. The tea set is being picked, so it can't move.
 - A list has up to 100 `items`, or `limit`. Pass its `next` as `after` to get more.
 - Send an `Idempotency-Key` header with a write, and a retry within a day isn't done twice. The
   exception is a request for a token, which makes a new one each time.
-- A retried lock never takes the line again. It gets 200 while that picker holds the line in that
-  order, and otherwise 409 `lock_lost`.
+- Such a retry of a lock never takes the line again. It gets 200 while that picker holds the line in
+  that order, and otherwise 409 `lock_lost`.
 - An error has a message in `error`, and most have a `code`. A move that's refused gets 409, with
   `line_locked`, `splits_bundle`, `gift_stays_with_items`, `customer_differs`, `currency_differs`,
   `address_differs`, `order_shipped`, `order_emptied`, `unknown_line`, `too_many`,
@@ -124,7 +124,8 @@ proof doesn't rule out a panic, which would fail that request with 500 and save 
   them on, and turning a refusal into its code, are only tested.
 - These are only tested: the order in step 1, which shares give way in step 3, the checks on keys,
   bundles and gifts, and that pricing ends without a panic. test/tight.py sends the slowest shape
-  that a search found, at the largest size, and allows two seconds.
+  that a search found, at the largest size, and allows two seconds. Each takes about 0.4 s, but
+  several that are sent at once hold each other up, and eight took 9 s.
 
 **Proved of a line's money:**
 - Dividing a line, or joining two, keeps its units, its tax, and each discount and payment exactly.
@@ -144,9 +145,9 @@ proof doesn't rule out a panic, which would fail that request with 500 and save 
 - Counting those units from the request and the lines, and saving the plan, are only tested. A route
   may also refuse a fair plan, as it does for the limits above.
 
-**Proved of a lock's reply,** first or retried: it only shows the line if it has just looked that line
-up in the order, and found that the caller holds it. That a retry changes nothing, and that the
-holder gets 200 and anyone else `lock_lost`, are only tested.
+**Proved of a lock's reply,** first or retried: it's only a success if that line has just been
+looked up in that order, and the caller was found to hold it. That a retry changes nothing, and that
+the holder gets 200 and anyone else `lock_lost`, are only tested.
 
 **Proved of every route,** including any that's added later:
 - A line is only moved if the same transaction read it, unlocked, from an open order. It goes either

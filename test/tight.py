@@ -31,7 +31,8 @@ def check_fits(sent, shown):
     for item, line in zip(sent["items"], shown["items"], strict=True):
         discount, paid = (sum(share["amount"] for share in line[kind])
                           for kind in ["discounts", "payments"])
-        assert discount <= item["unit_price"] and discount + paid == item["unit_price"] + item["tax"]
+        assert discount <= item["unit_price"]
+        assert discount + paid == item["unit_price"] + item["tax"]
         for share in line["discounts"] + line["payments"]:
             name = share.get("code") or share["reference"]
             assert item["key"] in credits[name]["items"]
