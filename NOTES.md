@@ -1,15 +1,19 @@
 # Notes
 
 ## Open questions
-There are none.
+- Should `"lines": null` cancel the whole order? It gets 400, as it does for a split, since some
+  clients send an empty list as null and a cancellation can't be undone.
+- Should locking or unlocking a line of a cancelled order get 404, as it does for an emptied one? It
+  gets 409 `order_cancelled`, since the ticket gives that for whatever an emptied order refuses.
 
 ## Rules that must always hold
-1. However my order is split or combined, its quantities, discounts, tax and payments add up to
-   what I bought and paid, to the unit and the cent.
+1. However my order is split, combined or cancelled, its quantities, discounts, tax and payments add
+   up to what I bought and paid. Every unit and cent is either in one order or cancelled.
 2. Each line is paid for exactly, by my original order's payments, and a discount or a payment that
    was for certain goods stays with those goods, however it was spread.
 3. A bundle arrives whole, and a free gift arrives with an item that earned it.
-4. A line that's being picked never moves or changes, and a shipped order never changes.
+4. A line that's being picked never moves or changes, and a shipped order never changes. So goods
+   that are being picked or have shipped are never cancelled.
 5. Orders are only combined if their customer, currency and delivery address agree.
 6. My original order number shows where every item went and what was paid for it, and no other
    shopper can see it. No reply to another shopper depends on my orders, even in an id or a cursor.
@@ -17,6 +21,9 @@ There are none.
    happens once.
 8. A picker is only told that a line is theirs while it is.
 9. A purchase is only refused over its money if no spreading fits.
+10. Each payment's refunds come to exactly what it paid for my cancelled units. If I cancel
+    everything, in however many steps, each payment comes back in full, and once.
+11. Cancelled units never come back, and a refund that's been paid keeps its reference.
 
 ## Other rules
 - Discounts and payments are listed in the order that they're spread, which README.md gives.
@@ -28,21 +35,28 @@ There are none.
   one by one take none.
 - A gift has a price of 0, isn't in a bundle, and can't earn another gift. It may be taxed.
 - A quantity that an agent names moves exactly, or the request is refused. So half a bundle isn't
-  rounded up, and a gift can only be named in the quantity that would go anyway.
+  rounded up, and a gift can only be named in the quantity that would go anyway. A cancellation may
+  also name more of a gift than that, even while its qualifying item is locked.
+- A cancellation takes the units and money that a split would, and what stays isn't priced again.
+  Once some gifts are cancelled, the rest go in proportion to what the order still has.
 - A locked line also holds back the rest of its bundle, and a locked gift refuses a move that would
   take it along.
 - An order that's being picked can still gain and lose other lines. So if only one of two orders is
   being picked, combine the other into it.
 - Units that move join the order's unlocked line of the same item, which keeps its id. If that item
   is locked there, they get a line of their own, which joins it if it's unlocked again.
-- A new line's id is a random number of 15 digits. A move's id is its place in its purchase's
-  history, from 1.
+- A new line's id is a random number of 15 digits, and so is a refund's. A move's id is its place in
+  its purchase's history, from 1.
 - A lock covers a whole line. Locking it again does nothing for its picker, and is refused for any
   other. Any of the warehouse staff may unlock it, until the order ships.
 - A retried lock gets 200 if its picker holds the line, even by a later request or after shipping.
   A first try also gets `lock_lost` if someone unlocks the line before the reply is made. A try that
   was refused, or was over a day ago, doesn't count, so sending it again is a new request.
-- An order that loses its last line is emptied, and never takes lines again.
+- An order that loses its last line is cancelled if a cancellation took that, and otherwise emptied.
+  It never takes lines again.
+- Cancelled units don't count toward the limits on lines.
+- A cancellation's refunds are listed by purchase, oldest first, and then as the purchase lists its
+  payments. Refunds' references are compared exactly, and several refunds may share one.
 - Addresses agree if every part does, including the recipient, apart from case and repeated or outer
   spaces. A no-break or a full-width space counts as a space. The order that receives the goods
   keeps its spelling. Customers are compared exactly.
@@ -50,9 +64,10 @@ There are none.
 - When a line is divided, half a cent of tax or discount stays behind.
 - A purchase's number has only letters, digits, hyphens and underscores, and is recorded once.
 - An order's address never changes. To send its goods elsewhere, split them all off.
-- A repeated request's reply shows the orders as they are then.
+- A repeated request's reply shows the orders as they are then. A repeated cancellation has the same
+  units and refunds, and shows a refund as paid if it has been since.
 - A name or an address may have any character but those below the space.
 - Accounts can't be listed or closed. The admin shuts one out by replacing its token, and those that
   an admin added outlast a change of ADMIN_TOKEN.
-- A shopper sees who moved their goods, as an `agent_id`.
+- A shopper sees who moved or cancelled their goods, as an `agent_id`.
 - `/healthz` gets 200 even while the database is down, when other routes get 503.
