@@ -1,4 +1,4 @@
-// Decides what leaves an order, given what an agent asked to move.
+// Decides what leaves an order, given what an agent asked to move or cancel.
 import ./items { Item, Quantity }
 import ./money
 import ./portions { Units }
@@ -8,19 +8,26 @@ import ./portions { Units }
 pub data Holding { purchase_id: Int, item: Item, units: Quantity, locked: Units, asked: Units }
   where locked <= units, asked <= units
 
+pub type Purpose = move | cancellation
 pub type Refusal = line_locked | splits_bundle | gift_stays_with_items
 
 // Returns how many units of each holding go. That's exactly what was asked for, along with the rest
-// of its bundles and the gifts that it earned.
-pub fn plan(holdings: [Holding]) -> List<Int> {
+// of its bundles and the gifts that it earned. Only a cancellation may ask for more gifts than
+// that.
+pub fn plan(holdings: [Holding], purpose: Purpose) -> List<Int> {
   claim if succeeds { spares_locked_units(holdings, result) }
   claim if succeeds { takes_what_was_asked(holdings, result) }
   claim if succeeds { takes_whole_bundles(holdings, result) }
-  claim if succeeds { takes_earned_gifts(holdings, result) }
+  claim if succeeds { takes_earned_gifts(holdings, result, purpose) }
 
-  // A move is only refused if there's no way to keep the rules.
+  // It's only refused if there's no way to keep the rules.
   claim every allowed: List<Int> {
-    if keeps_rules(holdings, allowed) { succeeds }
+    if keeps_rules(holdings, allowed, purpose) { succeeds }
+  }
+
+  // Whatever could be split off can be cancelled, and just the same units go.
+  claim every allowed: List<Int> {
+    if keeps_rules(holdings, allowed, :move) { succeeds and result == allowed }
   }
 
   // A refusal gives a true reason.
@@ -36,10 +43,11 @@ pub fn plan(holdings: [Holding]) -> List<Int> {
     any held in holdings { held.asked > 0 and is_gift(held) }
   }
 
-  // A gift never goes without a qualifying item, and is never left behind without one.
+  // A gift never goes without a qualifying item, unless it's cancelled by name. It's never left
+  // behind without one.
   claim if succeeds {
     every i, gift in holdings {
-      if is_gift(gift) and result[i] > 0 {
+      if is_gift(gift) and result[i] > 0 and (purpose == :move or gift.asked == 0) {
         any j, held in holdings { earns(held, gift) and result[j] > 0 }
       }
     }
@@ -58,18 +66,25 @@ pub fn plan(holdings: [Holding]) -> List<Int> {
     succeeds
   }
 
+  // Gifts that aren't being picked can always be cancelled by themselves, and nothing else goes.
+  claim if purpose == :cancellation and asks_for_unlocked_gifts(holdings) {
+    succeeds and every i, held in holdings { result[i] == held.asked }
+  }
+
   goods = holdings.map(held => goods_going(holdings, held))
   prove if has_whole_bundles(holdings) {
     every j, each in holdings { 0 <= goods[j] <= each.units }
   }
 
   going = List.filled_by(holdings.size, i => {
-    if holdings[i].item.is_gift() { gifts_going(holdings, goods, holdings[i]) } else { goods[i] }
+    if not holdings[i].item.is_gift() { return goods[i] }
+    earned = gifts_going(holdings, goods, holdings[i])
+    if purpose == :cancellation { max(earned, holdings[i].asked) } else { earned }
   })
 
   // This is the only plan that could keep the rules, so it's fair to refuse if it doesn't.
   prove every allowed: List<Int> {
-    if keeps_rules(holdings, allowed) { going == allowed }
+    if keeps_rules(holdings, allowed, purpose) { going == allowed }
   } by {
     prove every i, held in holdings {
       if not is_gift(held) { goods[i] == allowed[i] }
@@ -95,14 +110,14 @@ pub fn plan(holdings: [Holding]) -> List<Int> {
   going
 }
 
-// ## The rules of a move
+// ## The rules of a move or a cancellation
 
 // `going` has the number of units that go of each holding.
-spec fn keeps_rules(holdings: [Holding], going: [Int]) -> Bool {
+spec fn keeps_rules(holdings: [Holding], going: [Int], purpose: Purpose) -> Bool {
   spares_locked_units(holdings, going)
     and takes_what_was_asked(holdings, going)
     and takes_whole_bundles(holdings, going)
-    and takes_earned_gifts(holdings, going)
+    and takes_earned_gifts(holdings, going, purpose)
 }
 
 spec fn spares_locked_units(holdings: [Holding], going: [Int]) -> Bool {
@@ -137,21 +152,26 @@ spec fn takes_whole_bundles(holdings: [Holding], going: [Int]) -> Bool {
 }
 
 // Gifts go in proportion to their qualifying units, to the nearest whole gift, and stay on a tie.
-spec fn takes_earned_gifts(holdings: [Holding], going: [Int]) -> Bool {
+// A cancellation may take more of a gift that it names.
+spec fn takes_earned_gifts(holdings: [Holding], going: [Int], purpose: Purpose) -> Bool {
   going.size == holdings.size and every i, gift in holdings {
     if is_gift(gift) {
-      is_nearest(
-        going[i],
-        gift.units,
-        qualifying_going(holdings, going, gift),
-        qualifying(holdings, gift),
-      )
+      part = qualifying_going(holdings, going, gift)
+      whole = qualifying(holdings, gift)
+      is_nearest(going[i], gift.units, part, whole)
+        or (purpose == :cancellation
+          and gift.asked > 0
+          and is_above_nearest(going[i], gift.units, part, whole))
     }
   }
 }
 
 spec fn is_nearest(share: Int, amount: Int, part: Int, whole: Int) -> Bool {
   -whole <= 2 * (share * whole - amount * part) < whole
+}
+
+spec fn is_above_nearest(share: Int, amount: Int, part: Int, whole: Int) -> Bool {
+  2 * (share * whole - amount * part) >= whole
 }
 
 spec fn qualifying(holdings: [Holding], gift: Holding) -> Int {
@@ -164,8 +184,8 @@ spec fn qualifying_going(holdings: [Holding], going: [Int], gift: Holding) -> In
 }
 
 // The rules leave no choice about what goes.
-pub proof fn only_one_plan(holdings: [Holding], one: [Int], other: [Int]) {
-  require keeps_rules(holdings, one), keeps_rules(holdings, other)
+pub proof fn only_one_plan(holdings: [Holding], one: [Int], other: [Int], purpose: Purpose) {
+  require keeps_rules(holdings, one, purpose), keeps_rules(holdings, other, purpose)
   claim one == other
 
   prove every i, held in holdings {
@@ -181,20 +201,20 @@ pub proof fn only_one_plan(holdings: [Holding], one: [Int], other: [Int]) {
 
 // An order whose bundles are whole, and whose gifts have a qualifying item, can always go as a
 // whole if none of it is being picked.
-pub proof fn whole_order_can_go(holdings: [Holding], going: [Int]) {
+pub proof fn whole_order_can_go(holdings: [Holding], going: [Int], purpose: Purpose) {
   require has_whole_bundles(holdings), has_earned_gifts(holdings)
   require going.size == holdings.size
   require every i, held in holdings { held.locked == 0 and going[i] == held.asked == held.units }
-  claim keeps_rules(holdings, going)
+  claim keeps_rules(holdings, going, purpose)
 }
 
-// Nor is a move from such an order refused by a panic. Nothing calls this: it's here to be proved.
-pub fn plan_never_panics(holdings: [Holding]) {
+// Nor is a plan for such an order refused by a panic. Nothing calls this: it's here to be proved.
+pub fn plan_never_panics(holdings: [Holding], purpose: Purpose) {
   proved require has_whole_bundles(holdings) and has_earned_gifts(holdings)
   require holdings.size <= 1_000_000
   claim never panics
 
-  _ = plan(holdings)
+  _ = plan(holdings, purpose)
 }
 
 spec fn has_whole_bundles(holdings: [Holding]) -> Bool {
@@ -213,6 +233,12 @@ spec fn has_earned_gifts(holdings: [Holding]) -> Bool {
     if is_gift(gift) {
       any held in holdings { earns(held, gift) }
     }
+  }
+}
+
+spec fn asks_for_unlocked_gifts(holdings: [Holding]) -> Bool {
+  every held in holdings {
+    held.asked == 0 or (is_gift(held) and held.asked <= held.units - held.locked)
   }
 }
 

@@ -30,10 +30,15 @@ fn camera_order(purchase_id: Int = 1) -> List<Holding> {
   ]
 }
 
-fn planned(take holdings: List<Holding>, asked: [Units], locked: [Units] = []) -> List<Int> {
+fn planned(
+  take holdings: List<Holding>,
+  asked: [Units],
+  locked: [Units] = [],
+  purpose: Purpose = :move,
+) -> List<Int> {
   for i, units in asked { holdings[i].asked = units }
   for i, units in locked { holdings[i].locked = units }
-  plan(holdings)
+  plan(holdings, purpose)
 }
 
 test "one item of a bundle takes the rest of it along" {
@@ -86,4 +91,22 @@ test "a bundle that nobody asked for stays, even if another of the same purchase
   holdings = camera_order() + [holding("pot", 2, bundle: "tea"), holding("cup", 2, bundle: "tea")]
   expect planned(holdings, [1]) == [1, 2, 0, 0, 0, 0]
   expect planned(holdings, [0, 0, 0, 0, 0, 2], locked: [2, 4]) == [0, 0, 0, 0, 2, 2]
+}
+
+fn mugs_cancelled(asked: [Units], locked: [Units] = []) -> List<Int> {
+  holdings = [holding("mug", 3), holding("coaster", 3, gift_for: ["mug"])]
+  planned(holdings, asked, locked, :cancellation)
+}
+
+test "a cancellation may name more of a gift than would go anyway, but not fewer" {
+  expect mugs_cancelled([1]) == [1, 1]
+  expect mugs_cancelled([1, 2]) == [1, 2]
+  expect mugs_cancelled([0, 1]) == [0, 1]
+  expect mugs_cancelled([each(2, 3), 1]) fails :gift_stays_with_items
+}
+
+test "a gift can be cancelled while its item is locked, but not while it's locked itself" {
+  expect mugs_cancelled([0, 3], locked: [3]) == [0, 3]
+  expect mugs_cancelled([0, 1], locked: [3, 2]) == [0, 1]
+  expect mugs_cancelled([1], locked: [0, 3]) fails :line_locked
 }

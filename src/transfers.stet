@@ -36,7 +36,7 @@ pub fn join(edit tx: Tx, agent: Agent, from: Order, to: Order, picks: [Pick]) {
 fn transfer(edit tx: Tx, agent: Agent, from: Order, to: Order, picks: [Pick]) {
   there = lines.in_order(edit tx, agent.viewer, to.id)
   held = lines.in_order(edit tx, agent.viewer, from.id)
-  leaving = departures(held, picks)
+  leaving = departures(held, picks, :move)
   added = leaving.count(((line, _)) => lines.unlocked_twin(there, line) is none)
   if there.size + added > max_order_lines {
     fail error.conflict(
@@ -72,16 +72,15 @@ fn add_to_history(edit tx: Tx, agent: Agent, line: Line, units: Int, from: Order
 }
 
 // Returns each line that loses units, and how many. `held` has all of one order's lines.
-fn departures(held: [Line], picks: [Pick]) -> List<(Line, Int)> {
+fn departures(held: [Line], picks: [Pick], purpose: plans.Purpose) -> List<(Line, Int)> {
   claim if succeeds {
     every each in result { held.has(each.0) and each.0.picker_id is none }
   }
 
   asked = asked_units(held, picks)
   by_item = held.group_by(line => (line.purchase_id, line.item.position)).values()
-  going = plans.plan(by_item.map(same => holding(same, asked))) catch plans.Refusal(refusal) {
-    fail refused(refusal)
-  }
+  holdings = by_item.map(same => holding(same, asked))
+  going = plans.plan(holdings, purpose) catch plans.Refusal(refusal) { fail refused(refusal) }
 
   var leaving = List<(Line, Int)>()
   for at, same in by_item {
