@@ -88,7 +88,7 @@ pub Shop is verbs.Caller<Text> {
   }
 }
 
-// A support agent, who moves lines between orders.
+// A support agent, who moves lines between orders, and cancels them.
 pub check Agent { pub viewer: Viewer }
 
 pub Agent is verbs.Caller<Text> {
@@ -209,4 +209,44 @@ Movements is tables.OfParent {
 pub fn movements(viewer: Viewer) -> sql.Writable<Movements, sql.Children> {
   tables.any_owner_references<Movements>()  // The agent who moved the goods isn't their customer.
   Movements.under(purchases(viewer).as_parents()).writable()
+}
+
+pub type Cancellations {}
+
+Cancellations is tables.OfParent {
+  Parent = Orders
+  name = "cancellation"
+  parent_column = "order_id"
+}
+
+pub fn cancellations(viewer: Viewer) -> sql.Writable<Cancellations, sql.Children> {
+  Cancellations.under(orders(viewer).as_parents()).writable()
+}
+
+pub type CancelledLines {}
+
+CancelledLines is tables.OfParent {
+  Parent = Purchases
+  name = "cancelled_line"
+  parent_column = "purchase_id"
+  mentions = ["item_key"]
+  may_cross = ["cancellation_id"]
+}
+
+pub fn cancelled_lines(viewer: Viewer) -> sql.Writable<CancelledLines, sql.Children> {
+  tables.any_owner_references<CancelledLines>()  // A cancellation may span several purchases.
+  CancelledLines.under(purchases(viewer).as_parents()).writable()
+}
+
+pub type CancelledItems {}
+
+CancelledItems is tables.OfParent {
+  Parent = Purchases
+  name = "cancelled_item"
+  parent_column = "purchase_id"
+  mentions = ["item_key"]
+}
+
+pub fn cancelled_items(viewer: Viewer) -> sql.Writable<CancelledItems, sql.Children> {
+  CancelledItems.under(purchases(viewer).as_parents()).writable()
 }

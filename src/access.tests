@@ -24,6 +24,7 @@ fn set_up_shopper(name: Str) -> Customer {
   _ = team.split(number, "film", 1)
   _ = team.move(number, "film", 1, "{number}.3")
   _ = team.combine("{number}.3", number)
+  _ = team.cancel(number, [("film", 1)])
   _ = team.lock(number, "camera")
   _ = team.picker.delete(team.lock_path(number, "camera"))
 
@@ -65,6 +66,7 @@ test "each write is for one role, and refuses every other" {
         ("agent", "/orders/9/split"),
         ("agent", "/orders/9/move"),
         ("agent", "/orders/9/combine"),
+        ("agent", "/orders/9/cancel"),
         ("warehouse", "/orders/9/lines/1/lock"),
         ("warehouse", "/orders/9/ship"),
       ] {

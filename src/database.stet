@@ -243,5 +243,104 @@ pub Migrations is db.Schema {
           add constraint first_admin_has_no_stored_token check (id <> 1 or token_hash is null)
         """,
     ).ignorable(),
+
+    // A cancelled line is what one cancellation took of an item, and a cancelled item is all that
+    // has been taken of it. Their arrays are like a line's.
+    db.step(
+      "create_cancellation",
+      """
+        create table cancellation (
+          id bigserial primary key,
+          order_id bigint not null references orders,
+          cancelled_at timestamptz not null);
+        create table cancelled_line (
+          cancellation_id bigint not null references cancellation,
+          purchase_id bigint not null,
+          item_key text not null,
+          quantity bigint not null check (quantity > 0),
+          tax bigint not null check (tax >= 0),
+          discounts bigint[] not null check (0 <= all (discounts)),
+          payments bigint[] not null check (0 <= all (payments)),
+          primary key (cancellation_id, purchase_id, item_key),
+          foreign key (purchase_id, item_key) references item);
+        create table cancelled_item (
+          purchase_id bigint not null,
+          item_key text not null,
+          quantity bigint not null check (quantity > 0),
+          tax bigint not null check (tax >= 0),
+          discounts bigint[] not null check (0 <= all (discounts)),
+          payments bigint[] not null check (0 <= all (payments)),
+          primary key (purchase_id, item_key),
+          foreign key (purchase_id, item_key) references item)
+        """,
+    ),
+    db.step(
+      "allow_cancelled_orders",
+      """
+        alter table orders drop constraint orders_status_check,
+          add constraint orders_status_check
+            check (status in ('open', 'shipped', 'emptied', 'cancelled')) not valid
+        """,
+    ),
+    db.step("validate_order_status", "alter table orders validate constraint orders_status_check"),
+
+    // These four replace the rules of the same names without `_or_cancelled`.
+    db_rules.always(
+      "item_adds_up_or_cancelled",
+      "item",
+      """
+        quantity = (select coalesce(sum(line.quantity), 0) from line
+            where line.purchase_id = item.purchase_id and line.item_key = item.key)
+          + (select coalesce(sum(gone.quantity), 0) from cancelled_item gone
+            where gone.purchase_id = item.purchase_id and gone.item_key = item.key)
+        and tax = (select coalesce(sum(line.tax), 0) from line
+            where line.purchase_id = item.purchase_id and line.item_key = item.key)
+          + (select coalesce(sum(gone.tax), 0) from cancelled_item gone
+            where gone.purchase_id = item.purchase_id and gone.item_key = item.key)
+        """,
+    ),
+    db_rules.always(
+      "discount_adds_up_or_cancelled",
+      "discount",
+      """
+        amount = (select coalesce(sum(line.discounts[discount.position + 1]), 0) from line
+            where line.purchase_id = discount.purchase_id)
+          + (select coalesce(sum(gone.discounts[discount.position + 1]), 0) from cancelled_item gone
+            where gone.purchase_id = discount.purchase_id)
+        """,
+    ),
+    db_rules.always(
+      "payment_adds_up_or_cancelled",
+      "payment",
+      """
+        amount = (select coalesce(sum(line.payments[payment.position + 1]), 0) from line
+            where line.purchase_id = payment.purchase_id)
+          + (select coalesce(sum(gone.payments[payment.position + 1]), 0) from cancelled_item gone
+            where gone.purchase_id = payment.purchase_id)
+        """,
+    ),
+    db_rules.always(
+      "status_fits_lines_or_cancelled",
+      "orders",
+      """
+        (status in ('emptied', 'cancelled'))
+          = (not exists (select 1 from line where line.order_id = orders.id))
+        and (status <> 'shipped' or not exists (
+          select 1 from line where line.order_id = orders.id and line.picker_id is null))
+        """,
+    ),
+    db_rules.drop("item_adds_up"),
+    db_rules.drop("discount_adds_up"),
+    db_rules.drop("payment_adds_up"),
+    db_rules.drop("status_fits_lines"),
+
+    // Cancelled units never come back.
+    db_rules.on_update(
+      "cancelled_item_only_grows",
+      "cancelled_item",
+      "new.quantity > old.quantity",
+    ),
+    db_rules.on_delete("cancelled_item_stays", "cancelled_item", "false"),
+    db_rules.on_update("cancelled_line_is_fixed", "cancelled_line", "false"),
   ]
 }

@@ -31,6 +31,35 @@ test "the database refuses to gain or lose a unit or a cent" {
   })
 }
 
+test "the database counts cancelled units, and refuses to bring them back" {
+  with_order(team => {
+    expect_refused("status_fits_lines", "update orders set status = 'cancelled'")
+    expect team.cancel("1001", [("strap", 1)]).status() == 200
+    expect_refused("item_adds_up", "update cancelled_item set quantity = 2")
+    expect_refused("item_adds_up", "update line set tax = tax + 1 where item_key = 'film'")
+    expect_refused("discount_adds_up", "update line set discounts[2] = 57 where item_key = 'film'")
+    expect_refused("payment_adds_up", "update line set payments[1] = 292 where item_key = 'film'")
+    expect_refused("cancelled_line_is_fixed", "update cancelled_line set tax = 0")
+    expect_refused(
+      "cancelled_item_stays",
+      """
+        with back as (delete from cancelled_item returning *)
+        insert into line (order_id, purchase_id, item_key, quantity, tax, discounts, payments)
+        select 1, purchase_id, item_key, quantity, tax, discounts, payments from back
+        """,
+    )
+
+    expect team.cancel("1001", [("film", 2)]).status() == 200
+    expect_refused(
+      "cancelled_item_only_grows",
+      """
+        with back as (update cancelled_item set quantity = 1 where item_key = 'film')
+        update line set quantity = 2 where item_key = 'film'
+        """,
+    )
+  })
+}
+
 test "the database refuses to put goods in another customer's or currency's order" {
   with_order(team => {
     team.record(camera_order("1002", "bo"))
@@ -58,7 +87,10 @@ test "the database refuses to move a locked line, or to reopen a shipped order" 
 
     _ = team.lock("1001.2", "strap")
     expect team.picker.post("/orders/1001.2/ship", "").status() == 200
-    expect_refused("status_fits_lines", "update line set order_id = 2 where item_key = 'film'")
+    expect_refused(
+      "status_fits_lines",
+      "update line set order_id = 2 where item_key in ('film', 'album')",
+    )
     expect_refused("closed_order_is_fixed", "update orders set status = 'open' where id = 2")
   })
 }

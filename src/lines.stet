@@ -155,6 +155,14 @@ pub fn move(edit tx: Tx, agent: Agent, line: Line, units: Units, order_id: Int, 
   }
 }
 
+// Takes some of a line's units out of its order, for the caller to record as cancelled.
+pub fn remove(edit tx: Tx, agent: Agent, line: Line, units: Units) {
+  require not line.is_locked()
+
+  (_, left) = line.portion.divide(units)
+  set_portion(edit tx, agent.viewer, line, left)
+}
+
 pub fn lock(edit tx: Tx, picker: Picker, line: Line) {
   tx.must_change("""
     update {access.lines(picker.viewer)} set picker_id = {picker.viewer.account_id}

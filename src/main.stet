@@ -1,5 +1,5 @@
-// A service that splits and combines unshipped orders. Any number of copies can share the database.
-// NOTES.md lists what must always hold.
+// A service that splits, combines and cancels unshipped orders. Any number of copies can share the
+// database. NOTES.md lists what must always hold.
 
 import cores
 import keys
@@ -10,6 +10,8 @@ import server/db { Db, Tx }
 import server/http
 import ./access { Role }
 import ./accounts
+import ./cancelled
+import ./cancelling
 import ./database
 import ./lines
 import ./moves
@@ -68,8 +70,11 @@ claim before lines.in_order(_, viewer, id) inside db.snapshot, db.change {
 claim never uses Db.write except [
   accounts.add_account,
   accounts.replace_token,
+  cancelled.begin,
+  cancelled.record,
   lines.lock,
   lines.move,
+  lines.remove,
   lines.unlock,
   orders.close,
   orders.open,
@@ -83,6 +88,7 @@ fn add_routes(edit router: http.Router<Text>) {
   orders.add_routes(edit router)
   tracking.add_routes(edit router)
   moves.add_routes(edit router)
+  cancelling.add_routes(edit router)
   picking.add_routes(edit router)
   router.health("/healthz", () => true)
 }

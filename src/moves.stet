@@ -8,15 +8,13 @@ import ./addresses { Address }
 import ./lines
 import ./names { Name }
 import ./orders { Order, OrderView }
-import ./transfers { Pick }
+import ./transfers { Picks }
 
 pub fn add_routes(edit router: http.Router<Text>) {
   router.change_then("POST /orders/:number/split", split, show_created)
   router.change_then("POST /orders/:number/move", move, show_both)
   router.change_then("POST /orders/:number/combine", combine, show_both)
 }
-
-type Picks = List<Pick> where not it.is_empty(), "can't be empty"
 
 // With no address, the new order goes to the same one.
 data Split is Json { lines: Picks, address: Address? }
@@ -41,8 +39,7 @@ data Combine is Json { into: Name }
 fn combine(agent: Agent, edit tx: Tx, number: Str, wanted: Combine) -> Noted<(), Numbers> {
   from = orders.find(edit tx, agent.viewer, number)
   to = orders.find(edit tx, agent.viewer, wanted.into)
-  everything = lines.in_order(edit tx, agent.viewer, from.id)
-    .map(line => { Pick { line: line.id, quantity: none } })
+  everything = transfers.everything(lines.in_order(edit tx, agent.viewer, from.id))
   transfers.join(edit tx, agent, from, to, everything)
   moved(from, to)
 }

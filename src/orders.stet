@@ -19,8 +19,9 @@ pub fn add_routes(edit router: http.Router<Text>) {
   router.query("GET /orders/:number", show)
 }
 
-// An order is emptied when its last line moves to another. Only an open one can change.
-pub type Status = open | shipped | emptied
+// An order is emptied when its last line moves to another, and cancelled when that's cancelled.
+// Only an open one can change.
+pub type Status = open | shipped | emptied | cancelled
 pub Status is Json
 pub Status is Row
 

@@ -17,6 +17,7 @@ pub fn add_routes(edit router: http.Router<Text>) {
 // A line that has moved to another order gets 404, so it isn't picked for the wrong parcel.
 fn find_line(edit tx: Tx, picker: Picker, number: Str, id: Int) -> (Order, Line) {
   order = orders.find(edit tx, picker.viewer, number)
+  if order.status == :cancelled { order.check_open() }  // Its lines haven't gone anywhere else.
   line = error.found(lines.find(edit tx, picker, order.id, id))
   order.check_open()
   (order, line)

@@ -19,6 +19,22 @@ pub fn camera_order(number: Str, customer: Str = "ann") -> Text {
   )
 }
 
+// Three mugs that each earned a coaster, and a tea set. Voucher V is only for the mugs.
+pub fn mug_order(number: Str, customer: Str = "ann") -> Text {
+  purchase(
+    number,
+    customer,
+    `"items":[{"key":"mug","sku":"MUG","quantity":3,"unit_price":1000,"tax":200},`
+      + `{"key":"coaster","sku":"CST","quantity":3,"unit_price":0,"gift_for":["mug"]},`
+      + `{"key":"pot","sku":"POT","quantity":1,"unit_price":2500},`
+      + `{"key":"filter","sku":"FLT","quantity":2,"unit_price":250}],`
+      + `"bundles":[{"name":"tea set","quantity":1,"items":["pot","filter"]}],`
+      + `"discounts":[{"code":"MUGS","amount":100,"items":["mug"]}],`
+      + `"payments":[{"reference":"V","amount":1500,"items":["mug"]},`
+      + `{"reference":"C","amount":4600}]`,
+  )
+}
+
 pub fn purchase(number: Str, customer: Str, goods: Str) -> Text {
   "\{\"number\":\"{number}\",\"customer\":\"{customer}\",\"currency\":\"GBP\",\"address\":{home},{goods}}"
 }

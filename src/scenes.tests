@@ -34,7 +34,12 @@ pub fn account(role: Str, name: Str) -> TestClient {
 pub data Team { shop: TestClient, agent: TestClient, picker: TestClient }
 
 // Runs a scene in which Ann has placed the camera order, as number 1001.
-pub fn with_order(scene: fn(Team)) {
+pub fn with_order(scene: fn(Team)) { with_purchase(samples.camera_order("1001"), scene) }
+
+// Likewise with the mug order, as number A.
+pub fn with_mugs(scene: fn(Team)) { with_purchase(samples.mug_order("A"), scene) }
+
+fn with_purchase(purchase: Str, scene: fn(Team)) {
   with_server(() => {
     team = Team {
       shop: account("shop", "shop"),
@@ -42,7 +47,7 @@ pub fn with_order(scene: fn(Team)) {
       picker: account("warehouse", "pat"),
     }
 
-    team.record(samples.camera_order("1001"))
+    team.record(purchase)
     scene(team)
   })
 }
@@ -87,6 +92,19 @@ pub fn Team.move(self, number: Str, item: Str, quantity: Int, to: Str) -> Reply 
 
 pub fn Team.combine(self, number: Str, into: Str) -> Reply {
   @agent.post("/orders/{number}/combine", json.object().text("into", into).finish())
+}
+
+// The body that cancels these quantities of these items.
+pub fn Team.cancellation(self, number: Str, goods: [(Str, Int)], reason: Str = "other") -> Text {
+  picks = goods.map(((item, quantity)) => {
+    json.object().int("line", @line(number, item)).int("quantity", quantity).finish()
+  })
+
+  "\{\"reason\":\"{reason}\",\"lines\":[{picks.join(",")}]}"
+}
+
+pub fn Team.cancel(self, number: Str, goods: [(Str, Int)], reason: Str = "other") -> Reply {
+  @agent.post("/orders/{number}/cancel", @cancellation(number, goods, reason))
 }
 
 pub fn Team.lock_path(self, number: Str, item: Str) -> Text {

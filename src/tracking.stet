@@ -9,8 +9,11 @@ import server/owned
 import server/verbs { Verbs }
 import ./access { Viewer }
 import ./amounts { Amounts, Labels }
+import ./cancelled
+import ./items { Item }
 import ./lines { Line }
 import ./orders { Order, Status, Summary }
+import ./portions { Portion }
 
 pub fn add_routes(edit router: http.Router<Text>) {
   router.query("GET /purchases/:number", show)
@@ -38,6 +41,8 @@ data Placement is Json {
   amounts: Flat<Amounts>,
 }
 
+data CancelledUnits is Json { quantity: Int, amounts: Flat<Amounts> }
+
 data ItemView is Json {
   key: Text,
   sku: Text,
@@ -47,6 +52,7 @@ data ItemView is Json {
   gift_for: List<Text>,
   amounts: Flat<Amounts>,
   lines: List<Placement>,
+  cancelled: CancelledUnits?,
 }
 
 pub data PurchaseView is Json {
@@ -59,7 +65,7 @@ pub data PurchaseView is Json {
   orders: List<Summary>,  // Those that have any of its goods.
 }
 
-// Every amount is added up from the lines as they are now.
+// Every amount is added up from the lines as they are now, and what's been cancelled.
 pub fn show(viewer: Viewer, edit tx: Tx, number: Str) -> PurchaseView {
   claim if succeeds { viewer.may_see(result.customer) }
   claim if succeeds {
@@ -70,23 +76,42 @@ pub fn show(viewer: Viewer, edit tx: Tx, number: Str) -> PurchaseView {
   all_labels = amounts.labels(edit tx, viewer, [purchase.id])
   labels = all_labels.get(purchase.id) else panic("the purchase was just found")
   sold = lines.of_purchase(edit tx, viewer, purchase.id)
+  gone = cancelled.of_purchase(edit tx, viewer, purchase.id)
   holders = orders.by_id(edit tx, viewer, sold.map(line => line.order_id))
+
+  var by_item = Map<Int, Whereabouts>()
+  for line in sold {
+    by_item.get_or_insert(line.item.position, Whereabouts { item: line.item }).lines.push(line)
+  }
+
+  for each in gone {
+    by_item.get_or_insert(each.item.position, Whereabouts { item: each.item }).cancelled =
+      each.portion
+  }
+
+  bought = by_item.values().sorted_by(each => each.item.position)
   PurchaseView {
     number: purchase.number,
     customer: purchase.customer,
     currency: purchase.currency,
     recorded_at: purchase.recorded_at,
-    amounts: Flat(labels.amounts(sold.map(line => line.portion))),
-    items: sold
-      .group_by(line => line.item.position)
-      .map((_, same) => { item_view(same, labels, holders) }),
+    amounts: Flat(labels.amounts(bought.flat_map(each => each.portions()))),
+    items: bought.map(each => item_view(each, labels, holders)),
     orders: holders.map((_, order) => order.summary()),
   }
 }
 
-// `same` has all of one item's lines.
-fn item_view(same: [Line], labels: Labels, holders: Map<Int, Order>) -> ItemView {
-  item = same[0].item
+// All of one item's units.
+data Whereabouts { item: Frozen<Item>, lines: List<Line> = [], cancelled: Portion? = none }
+
+fn Whereabouts.portions(self) -> List<Portion> {
+  var portions = @lines.map(line => line.portion)
+  if @cancelled is some(portion) { portions.push(portion) }
+  portions
+}
+
+fn item_view(units: Whereabouts, labels: Labels, holders: Map<Int, Order>) -> ItemView {
+  item = units.item
   ItemView {
     key: item.key,
     sku: item.sku,
@@ -94,8 +119,8 @@ fn item_view(same: [Line], labels: Labels, holders: Map<Int, Order>) -> ItemView
     unit_price: item.unit_price,
     bundle: item.bundle,
     gift_for: item.gift_for,
-    amounts: Flat(labels.amounts(same.map(line => line.portion))),
-    lines: same.map(line => {
+    amounts: Flat(labels.amounts(units.portions())),
+    lines: units.lines.map(line => {
       order = holders.get(line.order_id) else panic("a customer's lines are in their own orders")
       Placement {
         line: line.id,
@@ -105,6 +130,9 @@ fn item_view(same: [Line], labels: Labels, holders: Map<Int, Order>) -> ItemView
         is_locked: line.is_locked(),
         amounts: Flat(labels.amounts([line.portion])),
       }
+    }),
+    cancelled: units.cancelled.map(portion => {
+      CancelledUnits { quantity: portion.quantity, amounts: Flat(labels.amounts([portion])) }
     }),
   }
 }

@@ -1,7 +1,7 @@
 import keys
 import server/scenarios
 import ./samples { camera_order }
-import ./scenes { account, test_keys, with_order }
+import ./scenes { account, test_keys, with_mugs, with_order }
 
 with scenarios, Keys, keys.KeyChecks = test_keys()
 
@@ -74,6 +74,39 @@ test "moves are numbered and paged within their own purchase" {
     expect listed == ["1 strap", "2 film", "3 camera", "4 battery"] and not last.contains("next")
     for after in ["x", "-1", "9223372036854775807"] {
       expect ann.get("/purchases/1001/moves?after={after}").status() == 400
+    }
+  })
+}
+
+test "a purchase still shows what was bought and paid, and how much of each item is cancelled" {
+  with_mugs(team => {
+    before = team.agent.get("/purchases/A")
+    for _ in 0..2 { _ = team.cancel("A", [("mug", 1)]) }
+    _ = team.cancel("A", [("coaster", 1)])
+
+    after = team.agent.get("/purchases/A")
+    expect after.json_at("items.0.cancelled")
+      == `{"quantity":2,"totals":{"subtotal":2000,"discount":66,"tax":133,"paid":2067},`
+        + `"discounts":[{"code":"MUGS","amount":66}],`
+        + `"payments":[{"reference":"V","amount":1000},{"reference":"C","amount":1067}]}`
+    expect after.int_at("items.0.lines.0.totals.paid") == 1033
+    expect after.int_at("items.1.cancelled.quantity") == 3
+      and after.json_at("items.1.lines") == "[]"
+    expect not after.json_at("items.2").contains("cancelled")
+
+    _ = team.agent.post("/orders/A/cancel", `{"reason":"other"}`)
+    last = team.agent.get("/purchases/A")
+    expect last.json_at("orders") == "[]"
+    for shown in [after, last] {
+      for field in ["totals", "discounts", "payments.0.amount", "payments.1.amount"] {
+        expect shown.json_at(field) == before.json_at(field)
+      }
+
+      for at in 0..4 {
+        for field in ["key", "quantity", "totals", "discounts", "payments"] {
+          expect shown.json_at("items.{at}.{field}") == before.json_at("items.{at}.{field}")
+        }
+      }
     }
   })
 }

@@ -9,8 +9,13 @@ import ./lines { Line }
 import ./orders { Order }
 import ./plans { Holding }
 
-// A line that an agent asks to move. With no quantity, that's all of it.
+// A line that an agent asks to move or cancel. With no quantity, that's all of it.
 pub data Pick is Json { line: Int, quantity: Quantity? }
+pub type Picks = List<Pick> where not it.is_empty(), "can't be empty"
+
+pub fn everything(held: [Line]) -> List<Pick> {
+  held.map(line => { Pick { line: line.id, quantity: none } })
+}
 
 // These keep an order and a purchase small enough to show in one reply.
 const max_order_lines = 1000
@@ -58,9 +63,11 @@ fn transfer(edit tx: Tx, agent: Agent, from: Order, to: Order, picks: [Pick]) {
     )
   }
 
-  if leaving.sum(((_, units)) => units) == held.sum(line => line.portion.quantity) {
-    orders.close(edit tx, agent.viewer, from, :emptied)
-  }
+  if takes_everything(held, leaving) { orders.close(edit tx, agent.viewer, from, :emptied) }
+}
+
+pub fn takes_everything(held: [Line], leaving: [(Line, Int)]) -> Bool {
+  leaving.sum(((_, units)) => units) == held.sum(line => line.portion.quantity)
 }
 
 fn add_to_history(edit tx: Tx, agent: Agent, line: Line, units: Int, from: Order, to: Order) {
@@ -72,7 +79,7 @@ fn add_to_history(edit tx: Tx, agent: Agent, line: Line, units: Int, from: Order
 }
 
 // Returns each line that loses units, and how many. `held` has all of one order's lines.
-fn departures(held: [Line], picks: [Pick], purpose: plans.Purpose) -> List<(Line, Int)> {
+pub fn departures(held: [Line], picks: [Pick], purpose: plans.Purpose) -> List<(Line, Int)> {
   claim if succeeds {
     every each in result { held.has(each.0) and each.0.picker_id is none }
   }

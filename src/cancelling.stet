@@ -1,0 +1,75 @@
+// Support agents cancel goods that haven't shipped.
+import format { Flat }
+import json { Json }
+import server/db { Tx }
+import server/http { Noted }
+import server/verbs { Verbs }
+import ./access { Agent }
+import ./amounts { Amounts }
+import ./cancelled { Cancelled, Reason }
+import ./lines { Line }
+import ./orders { Order, OrderView }
+import ./transfers { Picks }
+
+pub fn add_routes(edit router: http.Router<Text>) {
+  router.change_then("POST /orders/:number/cancel", cancel, show_cancelled)
+}
+
+// With no `lines`, the whole order goes. A null is refused, since some clients send that for an
+// empty list.
+data Cancel { reason: Reason, lines: Picks? }
+Cancel is Json { null_is_none = false }
+
+// All that's kept for a repeated request.
+data Saved is Json { order: Text, cancellation_id: Int }
+
+fn cancel(agent: Agent, edit tx: Tx, number: Str, wanted: Cancel) -> Noted<(), Saved> {
+  order = orders.find(edit tx, agent.viewer, number)
+  order.check_open()
+  held = lines.in_order(edit tx, agent.viewer, order.id)
+  leaving = transfers.departures(held, wanted.lines else transfers.everything(held), :cancellation)
+
+  cancellation_id = cancelled.begin(edit tx, agent, order.id)
+  for (line, units) in leaving {
+    lines.remove(edit tx, agent, line, units)
+    cancelled.record(edit tx, agent, cancellation_id, Cancelled(line, units))
+  }
+
+  if transfers.takes_everything(held, leaving) {
+    orders.close(edit tx, agent.viewer, order, :cancelled)
+  }
+
+  Noted { note: (), reply: Saved { order: order.number, cancellation_id } }
+}
+
+data CancelledView is Json {
+  purchase: Text,
+  item: Text,
+  quantity: Int,
+  unit_price: Int,
+  amounts: Flat<Amounts>,
+}
+
+data Outcome is Json { order: OrderView, cancelled: List<CancelledView> }
+
+fn show_cancelled(agent: Agent, edit tx: Tx, saved: Saved) -> Outcome? {
+  gone = cancelled.of_cancellation(edit tx, agent, saved.cancellation_id)
+  Outcome {
+    order: orders.show(agent.viewer, edit tx, saved.order),
+    cancelled: views(edit tx, agent, gone),
+  }
+}
+
+fn views(edit tx: Tx, agent: Agent, gone: [Cancelled]) -> List<CancelledView> {
+  purchases = amounts.labels(edit tx, agent.viewer, gone.map(each => each.purchase_id))
+  gone.map(each => {
+    labels = purchases.get(each.purchase_id) else panic("cancelled units have a purchase")
+    CancelledView {
+      purchase: labels.number,
+      item: each.item.key,
+      quantity: each.portion.quantity,
+      unit_price: each.portion.unit_price,
+      amounts: Flat(labels.amounts([each.portion])),
+    }
+  })
+}
