@@ -11,6 +11,7 @@ import ./portions { Portion, Units }
 
 pub type Reason = shopper_request | out_of_stock | other
 pub Reason is Json
+pub Reason is Row
 
 pub data Cancelled { purchase_id: Int, item: Frozen<Item>, portion: Portion }
 

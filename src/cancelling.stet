@@ -33,6 +33,7 @@ fn cancel(agent: Agent, edit tx: Tx, number: Str, wanted: Cancel) -> Noted<(), S
   for (line, units) in leaving {
     lines.remove(edit tx, agent, line, units)
     cancelled.record(edit tx, agent, cancellation_id, Cancelled(line, units))
+    transfers.add_to_history(edit tx, agent, line, units, order, reason: wanted.reason)
   }
 
   if transfers.takes_everything(held, leaving) {

@@ -342,5 +342,18 @@ pub Migrations is db.Schema {
     ),
     db_rules.on_delete("cancelled_item_stays", "cancelled_item", "false"),
     db_rules.on_update("cancelled_line_is_fixed", "cancelled_line", "false"),
+
+    // Cancelled units are in the history too, with a reason in place of an order to go to.
+    db.step(
+      "add_movement_reason",
+      """
+        alter table movement add column reason text, alter column to_order drop not null,
+          add constraint moved_or_cancelled check ((to_order is null) <> (reason is null)) not valid
+        """,
+    ),
+    db.step(
+      "validate_movement_reason",
+      "alter table movement validate constraint moved_or_cancelled",
+    ),
   ]
 }

@@ -9,7 +9,7 @@ import server/owned
 import server/verbs { Verbs }
 import ./access { Viewer }
 import ./amounts { Amounts, Labels }
-import ./cancelled
+import ./cancelled { Reason }
 import ./items { Item }
 import ./lines { Line }
 import ./orders { Order, Status, Summary }
@@ -142,7 +142,8 @@ data Movement is Row {
   item_key: Text,
   quantity: Int,
   from_order: Text,
-  to_order: Text,
+  to_order: Text?,
+  reason: Reason?,  // Cancelled units have this in place of an order to go to.
   agent_id: Int,
   moved_at: Moment,
 }
@@ -166,7 +167,7 @@ fn list_moves(
     else fail error.bad_request("`after` isn't the `next` of a page")
   var items = tx.all<Movement>("""
     select row_number() over (order by movement.id) as id,
-      item_key, quantity, from_order, to_order, agent_id, moved_at
+      item_key, quantity, from_order, to_order, reason, agent_id, moved_at
     from {access.movements(viewer)} where purchase_id = {purchase.id}
     order by movement.id offset {seen} limit {wanted.limit + 1}
     """)

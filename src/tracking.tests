@@ -110,3 +110,19 @@ test "a purchase still shows what was bought and paid, and how much of each item
     }
   })
 }
+
+test "a purchase's history has each cancelled item, with the reason and nowhere to go" {
+  with_mugs(team => {
+    _ = team.split("A", "mug", 2)
+    _ = team.cancel("A.2", [("mug", 1)], "shopper_request")
+
+    moves = account("shopper", "ann").get("/purchases/A/moves")
+    expect moves.int_at("items.size") == 4 and not moves.json_at("items.0").contains("reason")
+    for (at, item) in [(2, "mug"), (3, "coaster")] {
+      expect moves.json_at("items.{at}").starts_with(
+        "\{\"id\":{at + 1},\"item\":\"{item}\","
+          + `"quantity":1,"from":"A.2","reason":"shopper_request","agent_id":3,"moved_at":`
+      )
+    }
+  })
+}

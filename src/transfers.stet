@@ -4,6 +4,7 @@ import json { Json }
 import server/db { Tx }
 import ./access { Agent }
 import ./addresses { Address }
+import ./cancelled { Reason }
 import ./items { Quantity }
 import ./lines { Line }
 import ./orders { Order }
@@ -52,7 +53,7 @@ fn transfer(edit tx: Tx, agent: Agent, from: Order, to: Order, picks: [Pick]) {
 
   for (line, units) in leaving {
     lines.move(edit tx, agent, line, units, to.id, lines.unlocked_twin(there, line))
-    add_to_history(edit tx, agent, line, units, from, to)
+    add_to_history(edit tx, agent, line, units, from, to: to.number)
   }
 
   purchase_ids = leaving.map(((line, _)) => line.purchase_id)
@@ -70,11 +71,20 @@ pub fn takes_everything(held: [Line], leaving: [(Line, Int)]) -> Bool {
   leaving.sum(((_, units)) => units) == held.sum(line => line.portion.quantity)
 }
 
-fn add_to_history(edit tx: Tx, agent: Agent, line: Line, units: Int, from: Order, to: Order) {
+// Units either go `to` another order, or are cancelled for a `reason`.
+pub fn add_to_history(
+  edit tx: Tx,
+  agent: Agent,
+  line: Line,
+  units: Int,
+  from: Order,
+  to: Str? = none,
+  reason: Reason? = none,
+) {
   tx.execute("""
     insert into {access.movements(agent.viewer).under_parent(line.purchase_id)}
-      (item_key, quantity, from_order, to_order, agent_id)
-    values ({line.item.key}, {units}, {from.number}, {to.number}, {agent.viewer.account_id})
+      (item_key, quantity, from_order, to_order, reason, agent_id)
+    values ({line.item.key}, {units}, {from.number}, {to}, {reason}, {agent.viewer.account_id})
     """)
 }
 
