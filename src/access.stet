@@ -250,3 +250,18 @@ CancelledItems is tables.OfParent {
 pub fn cancelled_items(viewer: Viewer) -> sql.Writable<CancelledItems, sql.Children> {
   CancelledItems.under(purchases(viewer).as_parents()).writable()
 }
+
+pub type Refunds {}
+
+Refunds is tables.OfParent {
+  Parent = Purchases
+  name = "refund"
+  parent_column = "purchase_id"
+  mentions = ["position"]
+  may_cross = ["cancellation_id"]
+}
+
+pub fn refunds(viewer: Viewer) -> sql.Writable<Refunds, sql.Children> {
+  tables.any_owner_references<Refunds>()  // A cancellation may span several purchases.
+  Refunds.under(purchases(viewer).as_parents()).writable()
+}

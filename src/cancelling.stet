@@ -9,6 +9,7 @@ import ./amounts { Amounts }
 import ./cancelled { Cancelled, Reason }
 import ./lines { Line }
 import ./orders { Order, OrderView }
+import ./refunds { Refund }
 import ./transfers { Picks }
 
 pub fn add_routes(edit router: http.Router<Text>) {
@@ -30,12 +31,14 @@ fn cancel(agent: Agent, edit tx: Tx, number: Str, wanted: Cancel) -> Noted<(), S
   leaving = transfers.departures(held, wanted.lines else transfers.everything(held), :cancellation)
 
   cancellation_id = cancelled.begin(edit tx, agent, order.id)
-  for (line, units) in leaving {
+  gone = leaving.map(((line, units)) => Cancelled(line, units))
+  for at, (line, units) in leaving {
     lines.remove(edit tx, agent, line, units)
-    cancelled.record(edit tx, agent, cancellation_id, Cancelled(line, units))
+    cancelled.record(edit tx, agent, cancellation_id, gone[at])
     transfers.add_to_history(edit tx, agent, line, units, order, reason: wanted.reason)
   }
 
+  refunds.add(edit tx, agent, cancellation_id, refunds.owed(gone))
   if transfers.takes_everything(held, leaving) {
     orders.close(edit tx, agent.viewer, order, :cancelled)
   }
@@ -51,13 +54,14 @@ data CancelledView is Json {
   amounts: Flat<Amounts>,
 }
 
-data Outcome is Json { order: OrderView, cancelled: List<CancelledView> }
+data Outcome is Json { order: OrderView, cancelled: List<CancelledView>, refunds: List<Refund> }
 
 fn show_cancelled(agent: Agent, edit tx: Tx, saved: Saved) -> Outcome? {
   gone = cancelled.of_cancellation(edit tx, agent, saved.cancellation_id)
   Outcome {
     order: orders.show(agent.viewer, edit tx, saved.order),
     cancelled: views(edit tx, agent, gone),
+    refunds: refunds.of_cancellation(edit tx, agent, saved.cancellation_id),
   }
 }
 

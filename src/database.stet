@@ -355,5 +355,37 @@ pub Migrations is db.Schema {
       "validate_movement_reason",
       "alter table movement validate constraint moved_or_cancelled",
     ),
+
+    // A refund's `position` is its payment's. Callers know it by `public_id`, which is random.
+    db.step(
+      "create_refund",
+      """
+        create table refund (
+          id bigserial primary key,
+          public_id bigint not null unique,
+          cancellation_id bigint not null references cancellation,
+          purchase_id bigint not null,
+          position integer not null,
+          amount bigint not null check (amount > 0),
+          status text not null default 'due' check (status in ('due', 'paid')),
+          reference text,
+          constraint paid_has_reference check ((status = 'paid') = (reference is not null)),
+          unique (cancellation_id, purchase_id, position),
+          foreign key (purchase_id, position) references payment);
+        create index refund_by_payment on refund (purchase_id, position);
+        create index refund_by_status on refund (status, id)
+        """,
+    ),
+    db_rules.always(
+      "refunds_add_up",
+      "payment",
+      """
+        (select coalesce(sum(refund.amount), 0) from refund
+          where refund.purchase_id = payment.purchase_id and refund.position = payment.position)
+        = (select coalesce(sum(gone.payments[payment.position + 1]), 0) from cancelled_item gone
+          where gone.purchase_id = payment.purchase_id)
+        """,
+    ),
+    db_rules.on_delete("refund_stays", "refund", "false"),
   ]
 }

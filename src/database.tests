@@ -60,6 +60,32 @@ test "the database counts cancelled units, and refuses to bring them back" {
   })
 }
 
+test "the database refuses to refund a payment more or less than it paid for cancelled units" {
+  with_order(team => {
+    expect team.cancel("1001", [("strap", 1)]).status() == 200
+    expect_refused(
+      "refund_stays",
+      "with gone as (delete from refund returning *) insert into refund select * from gone",
+    )
+    expect_refused(
+      "refunds_add_up",
+      """
+        with again as (insert into cancellation values (2, 1, now()) returning id)
+        insert into refund (public_id, cancellation_id, purchase_id, position, amount)
+        select 1, id, 1, 0, 1 from again
+        """,
+    )
+    expect_refused(
+      "refunds_add_up",
+      """
+        with gone as (delete from line where item_key in ('film', 'album') returning *)
+        insert into cancelled_item
+        select purchase_id, item_key, quantity, tax, discounts, payments from gone
+        """,
+    )
+  })
+}
+
 test "the database refuses to put goods in another customer's or currency's order" {
   with_order(team => {
     team.record(camera_order("1002", "bo"))

@@ -1,8 +1,8 @@
 // A line is some units of one item, in one order.
-import clock
 import sql { Row }
 import server/db { Tx }
 import ./access { Agent, Picker, Viewer }
+import ./ids
 import ./items { Item }
 import ./money { Cents }
 import ./portions { Portion, Units }
@@ -115,11 +115,16 @@ pub data NewLine is Row {
 
 pub fn NewLine.new(order_id: Int, item: Item, portion: Portion) -> NewLine {
   Portion { quantity, tax, discounts, payments, .. } = portion
-  NewLine { public_id: new_id(), order_id, item_key: item.key, quantity, tax, discounts, payments }
+  NewLine {
+    public_id: ids.random(),
+    order_id,
+    item_key: item.key,
+    quantity,
+    tax,
+    discounts,
+    payments,
+  }
 }
-
-// It has 15 digits, which a JavaScript client reads exactly.
-fn new_id() -> Int { 100_000_000_000_000 + clock.random_id(900_000_000_000_000) }
 
 // Returns the unlocked line that has the same item as `line`. An order has at most one.
 pub fn unlocked_twin(in_order: [Line], line: Line) -> read Line? {

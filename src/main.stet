@@ -18,6 +18,7 @@ import ./moves
 import ./orders
 import ./picking
 import ./purchases
+import ./refunds
 import ./tracking
 import ./transfers
 
@@ -79,6 +80,7 @@ claim never uses Db.write except [
   orders.close,
   orders.open,
   purchases.record,
+  refunds.add,
   transfers.add_to_history,
 ]
 

@@ -8,12 +8,13 @@ import server/http
 import server/owned
 import server/verbs { Verbs }
 import ./access { Viewer }
-import ./amounts { Amounts, Labels }
+import ./amounts { Amounts, Discount, Labels, Totals }
 import ./cancelled { Reason }
 import ./items { Item }
 import ./lines { Line }
 import ./orders { Order, Status, Summary }
 import ./portions { Portion }
+import ./refunds { Sums }
 
 pub fn add_routes(edit router: http.Router<Text>) {
   router.query("GET /purchases/:number", show)
@@ -55,12 +56,17 @@ data ItemView is Json {
   cancelled: CancelledUnits?,
 }
 
+data PaymentView is Json { reference: Text, amount: Int, refunds: Flat<Sums> }
+
 pub data PurchaseView is Json {
   number: Text,
   customer: Text,
   currency: Text,
   recorded_at: Moment,
-  amounts: Flat<Amounts>,
+  totals: Totals,
+  discounts: List<Discount>,
+  payments: List<PaymentView>,
+  refunds: Flat<Sums>,
   items: List<ItemView>,
   orders: List<Summary>,  // Those that have any of its goods.
 }
@@ -90,15 +96,37 @@ pub fn show(viewer: Viewer, edit tx: Tx, number: Str) -> PurchaseView {
   }
 
   bought = by_item.values().sorted_by(each => each.item.position)
+  portions = bought.flat_map(each => each.portions())
+  Amounts { totals, discounts, .. } = labels.amounts(portions)
+  sums = refunds.sums(edit tx, viewer, purchase.id)
   PurchaseView {
     number: purchase.number,
     customer: purchase.customer,
     currency: purchase.currency,
     recorded_at: purchase.recorded_at,
-    amounts: Flat(labels.amounts(bought.flat_map(each => each.portions()))),
+    totals,
+    discounts,
+    payments: payment_views(portions, labels, sums),
+    refunds: Flat(Sums {
+      refund_due: sums.sum(each => each.refund_due),
+      refunded: sums.sum(each => each.refunded),
+    }),
     items: bought.map(each => item_view(each, labels, holders)),
     orders: holders.map((_, order) => order.summary()),
   }
+}
+
+// As in a line, this leaves out a payment of nothing.
+fn payment_views(portions: [Portion], labels: Labels, sums: [Sums]) -> List<PaymentView> {
+  var views = List<PaymentView>()
+  for at, reference in labels.payment_references {
+    amount = portions.sum(portion => portion.payments[at])
+    if amount > 0 {
+      views.push(PaymentView { reference, amount, refunds: Flat(sums[at]) })
+    }
+  }
+
+  views
 }
 
 // All of one item's units.

@@ -9,7 +9,8 @@ test "a purchase shows what was paid, and which order has each item" {
   with_order(_ => {
     purchase = account("shopper", "ann").get("/purchases/1001")
     expect purchase.json_at("payments")
-      == `[{"reference":"gift-card","amount":5000},{"reference":"visa","amount":43881}]`
+      == `[{"reference":"gift-card","amount":5000,"refund_due":0,"refunded":0},`
+        + `{"reference":"visa","amount":43881,"refund_due":0,"refunded":0}]`
     expect purchase.json_at("discounts")
       == `[{"code":"FILM10","amount":300},{"code":"WELCOME","amount":1000}]`
     expect purchase.int_at("items.size") == 5 and purchase.text_at("items.2.key") == "film"

@@ -1,0 +1,120 @@
+// What the shop owes each payment for cancelled goods. The service moves no money.
+import json { Json }
+import sql { Row }
+import server/db { Tx }
+import ./access { Agent, Viewer }
+import ./cancelled { Cancelled }
+import ./ids
+
+// ## Working out what's owed
+
+// `position` is the payment's place in its purchase, since two payments may share a reference.
+pub data Owed { purchase_id: Int, position: Int, amount: Int }
+
+// Returns what each payment paid for these units, by purchase and then by payment.
+pub fn owed(gone: [Cancelled]) -> List<Owed> {
+  // Each refund is for just what its payment paid for them.
+  claim every refund in result {
+    refund.amount > 0 and refund.amount == paid_for(gone, refund.purchase_id, refund.position)
+  }
+
+  // No payment that paid anything toward them is left out.
+  claim every purchase_id: Int, position: Int {
+    if paid_for(gone, purchase_id, position) > 0 {
+      any refund in result {
+        refund.purchase_id == purchase_id and refund.position == position
+      }
+    }
+  }
+
+  // They're in order, and no payment is refunded twice.
+  claim every j in 0..result.size {
+    every i in 0..j {
+      (result[i].purchase_id, result[i].position) < (result[j].purchase_id, result[j].position)
+    }
+  }
+
+  var paid = Map<(Int, Int), Int>()
+  for each in gone {
+    for position, cents in each.portion.payments {
+      if cents > 0 { paid.get_or_insert((each.purchase_id, position), 0) += cents }
+    }
+  }
+
+  paid.keys().sorted().map(payment => {
+    Owed { purchase_id: payment.0, position: payment.1, amount: paid[payment] }
+  })
+}
+
+spec fn paid_for(gone: [Cancelled], purchase_id: Int, position: Int) -> Int {
+  gone.sum(each => {
+    if each.purchase_id == purchase_id { each.portion.payments.get(position) else 0 } else { 0 }
+  })
+}
+
+// ## Saving and showing them
+
+pub type Status = due | paid
+pub Status is Json
+pub Status is Row
+
+data NewRefund is Row { public_id: Int, cancellation_id: Int, position: Int, amount: Int }
+
+// Refunds are listed in the order that they're added.
+pub fn add(edit tx: Tx, agent: Agent, cancellation_id: Int, due: [Owed]) {
+  for purchase_id, same in due.group_by(each => each.purchase_id) {
+    new = same.map(each => NewRefund {
+      public_id: ids.random(),
+      cancellation_id,
+      position: each.position,
+      amount: each.amount,
+    })
+
+    _ = tx.insert_all(access.refunds(agent.viewer).under_parent(purchase_id), new)
+  }
+}
+
+pub data Refund is Json, Row {
+  id: Int,
+  purchase: Text,
+  payment: Text,
+  currency: Text,
+  amount: Int,
+  status: Status,
+  reference: Text?,  // The shop's own, once it has paid.
+}
+
+data Stored is Row { customer: Text, refund: Refund }
+
+pub fn of_cancellation(edit tx: Tx, agent: Agent, cancellation_id: Int) -> List<Refund> {
+  rows = access.refunds(agent.viewer).where("cancellation_id = {cancellation_id}")
+  load(edit tx, agent.viewer, rows.read_only())
+}
+
+// Oldest first.
+fn load(edit tx: Tx, viewer: Viewer, rows: sql.Rows<access.Refunds>) -> List<Refund> {
+  found = tx.all<Stored>("""
+    select refund.public_id as id, purchase.number as purchase, payment.reference as payment,
+      purchase.currency, refund.amount, refund.status, refund.reference, purchase.customer
+    from {rows}
+    join {access.purchases(viewer)} on purchase.id = refund.purchase_id
+    join {access.payments(viewer)}
+      on payment.purchase_id = refund.purchase_id and payment.position = refund.position
+    order by refund.id
+    """)
+  for stored in found { viewer.check_sees(stored.customer) }
+  found.map(stored => stored.refund)
+}
+
+pub data Sums is Json, Row { refund_due: Int, refunded: Int }
+
+// Adds up the refunds of each of a purchase's payments, by position.
+pub fn sums(edit tx: Tx, viewer: Viewer, purchase_id: Int) -> List<Sums> {
+  tx.all<Sums>("""
+    select coalesce(sum(refund.amount) filter (where refund.status = 'due'), 0)::bigint as refund_due,
+      coalesce(sum(refund.amount) filter (where refund.status = 'paid'), 0)::bigint as refunded
+    from {access.payments(viewer)} left join {access.refunds(viewer)}
+      on refund.purchase_id = payment.purchase_id and refund.position = payment.position
+    where payment.purchase_id = {purchase_id} group by payment.position order by payment.position
+    """)
+}
