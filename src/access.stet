@@ -78,7 +78,7 @@ fn viewer_in(role: Role, by: SignedIn<Text>, edit tx: Tx) -> Viewer {
   viewer_of(by, edit tx)
 }
 
-// The shop's own system, which records purchases.
+// The shop's own system, which records purchases and pays refunds.
 pub check Shop { pub viewer: Viewer }
 
 pub Shop is verbs.Caller<Text> {

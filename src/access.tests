@@ -24,20 +24,24 @@ fn set_up_shopper(name: Str) -> Customer {
   _ = team.split(number, "film", 1)
   _ = team.move(number, "film", 1, "{number}.3")
   _ = team.combine("{number}.3", number)
-  _ = team.cancel(number, [("film", 1)])
+  _ = team.mark_paid(team.cancel(number, [("film", 1)]).int_at("refunds.0.id"), "to {name}")
   _ = team.lock(number, "camera")
   _ = team.picker.delete(team.lock_path(number, "camera"))
 
   shopper = account("shopper", name)
-  for path in ["/orders", "/purchases/{number}/moves"] {
+  for path in ["/orders", "/purchases/{number}/moves", "/refunds"] {
     _ = shopper.get("{path}?after={shopper.get("{path}?limit=1").text_at("next")}")
   }
 
   Customer {
     people: [shopper],
     staff: [team.agent, team.picker, team.shop],
-    staff_only: ["POST /purchases", "POST DELETE /orders/*"],
-    never_changes: [([shopper], "select * from line"), ([shopper], "select * from orders")],
+    staff_only: ["POST /purchases", "POST DELETE /orders/*", "POST /refunds/*"],
+    never_changes: [
+      ([shopper], "select * from line"),
+      ([shopper], "select * from orders"),
+      ([shopper], "select * from refund"),
+    ],
   }
 }
 
@@ -63,6 +67,7 @@ test "each write is for one role, and refuses every other" {
       for (allowed, path) in [
         ("admin", "/accounts"),
         ("shop", "/purchases"),
+        ("shop", "/refunds/9/paid"),
         ("agent", "/orders/9/split"),
         ("agent", "/orders/9/move"),
         ("agent", "/orders/9/combine"),
@@ -78,9 +83,9 @@ test "each write is for one role, and refuses every other" {
   })
 }
 
-// Bo's goods are bought and moved both before and after Ann's, so any id, count or cursor that they
-// shared would tell him about hers. The test tries each word in the scene in each input, so the
-// purchases are small.
+// Bo's goods are bought, moved and cancelled both before and after Ann's, so any id, count or
+// cursor that they shared would tell him about hers. The test tries each word in the scene in each
+// input, so the purchases are small.
 test "no reply to a shopper depends on another customer's orders" {
   set_time_limit(5m)
   two_worlds.run(with_server, worlds => {
@@ -91,17 +96,17 @@ test "no reply to a shopper depends on another customer's orders" {
     }
 
     (ann, bo) = (account("shopper", "ann"), account("shopper", "bo"))
-    buy_and_split(team, "2001", "bo")
+    buy_split_and_cancel(team, "2001", "bo")
     _ = worlds.secretly(owner: ann, outsiders: [bo], () => {
-      buy_and_split(team, "1001", "ann")
+      buy_split_and_cancel(team, "1001", "ann")
       expect team.lock("1001.2", "mug").status() == 200
       expect team.picker.post("/orders/1001.2/ship", "").status() == 200
       ann.get("/purchases/1001")
     })
 
-    buy_and_split(team, "2002", "bo")
+    buy_split_and_cancel(team, "2002", "bo")
     expect team.combine("2001.2", "2002").status() == 200
-    for path in ["/orders", "/purchases/2001/moves"] {
+    for path in ["/orders", "/purchases/2001/moves", "/refunds"] {
       var page = bo.get("{path}?limit=1")
       while page.contains(`"next":"`) {
         page = bo.get("{path}?limit=1&after={page.text_at("next")}")
@@ -109,12 +114,14 @@ test "no reply to a shopper depends on another customer's orders" {
     }
 
     worlds.also_get(["/orders?customer=ann", "/orders?status=shipped", "/orders?after=1001"])
+    worlds.also_get(["/refunds?purchase=1001", "/refunds?status=due"])
   })
 }
 
-fn buy_and_split(team: Team, number: Str, customer: Str) {
-  goods = `"items":[{"key":"mug","sku":"mug","quantity":2,"unit_price":1}],`
-    + `"payments":[{"reference":"mug","amount":2}]`
+fn buy_split_and_cancel(team: Team, number: Str, customer: Str) {
+  goods = `"items":[{"key":"mug","sku":"mug","quantity":3,"unit_price":1}],`
+    + `"payments":[{"reference":"mug","amount":3}]`
   team.record(samples.purchase(number, customer, goods))
   expect team.split(number, "mug", 1).status() == 201
+  expect team.cancel(number, [("mug", 1)]).status() == 200
 }

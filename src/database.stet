@@ -387,5 +387,20 @@ pub Migrations is db.Schema {
         """,
     ),
     db_rules.on_delete("refund_stays", "refund", "false"),
+    db_rules.on_update(
+      "refund_is_paid_once",
+      "refund",
+      """
+        old.status = 'due'
+        and (new.public_id, new.cancellation_id, new.purchase_id, new.position, new.amount)
+          = (old.public_id, old.cancellation_id, old.purchase_id, old.position, old.amount)
+        """,
+    ),
+
+    // A shopper's refunds are found through their purchases.
+    db.step(
+      "index_purchase_by_customer",
+      "create index concurrently if not exists purchase_by_customer on purchase (customer)",
+    ),
   ]
 }

@@ -86,6 +86,16 @@ test "the database refuses to refund a payment more or less than it paid for can
   })
 }
 
+test "the database refuses to change a refund, except to pay it once" {
+  with_order(team => {
+    id = team.cancel("1001", [("strap", 1)]).int_at("refunds.0.id")
+    expect_refused("refund_is_paid_once", "update refund set public_id = id")
+    expect team.mark_paid(id, "re_1").status() == 200
+    expect_refused("refund_is_paid_once", "update refund set reference = 're_2' where id = 1")
+    expect_refused("refund_is_paid_once", "update refund set status = 'due', reference = null")
+  })
+}
+
 test "the database refuses to put goods in another customer's or currency's order" {
   with_order(team => {
     team.record(camera_order("1002", "bo"))

@@ -81,6 +81,7 @@ claim never uses Db.write except [
   orders.open,
   purchases.record,
   refunds.add,
+  refunds.mark_paid,
   transfers.add_to_history,
 ]
 
@@ -91,6 +92,7 @@ fn add_routes(edit router: http.Router<Text>) {
   tracking.add_routes(edit router)
   moves.add_routes(edit router)
   cancelling.add_routes(edit router)
+  refunds.add_routes(edit router)
   picking.add_routes(edit router)
   router.health("/healthz", () => true)
 }

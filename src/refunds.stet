@@ -1,10 +1,20 @@
 // What the shop owes each payment for cancelled goods. The service moves no money.
+import error
 import json { Json }
 import sql { Row }
-import server/db { Tx }
-import ./access { Agent, Viewer }
+import server/db { Page, Tx }
+import server/http { Noted }
+import server/owned
+import server/verbs { Verbs }
+import ./access { Agent, Shop, Viewer }
 import ./cancelled { Cancelled }
 import ./ids
+import ./names { Name }
+
+pub fn add_routes(edit router: http.Router<Text>) {
+  router.query("GET /refunds", list)
+  router.change_then("POST /refunds/:id/paid", mark_paid, show_paid)
+}
 
 // ## Working out what's owed
 
@@ -105,6 +115,59 @@ fn load(edit tx: Tx, viewer: Viewer, rows: sql.Rows<access.Refunds>) -> List<Ref
   for stored in found { viewer.check_sees(stored.customer) }
   found.map(stored => stored.refund)
 }
+
+fn find(edit tx: Tx, viewer: Viewer, id: Int) -> Refund? {
+  load(edit tx, viewer, access.refunds(viewer).where("public_id = {id}").read_only()).first()
+}
+
+data Filter is http.Query { status: Status?, purchase: Name? }
+data RowId is Row { id: Int }
+
+// Oldest first. A page's `next` is its last refund's public id, since a row's id would count other
+// customers' refunds.
+fn list(viewer: Viewer, edit tx: Tx, filter: Filter, paging: owned.Wanted<100>) -> Page<Refund> {
+  var rows = access.refunds(viewer)
+  if filter.status is some(status) { rows = rows.where("status = {status}") }
+  if filter.purchase is some(number) {
+    purchases = access.purchases(viewer).where("number = {number}")
+    rows = rows.where("purchase_id in (select purchase.id from {purchases})")
+  }
+
+  wanted = paging.page()
+  if wanted.after is some(after) {
+    last_id = row_id(edit tx, viewer, after)
+      else fail error.bad_request("`after` isn't the `next` of a page")
+    rows = rows.where("id > {last_id}")
+  }
+
+  page = tx.page<RowId>(rows, "id", db.PageRequest { limit: wanted.limit })
+  row_ids = page.items.map(row => row.id)
+  items = load(edit tx, viewer, access.refunds(viewer).where("id = any({row_ids})").read_only())
+  Page { next: if page.next is none { none } else { items.last().map(last => "{last.id}") }, items }
+}
+
+// This ignores the list's filter, since a page's last refund may have been paid since.
+fn row_id(edit tx: Tx, viewer: Viewer, cursor: Str) -> Int? {
+  tx.one<Int>("select id from {access.refunds(viewer)} where public_id = {try cursor.to_int()}")
+}
+
+data Paid is Json { reference: Name }
+
+pub fn mark_paid(shop: Shop, edit tx: Tx, id: Int, paid: Paid) -> Noted<(), Int> {
+  refund = error.found(find(edit tx, shop.viewer, id))
+  if refund.status == :due {
+    tx.must_change("""
+      update {access.refunds(shop.viewer)} set status = 'paid', reference = {paid.reference}
+      where public_id = {id}
+      """)
+  } else if refund.reference != paid.reference {
+    fail error.conflict("the refund was paid under another reference", code: "already_refunded")
+  }
+
+  Noted { note: (), reply: id }
+}
+
+fn show_paid(shop: Shop, edit tx: Tx, id: Int) -> Refund? { find(edit tx, shop.viewer, id) }
 
 pub data Sums is Json, Row { refund_due: Int, refunded: Int }
 

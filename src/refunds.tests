@@ -2,7 +2,7 @@ import keys
 import tasks
 import server/scenarios { Reply }
 import ./samples { mug_order }
-import ./scenes { expect_conflict, test_keys, with_mugs }
+import ./scenes { account, admin, expect_conflict, test_keys, with_mugs }
 
 with scenarios, Keys, keys.KeyChecks = test_keys()
 
@@ -136,5 +136,91 @@ test "agents who cancel from one line at once never refund a unit twice" {
     statuses = tasks.map_index(4, _ => team.agent.post("/orders/A/cancel", body).status())
     expect statuses.sorted() == [200, 200, 200, 409]
     expect team.agent.get("/purchases/A").int_at("refund_due") == 3100
+  })
+}
+
+test "the shop marks a refund as paid, under one reference" {
+  with_mugs(team => {
+    agent = team.agent.with_header("idempotency-key", "k")
+    body = team.cancellation("A", [("mug", 1)])
+    id = agent.post("/orders/A/cancel", body).int_at("refunds.0.id")
+    first = team.mark_paid(id, "re_1")
+    expect first.status() == 200 and first.int_at("id") == id
+    expect first.body.ends_with(`"amount":500,"status":"paid","reference":"re_1"}`)
+    expect team.mark_paid(id, "re_1").body == first.body
+    expect_conflict(team.mark_paid(id, "re_2"), "already_refunded")
+    expect team.mark_paid(id, "").status() == 400 and team.mark_paid(1, "re_1").status() == 404
+
+    purchase = team.agent.get("/purchases/A")
+    expect purchase.int_at("refunded") == 500 and purchase.int_at("refund_due") == 534
+    expect purchase.json_at("payments.0")
+      == `{"reference":"V","amount":1500,"refund_due":0,"refunded":500}`
+    expect listed(team.shop.get("/refunds?purchase=A&status=due"), "items") == "534 to A's C"
+    expect team.shop.get("/refunds?status=paid").json_at("items") == "[{first.body}]"
+
+    // A retried cancellation mustn't tell anyone that it's still due.
+    expect agent.post("/orders/A/cancel", body).json_at("refunds.0") == first.body
+  })
+}
+
+test "marking a refund as paid takes an idempotency key" {
+  with_mugs(team => {
+    path = "/refunds/{team.cancel("A", [("pot", 1)]).int_at("refunds.0.id")}/paid"
+    shop = team.shop.with_header("idempotency-key", "k")
+    _ = simulate(only: [:lost_reply], () => shop.post(path, `{"reference":"re_1"}`))
+    expect shop.post(path, `{"reference":"re_1"}`).text_at("reference") == "re_1"
+    expect_conflict(shop.post(path, `{"reference":"re_2"}`), "key_reused")
+  })
+}
+
+test "if a refund is marked as paid under two references at once, one is refused" {
+  with_mugs(team => {
+    id = team.cancel("A", [("pot", 1)]).int_at("refunds.0.id")
+    statuses =
+      simulate(only: [], () => tasks.map_index(2, i => team.mark_paid(id, "re_{i}").status()))
+    expect statuses.sorted() == [200, 409]
+    expect team.shop.get("/refunds").text_at("items.0.reference")
+      == if statuses[0] == 200 { "re_0" } else { "re_1" }
+  })
+}
+
+test "a shopper lists only their own refunds, and staff list everyone's" {
+  with_mugs(team => {
+    id = team.cancel("A", [("mug", 1)]).int_at("refunds.0.id")
+    (ann, bob) = (account("shopper", "ann"), account("shopper", "bob"))
+    for caller in [ann, team.shop, team.agent, team.picker, admin()] {
+      expect listed(caller.get("/refunds"), "items") == "500 to A's V, 534 to A's C"
+    }
+
+    for query in ["", "?purchase=A", "?purchase=Z"] {
+      expect bob.get("/refunds{query}").body == `{"items":[]}`
+    }
+
+    for after in ["{id}", "1", "x", "%00"] {
+      expect bob.get("/refunds?after={after}").status() == 400
+    }
+
+    expect bob.get("/refunds?after={id}").body == bob.get("/refunds?after=1").body
+  })
+}
+
+test "refunds are paged oldest first, and paying one page doesn't lose the next" {
+  with_mugs(team => {
+    team.record(mug_order("B", "bob"))
+    _ = team.cancel("B", [("pot", 1)])
+    _ = team.cancel("A", [("mug", 1)])
+    _ = team.cancel("B", [("mug", 3)])
+
+    first = team.shop.get("/refunds?status=due&limit=2")
+    expect listed(first, "items") == "3000 to B's C, 500 to A's V"
+    for at in 0..2 {
+      expect team.mark_paid(first.int_at("items.{at}.id"), "re_1").status() == 200
+    }
+
+    last = team.shop.get("/refunds?status=due&limit=3&after={first.text_at("next")}")
+    expect listed(last, "items") == "534 to A's C, 1500 to B's V, 1600 to B's C"
+    expect not last.contains("next")
+    expect listed(team.shop.get("/refunds?purchase=A"), "items") == "500 to A's V, 534 to A's C"
+    expect team.shop.get("/refunds?status=lost").status() == 400
   })
 }

@@ -107,6 +107,10 @@ pub fn Team.cancel(self, number: Str, goods: [(Str, Int)], reason: Str = "other"
   @agent.post("/orders/{number}/cancel", @cancellation(number, goods, reason))
 }
 
+pub fn Team.mark_paid(self, refund: Int, reference: Str) -> Reply {
+  @shop.post("/refunds/{refund}/paid", json.object().text("reference", reference).finish())
+}
+
 pub fn Team.lock_path(self, number: Str, item: Str) -> Text {
   "/orders/{number}/lines/{@line(number, item)}/lock"
 }
