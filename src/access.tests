@@ -25,6 +25,7 @@ fn set_up_shopper(name: Str) -> Customer {
   _ = team.move(number, "film", 1, "{number}.3")
   _ = team.combine("{number}.3", number)
   _ = team.mark_paid(team.cancel(number, [("film", 1)]).int_at("refunds.0.id"), "to {name}")
+  _ = team.agent.post("/orders/{number}/cancel/preview", `{"reason":"other"}`)
   _ = team.lock(number, "camera")
   _ = team.picker.delete(team.lock_path(number, "camera"))
 
@@ -72,6 +73,7 @@ test "each write is for one role, and refuses every other" {
         ("agent", "/orders/9/move"),
         ("agent", "/orders/9/combine"),
         ("agent", "/orders/9/cancel"),
+        ("agent", "/orders/9/cancel/preview"),
         ("warehouse", "/orders/9/lines/1/lock"),
         ("warehouse", "/orders/9/ship"),
       ] {

@@ -5,15 +5,16 @@ import server/db { Tx }
 import server/http { Noted }
 import server/verbs { Verbs }
 import ./access { Agent }
-import ./amounts { Amounts }
+import ./amounts { Amounts, Labels }
 import ./cancelled { Cancelled, Reason }
 import ./lines { Line }
 import ./orders { Order, OrderView }
-import ./refunds { Refund }
+import ./refunds { Refund, Terms }
 import ./transfers { Picks }
 
 pub fn add_routes(edit router: http.Router<Text>) {
   router.change_then("POST /orders/:number/cancel", cancel, show_cancelled)
+  router.query("POST /orders/:number/cancel/preview", preview)
 }
 
 // With no `lines`, the whole order goes. A null is refused, since some clients send that for an
@@ -21,14 +22,20 @@ pub fn add_routes(edit router: http.Router<Text>) {
 data Cancel { reason: Reason, lines: Picks? }
 Cancel is Json { null_is_none = false }
 
+// Returns each line that would lose units, and how many. Every refusal is made here, so a preview
+// gets the same one.
+fn Cancel.departures(self, order: Order, held: [Line]) -> List<(Line, Int)> {
+  order.check_open()
+  transfers.departures(held, @lines else transfers.everything(held), :cancellation)
+}
+
 // All that's kept for a repeated request.
 data Saved is Json { order: Text, cancellation_id: Int }
 
 fn cancel(agent: Agent, edit tx: Tx, number: Str, wanted: Cancel) -> Noted<(), Saved> {
   order = orders.find(edit tx, agent.viewer, number)
-  order.check_open()
   held = lines.in_order(edit tx, agent.viewer, order.id)
-  leaving = transfers.departures(held, wanted.lines else transfers.everything(held), :cancellation)
+  leaving = wanted.departures(order, held)
 
   cancellation_id = cancelled.begin(edit tx, agent, order.id)
   gone = leaving.map(((line, units)) => Cancelled(line, units))
@@ -58,15 +65,37 @@ data Outcome is Json { order: OrderView, cancelled: List<CancelledView>, refunds
 
 fn show_cancelled(agent: Agent, edit tx: Tx, saved: Saved) -> Outcome? {
   gone = cancelled.of_cancellation(edit tx, agent, saved.cancellation_id)
+  purchases = amounts.labels(edit tx, agent.viewer, gone.map(each => each.purchase_id))
   Outcome {
     order: orders.show(agent.viewer, edit tx, saved.order),
-    cancelled: views(edit tx, agent, gone),
+    cancelled: views(gone, purchases),
     refunds: refunds.of_cancellation(edit tx, agent, saved.cancellation_id),
   }
 }
 
-fn views(edit tx: Tx, agent: Agent, gone: [Cancelled]) -> List<CancelledView> {
+data Preview is Json { cancelled: List<CancelledView>, refunds: List<Terms> }
+
+fn preview(agent: Agent, edit tx: Tx, number: Str, wanted: Cancel) -> Preview {
+  order = orders.find(edit tx, agent.viewer, number)
+  held = lines.in_order(edit tx, agent.viewer, order.id)
+  gone = wanted.departures(order, held).map(((line, units)) => Cancelled(line, units))
+
   purchases = amounts.labels(edit tx, agent.viewer, gone.map(each => each.purchase_id))
+  due = refunds.owed(gone).map(owed => {
+    labels = purchases.get(owed.purchase_id) else panic("a refund has a purchase")
+    Terms {
+      purchase: labels.number,
+      payment: labels.payment_references[owed.position],
+      currency: order.currency,
+      amount: owed.amount,
+      status: :due,
+    }
+  })
+
+  Preview { cancelled: views(gone, purchases), refunds: due }
+}
+
+fn views(gone: [Cancelled], purchases: Map<Int, Labels>) -> List<CancelledView> {
   gone.map(each => {
     labels = purchases.get(each.purchase_id) else panic("cancelled units have a purchase")
     CancelledView {

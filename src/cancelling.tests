@@ -110,3 +110,42 @@ test "a cancellation that's refused changes nothing" {
     expect team.contents("A") == everything
   })
 }
+
+test "a preview shows what would go and come back, and changes nothing" {
+  with_mugs(team => {
+    paths = ["/orders/A", "/purchases/A", "/purchases/A/moves", "/refunds"]
+    before = paths.map(path => team.agent.get(path).body)
+
+    // It doesn't use up a key.
+    agent = team.agent.with_header("idempotency-key", "k")
+    body = team.cancellation("A", [("mug", 1)])
+    preview = agent.post("/orders/A/cancel/preview", body)
+    expect preview.status() == 200
+      and preview.json_at("refunds")
+        == `[{"purchase":"A","payment":"V","currency":"GBP","amount":500,"status":"due"},`
+          + `{"purchase":"A","payment":"C","currency":"GBP","amount":534,"status":"due"}]`
+    expect paths.map(path => team.agent.get(path).body) == before
+    expect agent.post("/orders/A/cancel", body).json_at("cancelled") == preview.json_at("cancelled")
+  })
+}
+
+test "a preview gets the refusal that the cancellation would" {
+  with_mugs(team => {
+    _ = team.split("A", "mug", 1)
+    _ = team.agent.post("/orders/A.2/cancel", whole_order)
+    _ = team.lock("A", "filter")
+    for (number, body) in [
+      ("A", copy whole_order),
+      ("A", team.cancellation("A", [("mug", 2), ("coaster", 1)])),
+      ("A", team.cancellation("A", [("mug", 3)])),
+      ("A", `{"lines":[{"line":1}]}`),
+      ("A", `{"reason":"other","lines":[]}`),
+      ("A.2", copy whole_order),
+      ("Z", copy whole_order),
+    ] {
+      preview = team.agent.post("/orders/{number}/cancel/preview", body)
+      reply = team.agent.post("/orders/{number}/cancel", body)
+      expect preview.status() == reply.status() >= 400 and preview.body == reply.body
+    }
+  })
+}

@@ -1,5 +1,6 @@
 // What the shop owes each payment for cancelled goods. The service moves no money.
 import error
+import format { Flat }
 import json { Json }
 import sql { Row }
 import server/db { Page, Tx }
@@ -84,17 +85,19 @@ pub fn add(edit tx: Tx, agent: Agent, cancellation_id: Int, due: [Owed]) {
   }
 }
 
-pub data Refund is Json, Row {
-  id: Int,
+// All that a preview shows of a refund.
+pub data Terms is Json, Row {
   purchase: Text,
   payment: Text,
   currency: Text,
   amount: Int,
   status: Status,
-  reference: Text?,  // The shop's own, once it has paid.
 }
 
-data Stored is Row { customer: Text, refund: Refund }
+// `reference` is the shop's own, once it has paid.
+pub data Refund is Json { id: Int, terms: Flat<Terms>, reference: Text? }
+
+data Stored is Row { id: Int, terms: Terms, reference: Text?, customer: Text }
 
 pub fn of_cancellation(edit tx: Tx, agent: Agent, cancellation_id: Int) -> List<Refund> {
   rows = access.refunds(agent.viewer).where("cancellation_id = {cancellation_id}")
@@ -113,7 +116,11 @@ fn load(edit tx: Tx, viewer: Viewer, rows: sql.Rows<access.Refunds>) -> List<Ref
     order by refund.id
     """)
   for stored in found { viewer.check_sees(stored.customer) }
-  found.map(stored => stored.refund)
+  found.map(stored => Refund {
+    id: stored.id,
+    terms: Flat(stored.terms),
+    reference: stored.reference,
+  })
 }
 
 fn find(edit tx: Tx, viewer: Viewer, id: Int) -> Refund? {
@@ -155,7 +162,7 @@ data Paid is Json { reference: Name }
 
 pub fn mark_paid(shop: Shop, edit tx: Tx, id: Int, paid: Paid) -> Noted<(), Int> {
   refund = error.found(find(edit tx, shop.viewer, id))
-  if refund.status == :due {
+  if refund.terms.value.status == :due {
     tx.must_change("""
       update {access.refunds(shop.viewer)} set status = 'paid', reference = {paid.reference}
       where public_id = {id}
