@@ -213,6 +213,27 @@ test "lines that were saved before they had random ids keep the ids that they ha
   })
 }
 
+test "a purchase that was recorded before there were cancellations can be cancelled" {
+  saved: Sql = """
+    insert into purchase (number, customer, currency) values ('1001', 'ann', 'GBP');
+    insert into item values (1, 'mug', 0, 'MUG', 2, 500, 0, null, 1, array[]::text[]);
+    insert into payment values (1, 0, 'visa', 1000);
+    insert into orders (number, purchase_id, customer, currency, recipient, line1, city, country, status)
+      values ('1001', 1, 'ann', 'GBP', 'Ann Lee', '1 Elm St', 'Leeds', 'GB', 'emptied'),
+        ('1001.2', 1, 'ann', 'GBP', 'Mo Lee', '9 Oak Rd', 'York', 'GB', 'open');
+    insert into line values (7, 2, 1, 'mug', 2, 0, array[]::bigint[], array[1000]);
+    insert into movement (purchase_id, item_key, quantity, from_order, to_order, agent_id)
+      values (1, 'mug', 2, '1001', '1001.2', 1)
+    """
+  test_db.run(main.main, Migrations.steps[..6], inserts: [saved], () => {
+    agent = account("agent", "sam")
+    reply = agent.post("/orders/1001.2/cancel", `{"reason":"other"}`)
+    expect reply.text_at("order.status") == "cancelled" and reply.int_at("refunds.0.amount") == 1000
+    moves = agent.get("/purchases/1001/moves")
+    expect moves.text_at("items.0.to") == "1001.2" and moves.text_at("items.1.reason") == "other"
+  })
+}
+
 test "the first admin has no stored token, even if an earlier build gave it one" {
   saved: Sql = "update account set token_hash = sha256('old')"
   test_db.run(main.main, Migrations.steps[..6], inserts: [saved], () => {

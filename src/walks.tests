@@ -15,6 +15,8 @@ type Step =
   | split(Choice, Choice, Choice, Bool)
   | move(Choice, Choice, Choice, Choice)
   | combine(Choice, Choice)
+  | cancel(Choice, Choice, Choice)
+  | cancel_order(Choice)
   | lock(Choice, Choice)
   | unlock(Choice, Choice)
   | pick_and_ship(Choice)
@@ -38,6 +40,18 @@ data Totals is Json { tax: Int }
 data Address is Json { city: Text }
 data Order is Json { number: Text, status: Text, address: Address, lines: List<Line> }
 
+data Cancelled is Json {
+  purchase: Text,
+  item: Text,
+  quantity: Int,
+  totals: Totals,
+  discounts: List<Discount>,
+  payments: List<Payment>,
+}
+
+data Refund is Json { purchase: Text, payment: Text, currency: Text, amount: Int, status: Text }
+data Cancellation is Json { cancelled: List<Cancelled>, refunds: List<Refund> }
+
 fn all_orders(team: Team) -> List<Order> {
   listed = team.agent.get("/orders")
   List.filled_by(listed.int_at("items.size"), at => {
@@ -46,9 +60,14 @@ fn all_orders(team: Team) -> List<Order> {
 }
 
 // Adds up every quantity and amount, for each item of each purchase.
-fn ledger(orders: [Order]) -> Map<Text, Int> {
+fn ledger(orders: [Order], gone: [Cancelled] = []) -> Map<Text, Int> {
+  held = orders.flat_map(order => order.lines).map(line => {
+    Line { purchase, item, quantity, totals, discounts, payments, .. } = line
+    Cancelled { purchase, item, quantity, totals, discounts, payments }
+  })
+
   var sums = Map<Text, Int>()
-  for line in orders.flat_map(order => order.lines) {
+  for line in held + gone {
     item = "{line.purchase} {line.item}"
     sums.get_or_insert("{item} units", 0) += line.quantity
     sums.get_or_insert("{item} tax", 0) += line.totals.tax
@@ -66,7 +85,7 @@ fn Order.units(self, purchase: Str, item: Str) -> Int {
 }
 
 fn Order.expect_sound(self) {
-  expect (@status == "emptied") == @lines.is_empty()
+  expect (@status is "emptied" | "cancelled") == @lines.is_empty()
   for line in @lines {
     net = line.quantity * line.unit_price - line.discounts.sum(each => each.amount)
     expect net >= 0 and line.payments.sum(each => each.amount) == net + line.totals.tax
@@ -78,12 +97,16 @@ fn Order.expect_sound(self) {
   }
 }
 
-fn expect_fair_change(before: [Order], after: [Order], step: Step) {
-  expect ledger(after) == ledger(before)
+fn expect_fair_change(before: [Order], after: [Order], step: Step, gone: [Cancelled]) {
+  expect ledger(after, gone) == ledger(before)
   for order in after { order.expect_sound() }
   for at, was in before {
     now = after[at]
     expect was.status == "open" or now == was
+    if was.status == "open" and now.lines.is_empty() {
+      expect now.status == if gone.is_empty() { "emptied" } else { "cancelled" }
+    }
+
     for line in was.lines {
       expect not line.is_locked or step is :unlock(_, _) or now.lines.has(line)
     }
@@ -120,6 +143,12 @@ fn Order.should_go(self, line: Line, units: Int) -> List<Goods>? {
   going.map(((item, n)) => Goods { purchase, item, units: n })
 }
 
+// Returns none if any of it is locked.
+fn Order.everything(self) -> List<Goods>? {
+  if @lines.any(line => line.is_locked) { return none }
+  @lines.map(line => Goods { purchase: line.purchase, item: line.item, units: line.quantity })
+}
+
 fn Order.can_join(self, other: Order) -> Bool {
   @status == "open"
     and other.status == "open"
@@ -128,7 +157,8 @@ fn Order.can_join(self, other: Order) -> Bool {
 }
 
 // Returns where a step should take goods from and to, and which, or none if it should move nothing.
-fn expected_move(orders: [Order], step: Step) -> (Int, Int, List<Goods>)? {
+// Cancelled goods go to no order.
+fn expected_move(orders: [Order], step: Step) -> (Int, Int?, List<Goods>)? {
   match step {
     :split(from, at, units, _) => {
       (_, line) = try choose(orders, from, at)
@@ -143,14 +173,25 @@ fn expected_move(orders: [Order], step: Step) -> (Int, Int, List<Goods>)? {
     :combine(from, into) => {
       order = orders[from % orders.size]
       if not order.can_join(orders[into % orders.size]) { return none }
-      if order.lines.any(line => line.is_locked) { return none }
-      going = order.lines.map(line => Goods {
-        purchase: line.purchase,
-        item: line.item,
-        units: line.quantity,
-      })
+      (from % orders.size, into % orders.size, try order.everything())
+    }
+    :cancel(from, at, units) => {
+      (_, line) = try choose(orders, from, at)
+      if line.item == "album" and not line.is_locked {
+        return (
+          from % orders.size,
+          none,
+          [Goods { purchase: line.purchase, item: "album", units: 1 }],
+        )
+      }
 
-      (from % orders.size, into % orders.size, going)
+      (source, _, going) = try expected_move(orders, :split(from, at, units, false))
+      (source, none, going)
+    }
+    :cancel_order(from) => {
+      order = orders[from % orders.size]
+      if order.status != "open" { return none }
+      (from % orders.size, none, try order.everything())
     }
     else => none
   }
@@ -175,7 +216,9 @@ fn expect_exact_move(before: [Order], after: [Order], step: Step, reply: Reply) 
     expect reply.status() < 400
     for Goods { purchase, item, units } in going {
       expected.get_or_insert((from, copy purchase, copy item), 0) -= units
-      expected.get_or_insert((to, copy purchase, copy item), 0) += units
+      if to is some(at) {
+        expected.get_or_insert((at, copy purchase, copy item), 0) += units
+      }
     }
 
     expected.retain((_, units) => units != 0)
@@ -201,6 +244,12 @@ fn take_step(team: Team, orders: [Order], step: Step) -> Reply? {
     }
     :combine(from, into) =>
       team.combine(orders[from % orders.size].number, orders[into % orders.size].number)
+    :cancel(from, at, units) => {
+      (number, line) = try choose(orders, from, at)
+      preview_and_cancel(team, number, "\{{picks(line, units)},\"reason\":\"other\"}")
+    }
+    :cancel_order(from) =>
+      preview_and_cancel(team, orders[from % orders.size].number, `{"reason":"other"}`)
     :lock(from, at) => {
       (number, line) = try choose(orders, from, at)
       team.picker.post("/orders/{number}/lines/{line.id}/lock", "")
@@ -220,6 +269,37 @@ fn take_step(team: Team, orders: [Order], step: Step) -> Reply? {
   }
 }
 
+fn preview_and_cancel(team: Team, number: Str, body: Str) -> Reply {
+  preview = team.agent.post("/orders/{number}/cancel/preview", body)
+  reply = team.agent.post("/orders/{number}/cancel", body)
+  expect preview.status() == reply.status()
+  if reply.status() == 200 {
+    expect json.decode<Cancellation>(preview.body) == json.decode<Cancellation>(reply.body)
+  } else {
+    expect preview.body == reply.body
+  }
+
+  reply
+}
+
+// The purchases' payments, oldest first.
+const all_payments: List<(Text, Text)> = [
+  ("1001", "gift-card"),
+  ("1001", "visa"),
+  ("1002", "gift-card"),
+  ("1002", "amex"),
+]
+
+fn expected_refunds(gone: [Cancelled]) -> List<Refund> {
+  all_payments
+    .map(((purchase, payment)) => {
+      shares = gone.filter(each => each.purchase == purchase).flat_map(each => each.payments)
+      amount = shares.filter(share => share.reference == payment).sum(share => share.amount)
+      Refund { purchase, payment, currency: "GBP", amount, status: "due" }
+    })
+    .filter(refund => refund.amount > 0)
+}
+
 fn choose(orders: [Order], from: Choice, at: Choice) -> (Text, Line)? {
   order = orders[from % orders.size]
   if order.lines.is_empty() { return none }
@@ -236,18 +316,29 @@ test "no sequence of steps breaks a rule" (walk: Walk) {
   set_time_limit(5m)
   with_order(team => {
     team.record(camera_order("1002").replace("visa", "amex"))
-    var before = all_orders(team)
+    var before = all_orders(team), all_gone = List<Cancelled>(), all_refunds = List<Refund>()
     for step in walk {
       reply = take_step(team, before, step) else continue
       after = all_orders(team)
       expect reply.status() is 200 | 201 | 204 | 409 or reply.text_at("code") == "same_order"
       expect reply.status() < 400 or after == before
-      expect_fair_change(before, after, step)
+      var gone = List<Cancelled>()
+      if step is :cancel(_, _, _) | :cancel_order(_) and reply.status() == 200 {
+        Cancellation { cancelled, refunds } = json.decode<Cancellation>(reply.body)
+        expect refunds == expected_refunds(cancelled)
+        all_refunds += refunds
+        all_gone += cancelled
+        gone = cancelled
+      }
+
+      expect_fair_change(before, after, step, gone)
       expect_exact_move(before, after, step, reply)
       before = after
     }
 
-    // The original numbers lead to every line.
+    expect json.decode<List<Refund>>(team.shop.get("/refunds").json_at("items")) == all_refunds
+
+    // The original numbers lead to every line, and to all that was cancelled.
     for purchase in ["1001", "1002"] {
       shown = team.agent.get("/purchases/{purchase}")
       for at in 0..5 {
@@ -263,7 +354,47 @@ test "no sequence of steps breaks a rule" (walk: Walk) {
         }
 
         expect found == expected
+        same = all_gone.filter(each => {
+          each.purchase == purchase and each.item == shown.text_at("items.{at}.key")
+        })
+
+        if same.is_empty() {
+          expect not shown.json_at("items.{at}").contains("cancelled")
+        } else {
+          expect shown.int_at("items.{at}.cancelled.quantity") == same.sum(each => each.quantity)
+        }
       }
+
+      expect shown.int_at("totals.paid") == 48881
+      expect shown.int_at("refund_due")
+        == all_refunds.filter(refund => refund.purchase == purchase).sum(refund => refund.amount)
     }
+  })
+}
+
+test "after any steps, cancelling all that's left brings each payment back in full" (walk: Walk) {
+  set_time_limit(5m)
+  with_order(team => {
+    team.record(camera_order("1002").replace("visa", "amex"))
+    for step in walk {
+      if step is not :pick_and_ship(_) { _ = take_step(team, all_orders(team), step) }
+    }
+
+    for order in all_orders(team).filter(each => each.status == "open") {
+      for line in order.lines.filter(each => each.is_locked) {
+        expect team.picker.delete("/orders/{order.number}/lines/{line.id}/lock").status() == 204
+      }
+
+      expect preview_and_cancel(team, order.number, `{"reason":"other"}`).status() == 200
+    }
+
+    refunds = json.decode<List<Refund>>(team.shop.get("/refunds").json_at("items"))
+    returned = all_payments.map(((purchase, payment)) => {
+      refunds
+        .filter(each => each.purchase == purchase and each.payment == payment)
+        .sum(each => each.amount)
+    })
+
+    expect returned == [5000, 43881, 5000, 43881]
   })
 }
