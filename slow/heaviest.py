@@ -1,5 +1,5 @@
 #!/usr/bin/env python3
-"""Whatever the limits let in can be shown, moved and shipped.
+"""Whatever the limits let in can be shown, moved, cancelled and shipped.
 
 test/largest.py has the most items and money. This has the most text on each line, and as many such
 lines as an order and a purchase may have, so it takes the most memory. After `stet build`, run:
@@ -61,6 +61,10 @@ with running() as admin:
     assert len(timed(agent, "POST", "/orders/n0/split", {"lines": picks})["to"]["lines"]) == 988
     timed(agent, "POST", "/orders/n0/move", {"lines": picks, "to": "n0.2"})
     assert timed(agent, "POST", "/orders/n0.2/combine", {"into": "n0"})["to"] == whole
+
+    some = {"lines": picks, "reason": "other"}
+    timed(agent, "POST", "/orders/n0/cancel/preview", some)
+    assert len(timed(agent, "POST", "/orders/n0/cancel", some)["cancelled"]) == 988
 
     locks = [f"/orders/n0/lines/{line['id']}/lock" for line in whole["lines"]]
     timed(picker, "POST", locks[0])

@@ -5,6 +5,7 @@ import time
 from support.service import running
 
 ADDRESS = {"recipient": "Ann Lee", "line1": "1 Elm St", "city": "Leeds", "country": "GB"}
+OTHER = {"reason": "other"}
 WIDE = "\U0001f381"  # It takes four bytes.
 
 
@@ -78,3 +79,25 @@ with running() as admin:
     divided = timed(agent, "GET", "/purchases/n5")
     assert sum(len(item["lines"]) for item in divided["items"]) == 2000
     assert divided["payments"] == recorded[5]["payments"]
+
+    # The limits on lines don't stop a cancellation, though a split of the same units is refused.
+    assert len(timed(agent, "POST", "/orders/n5/cancel", first | OTHER)["cancelled"]) == 200
+
+    recorded = [shop.ok("POST", "/purchases", largest_purchase(f"c{at}")) for at in range(5)]
+    for at in range(1, 5):
+        whole = agent.ok("POST", f"/orders/c{at}/combine", {"into": "c0"})["to"]
+    picks = [{"line": line["id"], "quantity": 333_333} for line in whole["lines"][::200]]
+    for body in [{"lines": picks} | OTHER, OTHER]:
+        preview = timed(agent, "POST", "/orders/c0/cancel/preview", body)
+        reply = timed(agent, "POST", "/orders/c0/cancel", body)
+        assert len(reply["cancelled"]) == 1000 and len(reply["refunds"]) == 250
+        assert reply["cancelled"] == preview["cancelled"]
+    assert reply["order"]["status"] == "cancelled"
+
+    refund = timed(shop, "GET", "/refunds?purchase=c0&status=due")["items"][0]
+    timed(shop, "POST", f"/refunds/{refund['id']}/paid", {"reference": WIDE * 100})
+    for before in recorded:
+        after = timed(agent, "GET", f"/purchases/{before['number']}")
+        assert after["totals"] == before["totals"] and len(after["payments"]) == 50
+        assert all(each["refund_due"] + each["refunded"] == each["amount"]
+                   for each in after["payments"])

@@ -27,30 +27,35 @@ def purchase(number):
 
 
 def work(agent, picker, seed):
-    """Returns how many requests of each kind worked, and the lines that were locked."""
-    choose, done, locked = random.Random(seed), collections.Counter(), []
+    """Returns how many requests of each kind worked, the lines that were locked, and the refunds."""
+    choose, done, locked, refunds = random.Random(seed), collections.Counter(), [], []
     for _ in range(60):
         numbers = [order["number"] for order in agent.ok("GET", "/orders?status=open")["items"]]
+        if not numbers:
+            break
         number, other = choose.choice(numbers), choose.choice(numbers)
         lines = agent.ok("GET", f"/orders/{number}")["lines"]
         if not lines:
             continue
         line = choose.choice(lines)
         picks = [{"line": line["id"], "quantity": choose.randint(1, line["quantity"])}]
-        kind = choose.choices(["split", "move", "combine", "lock"], [6, 6, 3, 1])[0]
-        if number == other and kind != "lock":
+        kind = choose.choices(["split", "move", "combine", "cancel", "lock"], [6, 6, 3, 2, 1])[0]
+        if number == other and kind in ["move", "combine"]:
             kind = "split"
         if kind == "lock":
             status, reply = picker.call("POST", f"/orders/{number}/lines/{line['id']}/lock")
             locked += [(number, reply)] if status == 200 else []
         else:
             bodies = {"split": {"lines": picks}, "move": {"lines": picks, "to": other},
-                      "combine": {"into": other}}
+                      "combine": {"into": other}, "cancel": {"lines": picks, "reason": "other"}}
             status, reply = agent.call("POST", f"/orders/{number}/{kind}", bodies[kind])
-        assert status in ([200, 404] if kind == "lock" else [200, 201, 409]), (kind, status, reply)
+            refunds += reply["refunds"] if kind == "cancel" and status == 200 else []
+        if kind != "lock" or reply.get("code") != "order_cancelled":
+            expected = [200, 404] if kind == "lock" else [200, 201, 409]
+            assert status in expected, (kind, status, reply)
         assert status != 409 or "code" in reply, reply
         done[kind] += status < 300
-    return done, locked
+    return done, locked, refunds
 
 
 with running() as admin, running(1) as second:
@@ -61,11 +66,11 @@ with running() as admin, running(1) as second:
         results = list(pool.map(
             lambda at: work(Client(ports[at], agent.token), Client(ports[at], picker.token), at),
             range(len(ports))))
-    done = sum((counts for counts, _ in results), collections.Counter())
+    done = sum((counts for counts, _, _ in results), collections.Counter())
     print(dict(done))
-    assert done["split"] and done["move"]
+    assert done["split"] and done["move"] and done["cancel"]
 
-    for number, line in (each for _, locked in results for each in locked):
+    for number, line in (each for _, locked, _ in results for each in locked):
         assert line in agent.ok("GET", f"/orders/{number}")["lines"], "a locked line changed"
 
     for before in recorded:
@@ -73,9 +78,19 @@ with running() as admin, running(1) as second:
         units = collections.Counter()
         for was, now in zip(before["items"], after["items"]):
             assert all(now[part] == was[part] for part in ["totals", "discounts", "payments"])
-            assert sum(line["quantity"] for line in now["lines"]) == was["quantity"]
+            parts = now["lines"] + ([now["cancelled"]] if "cancelled" in now else [])
+            assert sum(part["quantity"] for part in parts) == was["quantity"]
             for line in now["lines"]:
                 units[line["order"], now["key"]] += line["quantity"]
         for number in (order["number"] for order in after["orders"]):
             assert units[number, "battery"] == 2 * units[number, "camera"]
             assert units[number, "film"] or not units[number, "album"]
+
+        # Agents were told of just the refunds that are due, which are what the cancelled units cost.
+        for payment in after["payments"]:
+            told = sum(each["amount"] for _, _, refunds in results for each in refunds
+                       if (each["purchase"], each["payment"]) == (after["number"], payment["reference"]))
+            paid = sum(share["amount"] for item in after["items"] if "cancelled" in item
+                       for share in item["cancelled"]["payments"]
+                       if share["reference"] == payment["reference"])
+            assert told == paid == payment["refund_due"]
