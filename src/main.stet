@@ -58,6 +58,16 @@ claim before lines.unlock(_, _, line, twin) inside db.change {
   }
 }
 
+// In any route, units are only cancelled from a line that the same transaction has read, unlocked,
+// from an open order.
+claim before lines.remove(_, _, line, _) inside db.change {
+  any orders.find(_, _, _) returned from {
+    from.status == :open
+      and line.picker_id is none
+      and any lines.in_order(_, _, id) returned held { id == from.id and held.has(line) }
+  }
+}
+
 // In any route, the lines of an order or a purchase are only listed for someone who may see it.
 claim before lines.of_purchase(_, viewer, id) inside db.snapshot, db.change {
   any tracking.find(_, _, _) returned found { found.id == id and viewer.may_see(found.customer) }
@@ -65,6 +75,11 @@ claim before lines.of_purchase(_, viewer, id) inside db.snapshot, db.change {
 
 claim before lines.in_order(_, viewer, id) inside db.snapshot, db.change {
   any orders.find(_, _, _) returned found { found.id == id and viewer.may_see(found.customer) }
+}
+
+// The same goes for what's been cancelled of a purchase.
+claim before cancelled.of_purchase(_, viewer, id) inside db.snapshot, db.change {
+  any tracking.find(_, _, _) returned found { found.id == id and viewer.may_see(found.customer) }
 }
 
 // Only these functions write to the database, and only `lines.move` gives goods another order.

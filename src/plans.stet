@@ -77,9 +77,11 @@ pub fn plan(holdings: [Holding], purpose: Purpose) -> List<Int> {
   }
 
   going = List.filled_by(holdings.size, i => {
-    if not holdings[i].item.is_gift() { return goods[i] }
-    earned = gifts_going(holdings, goods, holdings[i])
-    if purpose == :cancellation { max(earned, holdings[i].asked) } else { earned }
+    if holdings[i].item.is_gift() {
+      gifts_taken(holdings, goods, holdings[i], purpose)
+    } else {
+      goods[i]
+    }
   })
 
   // This is the only plan that could keep the rules, so it's fair to refuse if it doesn't.
@@ -152,17 +154,26 @@ spec fn takes_whole_bundles(holdings: [Holding], going: [Int]) -> Bool {
 }
 
 // Gifts go in proportion to their qualifying units, to the nearest whole gift, and stay on a tie.
-// A cancellation may take more of a gift that it names.
 spec fn takes_earned_gifts(holdings: [Holding], going: [Int], purpose: Purpose) -> Bool {
   going.size == holdings.size and every i, gift in holdings {
     if is_gift(gift) {
-      part = qualifying_going(holdings, going, gift)
-      whole = qualifying(holdings, gift)
-      is_nearest(going[i], gift.units, part, whole)
-        or (purpose == :cancellation
-          and gift.asked > 0
-          and is_above_nearest(going[i], gift.units, part, whole))
+      is_gift_share(
+        going[i],
+        gift,
+        qualifying_going(holdings, going, gift),
+        qualifying(holdings, gift),
+        purpose,
+      )
     }
+  }
+}
+
+// A cancellation may take more of a gift than the nearest, if that's just what was asked for.
+spec fn is_gift_share(share: Int, gift: Holding, part: Int, whole: Int, purpose: Purpose) -> Bool {
+  if purpose == :cancellation and is_above_nearest(gift.asked, gift.units, part, whole) {
+    share == gift.asked
+  } else {
+    is_nearest(share, gift.units, part, whole)
   }
 }
 
@@ -295,6 +306,21 @@ fn bundles_asked(holdings: [Holding], purchase_id: Int, bundle: Str) -> Int {
   }
 
   most
+}
+
+// A cancellation may name more of a gift than would go anyway.
+fn gifts_taken(holdings: [Holding], goods: [Int], gift: Holding, purpose: Purpose) -> Int {
+  require goods.size == holdings.size
+  claim is_gift_share(
+    result,
+    gift,
+    qualifying_going(holdings, goods, gift),
+    qualifying(holdings, gift),
+    purpose,
+  )
+
+  earned = gifts_going(holdings, goods, gift)
+  if purpose == :cancellation { max(earned, gift.asked) } else { earned }
 }
 
 // Gifts go in proportion to their qualifying units. `goods` is what goes of each holding.

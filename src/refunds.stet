@@ -46,8 +46,22 @@ pub fn owed(gone: [Cancelled]) -> List<Owed> {
   }
 
   var paid = Map<(Int, Int), Int>()
-  for each in gone {
+  for at, each in gone {
+    invariant every _, amount in paid { amount > 0 }
+    invariant every id: Int, i: Int { (paid.get((id, i)) else 0) == paid_for(gone[..at], id, i) }
+
     for position, cents in each.portion.payments {
+      invariant every _, amount in paid { amount > 0 }
+      invariant every id: Int, i: Int {
+        (paid.get((id, i)) else 0)
+          == paid_for(gone[..at], id, i)
+            + if id == each.purchase_id and 0 <= i < position {
+              each.portion.payments[i]
+            } else {
+              0
+            }
+      }
+
       if cents > 0 { paid.get_or_insert((each.purchase_id, position), 0) += cents }
     }
   }
