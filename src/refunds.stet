@@ -195,7 +195,8 @@ pub data Sums is Json, Row { refund_due: Int, refunded: Int }
 // Adds up the refunds of each of a purchase's payments, by position.
 pub fn sums(edit tx: Tx, viewer: Viewer, purchase_id: Int) -> List<Sums> {
   tx.all<Sums>("""
-    select coalesce(sum(refund.amount) filter (where refund.status = 'due'), 0)::bigint as refund_due,
+    select
+      coalesce(sum(refund.amount) filter (where refund.status = 'due'), 0)::bigint as refund_due,
       coalesce(sum(refund.amount) filter (where refund.status = 'paid'), 0)::bigint as refunded
     from {access.payments(viewer)} left join {access.refunds(viewer)}
       on refund.purchase_id = payment.purchase_id and refund.position = payment.position

@@ -27,7 +27,7 @@ def purchase(number):
 
 
 def work(agent, picker, seed):
-    """Returns how many requests of each kind worked, the lines that were locked, and the refunds."""
+    """Returns how many requests of each kind worked, the locked lines, and the refunds."""
     choose, done, locked, refunds = random.Random(seed), collections.Counter(), [], []
     for _ in range(60):
         numbers = [order["number"] for order in agent.ok("GET", "/orders?status=open")["items"]]
@@ -86,10 +86,11 @@ with running() as admin, running(1) as second:
             assert units[number, "battery"] == 2 * units[number, "camera"]
             assert units[number, "film"] or not units[number, "album"]
 
-        # Agents were told of just the refunds that are due, which are what the cancelled units cost.
+        # Agents were told of just the refunds that are due, which is what was cancelled.
         for payment in after["payments"]:
             told = sum(each["amount"] for _, _, refunds in results for each in refunds
-                       if (each["purchase"], each["payment"]) == (after["number"], payment["reference"]))
+                       if each["purchase"] == after["number"]
+                       and each["payment"] == payment["reference"])
             paid = sum(share["amount"] for item in after["items"] if "cancelled" in item
                        for share in item["cancelled"]["payments"]
                        if share["reference"] == payment["reference"])
