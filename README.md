@@ -1,7 +1,8 @@
 # Splitting and Combining Orders
 
-An HTTP service on Postgres that divides or combines unshipped orders. It keeps bundles whole, takes
-free gifts along with their qualifying items, and divides discounts, tax and payments to the cent.
+An HTTP service on Postgres that divides, combines or cancels unshipped orders. It keeps bundles
+whole, takes free gifts along with their qualifying items, and divides discounts, tax, payments and
+refunds to the cent.
 
 A *purchase* is an order as the shopper placed it, and never changes. Its goods start in one *order*
 of the same number. Agents split that into 1001.2, 1001.3 and so on, or combine it with others, and
@@ -16,7 +17,8 @@ It needs Postgres 14 or later. `stet build` writes tmp/main, and `stet release` 
 
 That serves http://127.0.0.1:8080 on a development database. In production, run the program itself
 with DATABASE_URL and ADMIN_TOKEN, and optionally HOST, PORT and HOSTS (the names it answers to).
-Several copies can share a database.
+Several copies can share a database. A build from before cancellations leaves cancelled units out of
+a purchase, and fails on a cancelled order, so stop every such copy before anything is cancelled.
 
 Once it's listening, add three accounts, record a purchase, and send one mug elsewhere:
 
@@ -56,19 +58,23 @@ payment. The tea set is being picked, so it can't move.
 | `POST /accounts/:id/token` | admin | None. It ends the account's last token |
 | `POST /purchases` | shop | As above |
 | `GET /purchases/:number` | any | Where each item is, and what was paid for it |
-| `GET /purchases/:number/moves` | any | Who moved what, and when |
-| `GET /orders` | any | Optionally `customer`, and `status`: open, shipped or emptied |
+| `GET /purchases/:number/moves` | any | Who moved or cancelled what, and when |
+| `GET /orders` | any | Optionally `customer`, and `status`: open, shipped, emptied or cancelled |
 | `GET /orders/:number` | any | Its lines, with their ids and their money |
 | `POST /orders/:number/split` | agent | `lines`, and optionally a new `address` |
 | `POST /orders/:number/move` | agent | `lines`, and the number of the order that they go `to` |
 | `POST /orders/:number/combine` | agent | The number of the order that everything goes `into` |
+| `POST /orders/:number/cancel` | agent | A `reason`, and `lines` unless everything goes |
+| `POST /orders/:number/cancel/preview` | agent | The same. It changes nothing |
+| `GET /refunds` | any | Optionally `purchase`, and `status`: due or paid |
+| `POST /refunds/:id/paid` | shop | The shop's own `reference` for the refund |
 | `POST /orders/:number/lines/:id/lock` | warehouse | None. The reply has the quantity to pick |
 | `DELETE /orders/:number/lines/:id/lock` | warehouse | None |
 | `POST /orders/:number/ship` | warehouse | None. Every line has to be locked |
 | `GET /healthz` | no token | |
 
 - Account 1 is the admin who has ADMIN_TOKEN. To replace that token, change the setting and restart.
-- A `shopper` sees only their own customer's purchases and orders. The other roles see all.
+- A `shopper` sees only their own customer's purchases, orders and refunds. The other roles see all.
 - Money is in the currency's smallest unit, and an item's `tax` is for all of its units. A discount
   or a payment with no `items` is for all of them. An address may also have a `line2`, a `region`
   and a `postal_code`.
@@ -81,13 +87,29 @@ payment. The tea set is being picked, so it can't move.
   that order, and otherwise 409 `lock_lost`.
 - An error has a message in `error`, and most have a `code`. A move that's refused gets 409, with
   `line_locked`, `splits_bundle`, `gift_stays_with_items`, `customer_differs`, `currency_differs`,
-  `address_differs`, `order_shipped`, `order_emptied`, `unknown_line`, `too_many`,
-  `order_too_large` or `purchase_too_divided`.
+  `address_differs`, `order_shipped`, `order_emptied`, `order_cancelled`, `unknown_line`,
+  `too_many`, `order_too_large` or `purchase_too_divided`.
 - A purchase may have 200 items of a million units each, 50 discounts, 50 payments and a total of
   10^12, in a body of 1 MiB. It may be divided into 2,000 lines, and an order may have 1,000. With
   the longest texts, a reply can then be 200 MB, so one request may use up to 1 GiB of memory.
 
 NOTES.md has the rules.
+
+## Cancelling and refunds
+A cancellation takes the units and money that a split of its `lines` would, and is refused with the
+same codes, but never for the limits on lines. It may also name a gift by itself, or more of one
+than would go anyway. Its `reason` is `shopper_request`, `out_of_stock` or `other`.
+
+- The reply has the `order` as it's left, what was `cancelled`, and the `refunds`. A preview has the
+  last two, without ids. An order that loses its last line this way is `cancelled`.
+- Each payment that paid anything for those units gets one refund, with an `id`, `purchase`,
+  `payment`, `currency`, `amount` and `status`.
+- The service moves no money. A refund is `due` until the shop marks it `paid`. Doing that again
+  changes nothing, and with another `reference` it gets 409 `already_refunded`.
+- A purchase still shows all that was bought and paid. An item's `cancelled` has the part that's in
+  none of its `lines`, and the purchase and each of its `payments` have `refund_due` and `refunded`.
+  In its moves, a cancelled item has a `reason` and no `to`.
+- One cancellation can make 50,000 refunds, which takes about 8 s.
 
 ## How discounts and payments are spread
 A purchase is recorded whenever some spreading *fits*: each discount and payment is shared out in
@@ -134,16 +156,26 @@ proof doesn't rule out a panic, which would fail that request with 500 and save 
 - A line's payments always equal its price, less its discounts, plus its tax, and its discounts are
   never more than its price.
 
-**Proved of the plan for a move,** given each item's units, and how many are locked and asked for:
+**Proved of the plan for a move or a cancellation,** given each item's units, and how many are
+locked and asked for:
 - It takes no locked unit, and exactly the quantities that were asked for. It takes the same whole
   number of bundles from each item of a bundle that was named, and gifts in proportion to their
-  qualifying units, to the nearest whole gift and staying on a tie. Nothing else goes.
-- Those rules allow only one plan, and a move is only refused if they allow none.
-- A gift is neither taken nor left without a qualifying item.
+  qualifying units, to the nearest whole gift and staying on a tie. A cancellation that asks for
+  more of a gift takes that many. Nothing else goes.
+- Those rules allow only one plan, and it's only refused if they allow none.
+- Whatever could be moved can be cancelled, and the same units go. Unlocked gifts can always be
+  cancelled by themselves.
+- A gift is never left without a qualifying item, or taken without one unless it's cancelled by
+  name.
 - If an order's bundles are whole and its gifts are with their items, planning never panics, and if
   none of it is locked, all of it can go at once.
 - Counting those units from the request and the lines, and saving the plan, are only tested. A route
   may also refuse a fair plan, as it does for the limits above.
+
+**Proved of working out refunds,** given the cancelled units and their money: each payment that paid
+anything for them gets one refund, for exactly that, and no other gets any. They're in order of
+purchase and then of payment. Handing on the right units, and saving and showing the refunds, are
+only tested, though the database checks their sums.
 
 **Proved of a lock's reply,** first or retried: it's only a success if that line has just been
 looked up in that order, and the caller was found to hold it. That a retry changes nothing, and that
@@ -153,6 +185,8 @@ the holder gets 200 and anyone else `lock_lost`, are only tested.
 - A line is only moved if the same transaction read it, unlocked, from an open order. It goes either
   to a new order that the transaction split from that one, or to an open order with the same
   customer and currency and an address that agrees.
+- Units are only taken off a line to be cancelled if the same transaction read it, unlocked, from an
+  open order.
 - Units that move only join an unlocked line of the same item, in the order that they're going to.
   A line that's unlocked only takes in such a line from its own order.
 - Addresses agree just when their countries are equal, and each other part is equal once its case
@@ -160,17 +194,21 @@ the holder gets 200 and anyone else `lock_lost`, are only tested.
 - Apart from migrations, only the functions that src/main.stet lists write to the service's tables.
   That their statements do what their names say is only tested.
 
-**Checked on every call:** each order and purchase that's read for a shopper is their customer's, or
-the request fails with 500. It's proved that today's routes show no order or purchase without that
-check, and that no route lists the lines of one that hasn't passed it. A purchase's history of moves
-is outside that proof.
+**Checked on every call:** each order, purchase and listed refund that's read for a shopper is their
+customer's, or the request fails with 500. It's proved that today's routes show no order or purchase
+without that check, and that no route lists the lines of one that hasn't passed it, or a purchase's
+cancelled totals. Refunds, and a purchase's history of moves, are outside that proof.
 
 **Checked by the database at every commit:**
-- A purchase's lines add up to each item's quantity and tax, and to each discount and payment.
+- A purchase's lines and cancelled units add up to each item's quantity and tax, and to each
+  discount and payment.
+- Each payment's refunds add up to what it paid for the cancelled units.
+- An item's cancelled quantity never falls. A refund is never deleted, its payment and amount never
+  change, and nor does anything else once it's paid.
 - Each order has whole bundles, and each gift in it is with a qualifying item of the same purchase.
 - Goods are only in orders of their own customer and currency.
 - A locked line isn't moved, changed or deleted, every line of a shipped order is locked, and a
-  shipped or emptied order isn't reopened.
+  shipped, emptied or cancelled order isn't reopened.
 - A purchase, its items, discounts and payments, and an order's address are never edited.
 
 **Only tested:**
@@ -178,9 +216,10 @@ is outside that proof.
   statements find, so it can't be proved here. One test plays a scene with and without another
   customer's orders, tries every route, and compares the replies byte for byte, including ids,
   cursors and refusals. It doesn't compare how long they take.
-- That routes accept fair moves and save just what was planned, which random sequences of splits,
-  moves and locks compare with a plain model.
+- That routes accept fair moves and cancellations, and save just what was planned, which random
+  sequences of splits, moves, cancellations and locks compare with a plain model. Those also check
+  that a preview agrees with its cancellation, and that cancelling everything returns every payment.
 - How a line's share is divided among several discounts or payments, what replies show, which role
   may do what, and retries, crashes and races. The scripts in test/ send the largest orders through
-  the built program, and race two copies of it. slow/heaviest.py, which the gate doesn't run, sends
-  the orders that take the most memory.
+  the built program, and race two copies of it. The gate doesn't run slow/heaviest.py, which sends
+  the orders that take the most memory, or slow/most_refunds.py, which makes the most refunds.
