@@ -1,10 +1,10 @@
 # Notes
 
 ## Open questions
-- Should `"lines": null` cancel the whole order? It gets 400, as it does for a split, since some
-  clients send an empty list as null and a cancellation can't be undone.
-- Should locking or unlocking a line of a cancelled order get 404, as it does for an emptied one? It
-  gets 409 `order_cancelled`, since the ticket gives that for whatever an emptied order refuses.
+- What should shipping what's picked do if that would break up a bundle, or leave a gift in an order
+  with none of its qualifying items? The ticket has every locked line ship and every other move, but
+  rule 3 outranks it. So that gets 409 `splits_bundle` or `gift_stays_with_items`, and nothing
+  changes. The picker can unlock the part that was found, and send it all later.
 
 ## Rules that must always hold
 1. However my order is split, combined or cancelled, its quantities, discounts, tax and payments add
@@ -24,23 +24,28 @@
 10. Each payment's refunds come to exactly what it paid for my cancelled units. If I cancel
     everything, in however many steps, each payment comes back in full, and once.
 11. Cancelled units never come back, and a refund that's been paid keeps its reference.
+12. Only goods that were picked are shipped.
+13. When what's picked is shipped, that and the rest add up to what the order held, to the unit and
+    the cent.
 
 ## Other rules
 - Discounts and payments are listed in the order that they're spread, which README.md gives.
 - A purchase that isn't fully paid is refused, and there are no delivery fees.
 - Tax is divided, and never worked out again, even for a new address in another country.
 - Moving lines into an existing order counts as combining, so rule 5 applies.
-- Gifts go in proportion to their qualifying units, to the nearest whole gift, and stay on a tie.
-  Each move is rounded by itself: of 6 films with 2 gifts, 3 moved at once take a gift, and 3 moved
-  one by one take none.
+- In an agent's move, gifts go in proportion to their qualifying units, to the nearest whole gift,
+  and stay on a tie. Each move is rounded by itself: of 6 films with 2 gifts, 3 moved at once take a
+  gift, and 3 moved one by one take none.
+- When what's picked is shipped, the locks alone say what goes where. So gifts needn't be in
+  proportion, as long as each is with one of its qualifying items.
 - A gift has a price of 0, isn't in a bundle, and can't earn another gift. It may be taxed.
 - A quantity that an agent names moves exactly, or the request is refused. So half a bundle isn't
   rounded up, and a gift can only be named in the quantity that would go anyway. A cancellation may
   also name more of a gift than that, even while its qualifying item is locked.
 - A cancellation takes the units and money that a split would, and what stays isn't priced again.
   Once some gifts are cancelled, the rest go in proportion to what the order still has.
-- A locked line also holds back the rest of its bundle, and a locked gift refuses a move that would
-  take it along.
+- A locked line also holds back the rest of its bundle, and a locked gift refuses an agent's move
+  that would take it along.
 - An order that's being picked can still gain and lose other lines. So if only one of two orders is
   being picked, combine the other into it.
 - Units that move join the order's unlocked line of the same item, which keeps its id. If that item
@@ -54,6 +59,9 @@
   was refused, or was over a day ago, doesn't count, so sending it again is a new request.
 - An order that loses its last line is cancelled if a cancellation took that, and otherwise emptied.
   It never takes lines again.
+- Locking or unlocking in a cancelled order gets 409 `order_cancelled`, and in an emptied one 404.
+- `"lines": null` gets 400 and doesn't cancel the whole order, since some clients send an empty list
+  as null.
 - Cancelled units don't count toward the limits on lines.
 - A cancellation's refunds are listed by purchase, oldest first, and then as the purchase lists its
   payments. Refunds' references are compared exactly, and several refunds may share one.
@@ -69,5 +77,5 @@
 - A name or an address may have any character but those below the space.
 - Accounts can't be listed or closed. The admin shuts one out by replacing its token, and those that
   an admin added outlast a change of ADMIN_TOKEN.
-- A shopper sees who moved or cancelled their goods, as an `agent_id`.
+- A shopper sees who moved or cancelled their goods, as an `agent_id`, even if that was a picker.
 - `/healthz` gets 200 even while the database is down, when other routes get 503.
