@@ -1,4 +1,5 @@
-// Decides what leaves an order, given what an agent asked to move or cancel.
+// Decides what leaves an order, given what an agent asked to move or cancel, and whether what's
+// been picked can ship without the rest.
 import ./items { Item, Quantity }
 import ./money
 import ./portions { Units }
@@ -360,4 +361,33 @@ fn gifts_going(holdings: [Holding], goods: [Int], gift: Holding) -> Int {
 
   if going + staying == 0 { panic("a gift is always with a qualifying item") }
   money.pro_rata(gift.units, going, going + staying)
+}
+
+// ## Shipping what's been picked
+
+// Refuses to part the locked units from the rest, if either would be left with some of a bundle or
+// with a gift that nothing there earned. Gifts needn't be in proportion.
+pub fn check_picked_can_ship(holdings: [Holding]) {
+  for held in holdings {
+    bundle = held.item.bundle else continue
+    for other in holdings {
+      if other.purchase_id != held.purchase_id or other.item.bundle != bundle { continue }
+      if held.locked != other.locked / other.item.per_bundle * held.item.per_bundle {
+        fail Refusal.splits_bundle
+      }
+    }
+  }
+
+  for gift in holdings {
+    if not gift.item.is_gift() { continue }
+    var ships_alone = gift.locked > 0, waits_alone = gift.locked < gift.units
+    for held in holdings {
+      if held.purchase_id != gift.purchase_id or held.item.is_gift() { continue }
+      if not gift.item.gift_for.has(held.item.key) { continue }
+      if held.locked > 0 { ships_alone = false }
+      if held.locked < held.units { waits_alone = false }
+    }
+
+    if ships_alone or waits_alone { fail Refusal.gift_stays_with_items }
+  }
 }
