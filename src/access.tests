@@ -28,6 +28,9 @@ fn set_up_shopper(name: Str) -> Customer {
   _ = team.agent.post("/orders/{number}/cancel/preview", `{"reason":"other"}`)
   _ = team.lock(number, "camera")
   _ = team.picker.delete(team.lock_path(number, "camera"))
+  team.record(camera_order("other-{number}", name))
+  _ = team.lock("other-{number}", "strap")
+  _ = team.ship_picked("other-{number}")
 
   shopper = account("shopper", name)
   for path in ["/orders", "/purchases/{number}/moves", "/refunds"] {
@@ -76,6 +79,7 @@ test "each write is for one role, and refuses every other" {
         ("agent", "/orders/9/cancel/preview"),
         ("warehouse", "/orders/9/lines/1/lock"),
         ("warehouse", "/orders/9/ship"),
+        ("warehouse", "/orders/9/ship-picked"),
       ] {
         expect (caller.post(path, "\{}").status() == 403) == (role != allowed)
       }

@@ -42,7 +42,7 @@ fn cancel(agent: Agent, edit tx: Tx, number: Str, wanted: Cancel) -> Noted<(), S
   for at, (line, units) in leaving {
     lines.remove(edit tx, agent, line, units)
     cancelled.record(edit tx, agent, cancellation_id, gone[at])
-    transfers.add_to_history(edit tx, agent, line, units, order, reason: wanted.reason)
+    transfers.add_to_history(edit tx, agent.viewer, line, units, order, reason: wanted.reason)
   }
 
   refunds.add(edit tx, agent, cancellation_id, refunds.owed(gone))

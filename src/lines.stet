@@ -143,18 +143,25 @@ pub spec fn is_unlocked_twin(twin: Line, line: Line) -> Bool {
 
 // Moves some of a line's units to another order, where they join `twin` if there's one. Otherwise a
 // line that goes whole keeps its id.
-pub fn move(edit tx: Tx, agent: Agent, line: Line, units: Units, order_id: Int, twin: read Line?) {
+pub fn move(
+  edit tx: Tx,
+  viewer: Viewer,
+  line: Line,
+  units: Units,
+  order_id: Int,
+  twin: read Line?,
+) {
   require not line.is_locked()
 
-  rows = access.lines(agent.viewer)
+  rows = access.lines(viewer)
   (taken, left) = line.portion.divide(units)
   if left.quantity == 0 and twin is none {
     return tx.must_change("update {rows} set order_id = {order_id} where id = {line.row_id}")
   }
 
-  set_portion(edit tx, agent.viewer, line, left)
+  set_portion(edit tx, viewer, line, left)
   if twin is some(joined) {
-    set_portion(edit tx, agent.viewer, joined, joined.portion.plus(taken))
+    set_portion(edit tx, viewer, joined, joined.portion.plus(taken))
   } else {
     tx.insert(rows.under_parent(line.purchase_id), NewLine(order_id, line.item, taken))
   }

@@ -1,4 +1,4 @@
-// Warehouse staff lock a line as they begin picking it, and ship an order once all of it is locked.
+// Warehouse staff lock a line as they begin picking it, and ship what they've locked.
 import error
 import json { Json }
 import server/db { Tx }
@@ -7,11 +7,13 @@ import server/verbs { Verbs }
 import ./access { Picker }
 import ./lines { Line }
 import ./orders { LineView, Order, OrderView }
+import ./transfers
 
 pub fn add_routes(edit router: http.Router<Text>) {
   router.change_then("POST /orders/:number/lines/:id/lock", lock, show_locked)
   router.change("DELETE /orders/:number/lines/:id/lock", unlock)
   router.change_then("POST /orders/:number/ship", ship, show_shipped)
+  router.change_then("POST /orders/:number/ship-picked", ship_picked, show_shipment)
 }
 
 // A line that has moved to another order gets 404, so it isn't picked for the wrong parcel.
@@ -81,4 +83,30 @@ fn ship(picker: Picker, edit tx: Tx, number: Str) -> Noted<(), Text> {
 
 fn show_shipped(picker: Picker, edit tx: Tx, number: Text) -> OrderView? {
   orders.show(picker.viewer, edit tx, number)
+}
+
+// All that's kept for a repeated request, whose reply shows the orders as they are by then.
+data Numbers is Json { shipped: Text, rest: Text? }
+data Shipment is Json { shipped: OrderView, rest: OrderView? }
+
+// The locked lines ship, whoever locked them, and any others wait in a new order.
+fn ship_picked(picker: Picker, edit tx: Tx, number: Str) -> Noted<(), Numbers> {
+  order = orders.find(edit tx, picker.viewer, number)
+  order.check_open()
+  held = lines.in_order(edit tx, picker.viewer, order.id)
+  if not held.any(line => line.is_locked()) {
+    fail error.conflict("no line has been picked", code: "not_picked")
+  }
+
+  rest = transfers.split_off_unpicked(edit tx, picker, order, held)
+  orders.close(edit tx, picker.viewer, order, :shipped)
+  Noted { note: (), reply: Numbers { shipped: order.number, rest: rest?.number } }
+}
+
+fn show_shipment(picker: Picker, edit tx: Tx, numbers: Numbers) -> Shipment? {
+  shipped = orders.show(picker.viewer, edit tx, numbers.shipped)
+  Shipment {
+    shipped,
+    rest: numbers.rest.map(number => orders.show(picker.viewer, edit tx, number)),
+  }
 }

@@ -35,6 +35,20 @@ pub fn mug_order(number: Str, customer: Str = "ann") -> Text {
   )
 }
 
+// Three mugs, a lamp and two towels, with no bundle or gift. Voucher V is only for the mugs.
+pub fn lamp_order(number: Str) -> Text {
+  purchase(
+    number,
+    "ann",
+    `"items":[{"key":"mug","sku":"MUG","quantity":3,"unit_price":1000,"tax":200},`
+      + `{"key":"lamp","sku":"LMP","quantity":1,"unit_price":2500,"tax":500},`
+      + `{"key":"towel","sku":"TWL","quantity":2,"unit_price":800}],`
+      + `"discounts":[{"code":"MUGS","amount":100,"items":["mug"]}],`
+      + `"payments":[{"reference":"V","amount":1500,"items":["mug"]},`
+      + `{"reference":"C","amount":6200}]`,
+  )
+}
+
 pub fn purchase(number: Str, customer: Str, goods: Str) -> Text {
   "\{\"number\":\"{number}\",\"customer\":\"{customer}\",\"currency\":\"GBP\",\"address\":{home},{goods}}"
 }

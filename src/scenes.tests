@@ -39,6 +39,9 @@ pub fn with_order(scene: fn(Team)) { with_purchase(samples.camera_order("1001"),
 // Likewise with the mug order, as number A.
 pub fn with_mugs(scene: fn(Team)) { with_purchase(samples.mug_order("A"), scene) }
 
+// Likewise with the lamp order, as number A.
+pub fn with_lamp(scene: fn(Team)) { with_purchase(samples.lamp_order("A"), scene) }
+
 fn with_purchase(purchase: Str, scene: fn(Team)) {
   with_server(() => {
     team = Team {
@@ -117,6 +120,10 @@ pub fn Team.lock_path(self, number: Str, item: Str) -> Text {
 
 pub fn Team.lock(self, number: Str, item: Str) -> Reply {
   @picker.post(@lock_path(number, item), "")
+}
+
+pub fn Team.ship_picked(self, number: Str) -> Reply {
+  @picker.post("/orders/{number}/ship-picked", "")
 }
 
 pub fn expect_conflict(reply: Reply, code: Str) {

@@ -2,7 +2,7 @@
 import error
 import json { Json }
 import server/db { Tx }
-import ./access { Agent }
+import ./access { Agent, Picker, Viewer }
 import ./addresses { Address }
 import ./cancelled { Reason }
 import ./items { Quantity }
@@ -52,8 +52,8 @@ fn transfer(edit tx: Tx, agent: Agent, from: Order, to: Order, picks: [Pick]) {
   }
 
   for (line, units) in leaving {
-    lines.move(edit tx, agent, line, units, to.id, lines.unlocked_twin(there, line))
-    add_to_history(edit tx, agent, line, units, from, to: to.number)
+    lines.move(edit tx, agent.viewer, line, units, to.id, lines.unlocked_twin(there, line))
+    add_to_history(edit tx, agent.viewer, line, units, from, to: to.number)
   }
 
   purchase_ids = leaving.map(((line, _)) => line.purchase_id)
@@ -67,6 +67,25 @@ fn transfer(edit tx: Tx, agent: Agent, from: Order, to: Order, picks: [Pick]) {
   if takes_everything(held, leaving) { orders.close(edit tx, agent.viewer, from, :emptied) }
 }
 
+// Moves each line that isn't locked to a new order, and returns that, or none if they're all
+// locked. `held` has all of `from`'s lines. They go whole, so the limits on lines still hold.
+pub fn split_off_unpicked(edit tx: Tx, picker: Picker, from: Order, held: [Line]) -> Order? {
+  if held.all(line => line.is_locked()) { return none }
+  holdings = by_item(held).map(same => holding(same, Map()))
+  plans.check_picked_can_ship(holdings) catch plans.Refusal(refusal) {
+    fail refused_to_ship(refusal)
+  }
+
+  to = orders.open_beside(edit tx, picker.viewer, from, from.address)
+  for line in held {
+    if line.is_locked() { continue }
+    lines.move(edit tx, picker.viewer, line, line.portion.quantity, to.id, none)
+    add_to_history(edit tx, picker.viewer, line, line.portion.quantity, from, to: to.number)
+  }
+
+  to
+}
+
 pub fn takes_everything(held: [Line], leaving: [(Line, Int)]) -> Bool {
   leaving.sum(((_, units)) => units) == held.sum(line => line.portion.quantity)
 }
@@ -74,7 +93,7 @@ pub fn takes_everything(held: [Line], leaving: [(Line, Int)]) -> Bool {
 // Units either go `to` another order, or are cancelled for a `reason`.
 pub fn add_to_history(
   edit tx: Tx,
-  agent: Agent,
+  viewer: Viewer,
   line: Line,
   units: Int,
   from: Order,
@@ -82,9 +101,9 @@ pub fn add_to_history(
   reason: Reason? = none,
 ) {
   tx.execute("""
-    insert into {access.movements(agent.viewer).under_parent(line.purchase_id)}
+    insert into {access.movements(viewer).under_parent(line.purchase_id)}
       (item_key, quantity, from_order, to_order, reason, agent_id)
-    values ({line.item.key}, {units}, {from.number}, {to}, {reason}, {agent.viewer.account_id})
+    values ({line.item.key}, {units}, {from.number}, {to}, {reason}, {viewer.account_id})
     """)
 }
 
@@ -95,12 +114,12 @@ pub fn departures(held: [Line], picks: [Pick], purpose: plans.Purpose) -> List<(
   }
 
   asked = asked_units(held, picks)
-  by_item = held.group_by(line => (line.purchase_id, line.item.position)).values()
-  holdings = by_item.map(same => holding(same, asked))
+  groups = by_item(held)
+  holdings = groups.map(same => holding(same, asked))
   going = plans.plan(holdings, purpose) catch plans.Refusal(refusal) { fail refused(refusal) }
 
   var leaving = List<(Line, Int)>()
-  for at, same in by_item {
+  for at, same in groups {
     if going[at] == 0 { continue }
 
     // An order has at most one unlocked line of an item, so that has all the units that can go.
@@ -135,6 +154,10 @@ fn asked_units(held: [Line], picks: [Pick]) -> Map<Int, Int> {
   asked
 }
 
+fn by_item(held: [Line]) -> List<List<Line>> {
+  held.group_by(line => (line.purchase_id, line.item.position)).values()
+}
+
 // `same` has all of an order's lines of one item.
 fn holding(same: [Line], asked: Map<Int, Int>) -> Holding {
   Holding {
@@ -151,6 +174,16 @@ fn refused(refusal: plans.Refusal) -> error.Error {
     :line_locked => "a gift or part of a bundle would have to go too, and it's being picked"
     :splits_bundle => "those quantities aren't a whole number of bundles"
     :gift_stays_with_items => "a gift only moves with its qualifying items"
+  }
+
+  error.conflict(reason, code: "{refusal}")
+}
+
+fn refused_to_ship(refusal: plans.Refusal) -> error.Error {
+  reason: error.Sentence = if refusal == :splits_bundle {
+    "only part of a bundle has been picked"
+  } else {
+    "a gift would be parted from its qualifying items"
   }
 
   error.conflict(reason, code: "{refusal}")
