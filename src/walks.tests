@@ -20,6 +20,7 @@ type Step =
   | lock(Choice, Choice)
   | unlock(Choice, Choice)
   | pick_and_ship(Choice)
+  | ship_picked(Choice)
 
 data Discount is Json { code: Text, amount: Int }
 data Payment is Json { reference: Text, amount: Int }
@@ -86,15 +87,28 @@ fn Order.units(self, purchase: Str, item: Str) -> Int {
 
 fn Order.expect_sound(self) {
   expect (@status is "emptied" | "cancelled") == @lines.is_empty()
+  expect @status != "shipped" or @lines.all(line => line.is_locked)
   for line in @lines {
     net = line.quantity * line.unit_price - line.discounts.sum(each => each.amount)
     expect net >= 0 and line.payments.sum(each => each.amount) == net + line.totals.tax
   }
 
-  for purchase in ["1001", "1002"] {
-    expect @units(purchase, "battery") == 2 * @units(purchase, "camera")
-    expect @units(purchase, "album") == 0 or @units(purchase, "film") > 0
-  }
+  expect @keeps_goods_together()
+}
+
+fn Order.keeps_goods_together(self) -> Bool {
+  ["1001", "1002"].all(purchase => {
+    @units(purchase, "battery") == 2 * @units(purchase, "camera")
+      and (@units(purchase, "album") == 0 or @units(purchase, "film") > 0)
+  })
+}
+
+// Returns the order as it would be with just its locked lines, and with just the others.
+fn Order.picked_and_rest(self) -> (Order, Order) {
+  (
+    Order { ..copy self, lines: @lines.filter(line => line.is_locked) },
+    Order { ..copy self, lines: @lines.filter(line => not line.is_locked) },
+  )
 }
 
 fn expect_fair_change(before: [Order], after: [Order], step: Step, gone: [Cancelled]) {
@@ -138,7 +152,7 @@ fn Order.should_go(self, line: Line, units: Int) -> List<Goods>? {
     else => return none
   }
 
-  unlocked = Order { ..copy self, lines: @lines.filter(each => not each.is_locked) }
+  (_, unlocked) = @picked_and_rest()
   if line.is_locked or going.any(((item, n)) => n > unlocked.units(purchase, item)) { return none }
   going.map(((item, n)) => Goods { purchase, item, units: n })
 }
@@ -193,6 +207,12 @@ fn expected_move(orders: [Order], step: Step) -> (Int, Int?, List<Goods>)? {
       if order.status != "open" { return none }
       (from % orders.size, none, try order.everything())
     }
+    :ship_picked(from) => {
+      (picked, rest) = orders[from % orders.size].picked_and_rest()
+      if picked.status != "open" or picked.lines.is_empty() { return none }
+      if not picked.keeps_goods_together() or not rest.keeps_goods_together() { return none }
+      (from % orders.size, orders.size, try rest.everything())
+    }
     else => none
   }
 }
@@ -227,6 +247,14 @@ fn expect_exact_move(before: [Order], after: [Order], step: Step, reply: Reply) 
   }
 
   expect placement(after) == expected
+}
+
+// Every line keeps its id and its money, and there's only a new order if something wasn't picked.
+fn expect_shipment(before: [Order], after: [Order], at: Int) {
+  (picked, rest) = before[at].picked_and_rest()
+  expect after[at] == Order { ..picked, status: "shipped" }
+  expect after.size == before.size + if rest.lines.is_empty() { 0 } else { 1 }
+  if after.get(before.size) is some(new) { expect new == Order { ..rest, number: new.number } }
 }
 
 // Returns the step's last reply, or none if the order that it chose has no lines.
@@ -266,6 +294,7 @@ fn take_step(team: Team, orders: [Order], step: Step) -> Reply? {
 
       team.picker.post("/orders/{order.number}/ship", "")
     }
+    :ship_picked(from) => team.ship_picked(orders[from % orders.size].number)
   }
 }
 
@@ -333,6 +362,10 @@ test "no sequence of steps breaks a rule" (walk: Walk) {
 
       expect_fair_change(before, after, step, gone)
       expect_exact_move(before, after, step, reply)
+      if step is :ship_picked(from) and reply.status() == 200 {
+        expect_shipment(before, after, from % before.size)
+      }
+
       before = after
     }
 
@@ -377,7 +410,8 @@ test "after any steps, cancelling all that's left brings each payment back in fu
   with_order(team => {
     team.record(camera_order("1002").replace("visa", "amex"))
     for step in walk {
-      if step is not :pick_and_ship(_) { _ = take_step(team, all_orders(team), step) }
+      if step is :pick_and_ship(_) | :ship_picked(_) { continue }
+      _ = take_step(team, all_orders(team), step)
     }
 
     for order in all_orders(team).filter(each => each.status == "open") {

@@ -1,6 +1,7 @@
 #!/usr/bin/env python3
-"""Moves several lines at a time between purchases of random shapes, and compares each reply with a
-plain model of NOTES.md's rules. src/walks.tests has one shape, and asks for one line at a time."""
+"""Moves several lines at a time between purchases of random shapes, ships what's picked of them,
+and compares each reply with a plain model of NOTES.md's rules. src/walks.tests has one shape, and
+asks for one line at a time."""
 import random
 from collections import Counter
 from fractions import Fraction
@@ -90,6 +91,46 @@ def should_go(purchases, lines, picks):
     return going if is_fair else None
 
 
+def broken_rule(purchases, parcels):
+    """Returns the code for the first rule that these lists of lines would break as orders."""
+    for purchase in purchases:
+        bought = {item["key"]: item["quantity"] for item in purchase["items"]}
+        for bundle in purchase["bundles"]:
+            for held in map(units, parcels):
+                counts = {Fraction(held[purchase["number"], key] * bundle["quantity"], bought[key])
+                          for key in bundle["items"]}
+                if len(counts) > 1 or counts.pop() % 1:
+                    return "splits_bundle"
+    for lines in parcels:
+        held = units(lines)
+        for gift in (line for line in lines if line["gift_for"]):
+            if not any(held[gift["purchase"], key] for key in gift["gift_for"]):
+                return "gift_stays_with_items"
+    return None
+
+
+def ship_some(choose, purchases, orders, number):
+    """Locks some more of an order's lines, and ships what's picked. Returns what came of that."""
+    path, share = f"/orders/{number}", choose.random()
+    for line in orders[number]["lines"]:
+        if choose.random() < share:
+            picker.ok("POST", f"{path}/lines/{line['id']}/lock")
+    before = orders[number] = agent.ok("GET", path)
+    picked = [line for line in before["lines"] if line["is_locked"]]
+    rest = [line for line in before["lines"] if not line["is_locked"]]
+
+    status, reply = picker.call("POST", f"{path}/ship-picked")
+    if code := broken_rule(purchases, [picked, rest]) if picked else "not_picked":
+        assert (status, reply["code"]) == (409, code) and agent.ok("GET", path) == before, reply
+        return code
+
+    assert status == 200 and list(reply) == ["shipped", "rest"][:1 + bool(rest)], reply
+    assert (reply["shipped"]["status"], reply["shipped"]["lines"]) == ("shipped", picked)
+    assert not rest or (reply["rest"]["status"], reply["rest"]["lines"]) == ("open", rest)
+    orders |= {order["number"]: order for order in reply.values()}
+    return "some" if rest else "all"
+
+
 def take_step(choose, purchases, orders):
     """Updates `orders` from the replies, and returns what came of the step."""
     open_orders = [order for order in orders.values() if order["lines"]]
@@ -145,7 +186,7 @@ def check_tracking(number, orders):
 
 with running() as admin:
     shop, agent, picker = (admin.account(role) for role in ["shop", "agent", "warehouse"])
-    outcomes = Counter()
+    outcomes, shipments = Counter(), Counter()
     for seed in range(60):
         print("seed", seed)
         choose, numbers = random.Random(seed), [f"{seed}-a", f"{seed}-b"]
@@ -157,8 +198,14 @@ with running() as admin:
         for _ in range(30):
             outcomes[take_step(choose, purchases, orders)] += 1
             assert ledger(orders.values()) == bought
+        for _ in range(3):
+            for number in [each for each, order in orders.items() if order["status"] == "open"]:
+                shipments[ship_some(choose, purchases, orders, number)] += 1
+                assert ledger(orders.values()) == bought
         for number in numbers:
             check_tracking(number, orders.values())
 
     assert set(outcomes) == {"picking", "split", "move", "combine",
                              "line_locked", "splits_bundle", "gift_stays_with_items"}, outcomes
+    print(dict(shipments))
+    assert set(shipments) == {"some", "all", "not_picked", "splits_bundle", "gift_stays_with_items"}
