@@ -389,3 +389,51 @@ test "a picked gift ships with any of its items, even where a split would take i
     expect team.contents("1001.4") == "2 camera, 4 battery, 2 film, 1 strap"
   })
 }
+
+test "if two pickers ship what's picked at once, it ships once, and there's one new order" {
+  with_lamp(team => {
+    team.lock_all("A", ["lamp"])
+    pickers = [copy team.picker, account("warehouse", "kim")]
+    replies = simulate(only: [], () => {
+      tasks.map_index(2, i => pickers[i].post("/orders/A/ship-picked", ""))
+    })
+
+    expect replies.count(reply => reply.status() == 200) == 1
+    for reply in replies {
+      if reply.status() != 200 { expect_conflict(reply, "order_shipped") }
+    }
+
+    expect team.contents("A.2") == "3 mug, 2 towel"
+    expect team.agent.get("/orders/A.3").status() == 404
+  })
+}
+
+test "if goods join an order as what's picked is shipped, they don't ship" {
+  with_lamp(team => {
+    _ = team.split("A", "towel", 2)
+    team.lock_all("A", ["lamp"])
+    statuses = simulate(only: [], () => tasks.map_index(2, i => {
+      if i == 0 { team.ship_picked("A").status() } else { team.combine("A.2", "A").status() }
+    }))
+
+    outcome = (statuses, team.contents("A.2"), team.contents("A.3"))
+    expect outcome == ([200, 200], "", "3 mug, 2 towel")
+      or outcome == ([200, 409], "2 towel", "3 mug")
+    expect team.contents("A") == "1 lamp"
+  })
+}
+
+test "what's picked ships and the rest moves, or neither does, whatever fails" {
+  set_time_limit(5m)
+  with_lamp(team => {
+    team.lock_all("A", ["lamp"])
+    pat = team.picker.with_header("idempotency-key", "k")
+    _ = simulate(() => pat.post("/orders/A/ship-picked", ""))
+    order = team.agent.get("/orders/A")
+    expect (order.text_at("status"), order.int_at("lines.size")) is ("open", 3) | ("shipped", 1)
+
+    expect pat.post("/orders/A/ship-picked", "").text_at("rest.number") == "A.2"
+    expect team.contents("A") == "1 lamp" and team.contents("A.2") == "3 mug, 2 towel"
+    expect team.agent.get("/purchases/A/moves").int_at("items.size") == 2
+  })
+}

@@ -95,3 +95,21 @@ with running() as admin, running(1) as second:
                        for share in item["cancelled"]["payments"]
                        if share["reference"] == payment["reference"])
             assert told == paid == payment["refund_due"]
+
+    # One copy ships what's picked while the other locks one more line.
+    for number in (f"race-{at}" for at in range(30)):
+        items = [{"key": key, "sku": key, "quantity": 1, "unit_price": 1} for key in "abc"]
+        shop.ok("POST", "/purchases", purchase(number) | {
+            "items": items, "bundles": [], "discounts": [],
+            "payments": [{"reference": "visa", "amount": 3}]})
+        path = f"/orders/{number}"
+        locks = [f"{path}/lines/{line['id']}/lock" for line in agent.ok("GET", path)["lines"]]
+        picker.ok("POST", locks[0])
+        with concurrent.futures.ThreadPoolExecutor(2) as pool:
+            shipping = pool.submit(picker.ok, "POST", f"{path}/ship-picked")
+            locking = pool.submit(Client(second.port, picker.token).call, "POST", locks[1])
+        status, reply = locking.result()[0], shipping.result()
+        shipped, rest = ("".join(line["item"] for line in reply[part]["lines"])
+                         for part in ["shipped", "rest"])
+        assert (status, shipped, rest) in [(200, "ab", "c"), (404, "a", "bc")], (status, reply)
+        assert not any(line["is_locked"] for line in reply["rest"]["lines"])
