@@ -44,9 +44,8 @@ def timed(client, method, path, body=None):
     return reply
 
 
-with running() as admin:
-    shop, agent, picker = (admin.account(role) for role in ["shop", "agent", "warehouse"])
-    numbers = [f"n{at}" for at in range(1000 // 13)]
+def heaviest_order(prefix):
+    numbers = [f"{prefix}{at}" for at in range(1000 // 13)]
     for number in numbers:
         shop.ok("POST", "/purchases", heaviest_purchase(number))
 
@@ -55,6 +54,12 @@ with running() as admin:
         for into, number in zip(numbers[::2], numbers[1::2]):
             whole = agent.ok("POST", f"/orders/{number}/combine", {"into": into})["to"]
         numbers = numbers[::2]
+    return whole
+
+
+with running() as admin:
+    shop, agent, picker = (admin.account(role) for role in ["shop", "agent", "warehouse"])
+    whole = heaviest_order("n")
     assert len(whole["lines"]) == 988 and timed(picker, "GET", "/orders/n0") == whole
 
     picks = [{"line": line["id"], "quantity": 333_333} for line in whole["lines"][::13]]
@@ -72,6 +77,12 @@ with running() as admin:
     for lock in locks:
         picker.ok("POST", lock)
     assert timed(picker, "POST", "/orders/n0/ship")["status"] == "shipped"
+
+    # One purchase's lines are picked, and all the others wait.
+    whole = heaviest_order("s")
+    for line in whole["lines"][:13]:
+        picker.ok("POST", f"/orders/s0/lines/{line['id']}/lock")
+    assert timed(picker, "POST", "/orders/s0/ship-picked")["rest"]["lines"] == whole["lines"][13:]
 
     recorded = shop.ok("POST", "/purchases", heaviest_purchase("divided"))
     some = {"lines": [{"line": recorded["items"][0]["lines"][0]["line"], "quantity": 1000}]}

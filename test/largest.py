@@ -101,3 +101,15 @@ with running() as admin:
         assert after["totals"] == before["totals"] and len(after["payments"]) == 50
         assert all(each["refund_due"] + each["refunded"] == each["amount"]
                    for each in after["payments"])
+
+    # The most lines that can wait are 999, when all but one of an order's 1,000 aren't picked.
+    for at in range(4):
+        shop.ok("POST", "/purchases", largest_purchase(f"s{at}"))
+    shop.ok("POST", "/purchases", largest_purchase("s4") | {"bundles": []})
+    for at in range(1, 5):
+        whole = agent.ok("POST", f"/orders/s{at}/combine", {"into": "s0"})["to"]
+    picked = whole["lines"].pop(800)
+    picker.ok("POST", f"/orders/s0/lines/{picked['id']}/lock")
+    reply = timed(picker, "POST", "/orders/s0/ship-picked")
+    assert reply["shipped"]["lines"] == [picked | {"is_locked": True}]
+    assert reply["rest"]["lines"] == whole["lines"] and len(whole["lines"]) == 999
