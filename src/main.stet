@@ -68,6 +68,20 @@ claim before lines.remove(_, _, line, _) inside db.change {
   }
 }
 
+// In any route, an order only ships if each line that the same transaction read from it is locked,
+// or has been moved whole.
+claim before orders.close(_, _, order, status) inside db.change {
+  if status == :shipped {
+    any lines.in_order(_, _, id) returned held {
+      id == order.id and every line in held {
+        line.picker_id is not none or any lines.move(_, _, moved, units, _, _) returned _ {
+          moved == line and units == line.portion.quantity
+        }
+      }
+    }
+  }
+}
+
 // In any route, the lines of an order or a purchase are only listed for someone who may see it.
 claim before lines.of_purchase(_, viewer, id) inside db.snapshot, db.change {
   any tracking.find(_, _, _) returned found { found.id == id and viewer.may_see(found.customer) }

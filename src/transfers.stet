@@ -70,6 +70,14 @@ fn transfer(edit tx: Tx, agent: Agent, from: Order, to: Order, picks: [Pick]) {
 // Moves each line that isn't locked to a new order, and returns that, or none if they're all
 // locked. `held` has all of `from`'s lines. They go whole, so the limits on lines still hold.
 pub fn split_off_unpicked(edit tx: Tx, picker: Picker, from: Order, held: [Line]) -> Order? {
+  claim if succeeds {
+    every line in held {
+      line.picker_id is not none or any lines.move(_, _, moved, units, _, _) returned _ {
+        moved == line and units == line.portion.quantity
+      }
+    }
+  }
+
   if held.all(line => line.is_locked()) { return none }
   holdings = by_item(held).map(same => holding(same, Map()))
   plans.check_picked_can_ship(holdings) catch plans.Refusal(refusal) {
@@ -77,7 +85,13 @@ pub fn split_off_unpicked(edit tx: Tx, picker: Picker, from: Order, held: [Line]
   }
 
   to = orders.open_beside(edit tx, picker.viewer, from, from.address)
-  for line in held {
+  for at, line in held {
+    invariant every done in held[..at] {
+      done.picker_id is not none or any lines.move(_, _, moved, units, _, _) returned _ {
+        moved == done and units == done.portion.quantity
+      }
+    }
+
     if line.is_locked() { continue }
     lines.move(edit tx, picker.viewer, line, line.portion.quantity, to.id, none)
     add_to_history(edit tx, picker.viewer, line, line.portion.quantity, from, to: to.number)
