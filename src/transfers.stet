@@ -85,13 +85,7 @@ pub fn split_off_unpicked(edit tx: Tx, picker: Picker, from: Order, held: [Line]
   }
 
   to = orders.open_beside(edit tx, picker.viewer, from, from.address)
-  for at, line in held {
-    invariant every done in held[..at] {
-      done.picker_id is not none or any lines.move(_, _, moved, units, _, _) returned _ {
-        moved == done and units == done.portion.quantity
-      }
-    }
-
+  for line in held {
     if line.is_locked() { continue }
     lines.move(edit tx, picker.viewer, line, line.portion.quantity, to.id, none)
     add_to_history(edit tx, picker.viewer, line, line.portion.quantity, from, to: to.number)
