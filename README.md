@@ -71,6 +71,7 @@ payment. The tea set is being picked, so it can't move.
 | `POST /orders/:number/lines/:id/lock` | warehouse | None. The reply has the quantity to pick |
 | `DELETE /orders/:number/lines/:id/lock` | warehouse | None |
 | `POST /orders/:number/ship` | warehouse | None. Every line has to be locked |
+| `POST /orders/:number/ship-picked` | warehouse | None. The lines that aren't locked wait |
 | `GET /healthz` | no token | |
 
 - Account 1 is the admin who has ADMIN_TOKEN. To replace that token, change the setting and restart.
@@ -94,6 +95,18 @@ payment. The tea set is being picked, so it can't move.
   the longest texts, a reply can then be 200 MB, so one request may use up to 1 GiB of memory.
 
 NOTES.md has the rules.
+
+## Shipping what's been picked
+`ship-picked` ships an order's locked lines under its own number, whoever locked them. Each other
+line moves whole, with its id and its money, to one new open order at the same address, which is
+numbered as a split's would be. The purchase's history lists those moves under the picker's account.
+
+- The reply has the two orders, as `shipped` and `rest`. If every line was locked, there's no `rest`.
+- With no line locked, it gets 409 `not_picked`. An order that isn't open is refused as for `ship`.
+- Bundles still arrive whole, and gifts with an item that earned them. If the locked lines have only
+  part of a bundle, it gets 409 `splits_bundle`. If a gift would ship or wait with none of its
+  qualifying items, it gets 409 `gift_stays_with_items`. Either lock what's missing, or unlock the
+  part that was found so that it waits too. An agent can also cancel a gift that can't be found.
 
 ## Cancelling and refunds
 A cancellation takes the units and money that a split of its `lines` would, and is refused with the
@@ -172,6 +185,11 @@ locked and asked for:
 - Counting those units from the request and the lines, and saving the plan, are only tested. A route
   may also refuse a fair plan, as it does for the limits above.
 
+**Proved of the check before shipping what's picked,** given each item's units and how many are
+locked, in an order whose bundles are whole: it passes just when the locked units and the rest would
+each have whole bundles, and no gift without a qualifying item. Counting those units from the lines,
+and acting on the answer, are only tested, though the database checks both orders.
+
 **Proved of working out refunds,** given the cancelled units and their money: each payment that paid
 anything for them gets one refund, for exactly that, and no other gets any. They're in order of
 purchase and then of payment. Handing on the right units, and saving and showing the refunds, are
@@ -185,6 +203,8 @@ the holder gets 200 and anyone else `lock_lost`, are only tested.
 - A line is only moved if the same transaction read it, unlocked, from an open order. It goes either
   to a new order that the transaction split from that one, or to an open order with the same
   customer and currency and an address that agrees.
+- An order is only shipped if the same transaction read its lines, and each was locked or has been
+  moved whole.
 - Units are only taken off a line to be cancelled if the same transaction read it, unlocked, from an
   open order.
 - Units that move only join an unlocked line of the same item, in the order that they're going to.
@@ -219,6 +239,8 @@ cancelled totals. Refunds, and a purchase's history of moves, are outside that p
 - That routes accept fair moves and cancellations, and save just what was planned, which random
   sequences of splits, moves, cancellations and locks compare with a plain model. Those also check
   that a preview agrees with its cancellation, and that cancelling everything returns every payment.
+- That shipping what's picked is accepted when it should be, keeps each line's id and money, and is
+  listed in the history. Random sequences compare that with a plain model too.
 - How a line's share is divided among several discounts or payments, what replies show, which role
   may do what, and retries, crashes and races. The scripts in test/ send the largest orders through
   the built program, and race two copies of it. The gate doesn't run slow/heaviest.py, which sends
