@@ -101,7 +101,7 @@ NOTES.md has the rules.
 line moves whole, with its id and its money, to one new open order at the same address, which is
 numbered as a split's would be. The purchase's history lists those moves under the picker's account.
 
-- The reply has the two orders, as `shipped` and `rest`. If every line was locked, there's no `rest`.
+- The reply has the orders as `shipped` and `rest`. If every line was locked, there's no `rest`.
 - With no line locked, it gets 409 `not_picked`. An order that isn't open is refused as for `ship`.
 - Bundles still arrive whole, and gifts with an item that earned them. If the locked lines have only
   part of a bundle, it gets 409 `splits_bundle`. If a gift would ship or wait with none of its
