@@ -142,30 +142,34 @@ So with 300 off three items of 1000, a voucher of 1000 for the first leaves 150 
 others. If no spreading fits, the answer is 400: `discount_too_large` if the discounts alone can't
 be placed, else `overpaid` if the discounts and payments together can't, else `underpaid`.
 
+The slowest purchase that a search found takes about half a second alone, and test/tight.py allows
+it two. It takes longer beside other writes, and if several come at once, some may get 500 or 503.
+
 ## What's proved, and what isn't
 A proof can't see what a SQL statement reads or writes. So the proofs are about the functions that
-decide, and the calls that routes make, and the database checks what's saved. Unless it says so, a
-proof doesn't rule out a panic, which would fail that request with 500 and save nothing.
+decide, and the calls that routes make. Saving and showing their answers is only tested, apart from
+the database's checks below.
+
+Unless it says so, a proof doesn't rule out a panic, which would fail that request with 500. A write
+is saved whole or not at all, but most replies are made afterward. So a write that gets 500 may have
+been saved, and is only safe to retry under its idempotency key.
 
 **Proved of pricing a purchase:**
 - Each discount and payment is shared out in full, and only among the items that it names.
-- If any spreading fits, pricing doesn't refuse the purchase, given that its items' keys are
-  distinct, it names no other key, and its price and tax come to at most 10^12. In particular, if no
-  discount or payment names items, it's enough that the totals are right and the discounts are
+- If any spreading fits, pricing doesn't refuse the purchase. That assumes that no two items share a
+  key, no unknown key is named, and the price and tax come to at most 10^12.
+- If no discount or payment names items, it's enough that the totals are right and the discounts are
   within the price.
-- If step 2 alone fits, the shares are exactly those, and each is less than a cent from its
-  proportion. If nothing fits, the refusal is the first of the three that applies. Those two proofs
-  start from the items' positions. That keys become the right positions is proved too, but handing
-  them on, and turning a refusal into its code, are only tested.
+- If spreading in proportion (step 2 above) fits, those are the shares, and each is less than a cent
+  from its exact proportion. If nothing fits, the reason is the first of the three that applies.
+  These two are proved of the function that spreads. Passing its answer on is only tested.
 - These are only tested: the order in step 1, which shares give way in step 3, the checks on keys,
-  bundles and gifts, and that pricing ends without a panic. test/tight.py sends the slowest shape
-  that a search found, at the largest size, and allows two seconds. Each takes about 0.4 s, but
-  several that are sent at once hold each other up, and eight took 9 s.
+  bundles and gifts, and that pricing ends without a panic.
 
 **Proved of a line's money:**
 - Dividing a line, or joining two, keeps its units, its tax, and each discount and payment exactly.
   When it's divided, each part's tax and total discount are within half a cent of their proportion
-  of that line. Over several moves, those halves can add up.
+  of that line. Over several moves or cancellations, those halves can add up.
 - A line's payments always equal its price, less its discounts, plus its tax, and its discounts are
   never more than its price.
 
@@ -182,31 +186,29 @@ locked and asked for:
   name.
 - If an order's bundles are whole and its gifts are with their items, planning never panics, and if
   none of it is locked, all of it can go at once.
-- Counting those units from the request and the lines, and saving the plan, are only tested. A route
-  may also refuse a fair plan, as it does for the limits above.
+- Counting those units from the request and the lines is only tested. A route may also refuse a plan
+  that keeps these rules, as it does for the limits on lines.
 
-**Proved of the check before shipping what's picked,** given each item's units and how many are
-locked, in an order whose bundles are whole: it passes just when the locked units and the rest would
-each have whole bundles, and no gift without a qualifying item. Counting those units from the lines,
-and acting on the answer, are only tested, though the database checks both orders.
+**Proved of the check before shipping what's picked:** in an order whose bundles are whole, it
+passes just when the locked units and the rest would each have whole bundles, and no gift without a
+qualifying item. One such item is enough for any number of gifts. Counting the units and acting on
+the answer are only tested, though the database checks both orders' bundles and gifts.
 
 **Proved of working out refunds,** given the cancelled units and their money: each payment that paid
 anything for them gets one refund, for exactly that, and no other gets any. They're in order of
-purchase and then of payment. Handing on the right units, and saving and showing the refunds, are
-only tested, though the database checks their sums.
+purchase and then of payment. That they're worked out from the right units is only tested, though
+the database checks their sums.
 
-**Proved of a lock's reply,** first or retried: it's only a success if that line has just been
-looked up in that order, and the caller was found to hold it. That a retry changes nothing, and that
-the holder gets 200 and anyone else `lock_lost`, are only tested.
+**Proved of a lock's reply,** first or retried: it's only a success if the caller has just been
+found to hold the line. These are only tested: that it's the line that the request named, that a
+retry changes nothing, and that the holder gets 200 and anyone else `lock_lost`.
 
 **Proved of every route,** including any that's added later:
-- A line is only moved if the same transaction read it, unlocked, from an open order. It goes either
-  to a new order that the transaction split from that one, or to an open order with the same
-  customer and currency and an address that agrees.
-- An order is only shipped if the same transaction read its lines, and each was locked or has been
-  moved whole.
-- Units are only taken off a line to be cancelled if the same transaction read it, unlocked, from an
-  open order.
+- Units are only moved or cancelled from an unlocked line of an open order.
+- They move either to a new order that's split from that one, or to an open order with the same
+  customer and currency and an address that agrees. That a new order gets the right address is only
+  tested.
+- An order only ships if each of its lines was locked, or has been moved whole.
 - Units that move only join an unlocked line of the same item, in the order that they're going to.
   A line that's unlocked only takes in such a line from its own order.
 - Addresses agree just when their countries are equal, and each other part is equal once its case
@@ -214,10 +216,13 @@ the holder gets 200 and anyone else `lock_lost`, are only tested.
 - Apart from migrations, only the functions that src/main.stet lists write to the service's tables.
   That their statements do what their names say is only tested.
 
+These go by the orders and lines as the same transaction read them. They wouldn't catch a route that
+read an order, unlocked a line and then shipped it, though the database would refuse that.
+
 **Checked on every call:** each order, purchase and listed refund that's read for a shopper is their
-customer's, or the request fails with 500. It's proved that today's routes show no order or purchase
-without that check, and that no route lists the lines of one that hasn't passed it, or a purchase's
-cancelled totals. Refunds, and a purchase's history of moves, are outside that proof.
+customer's, or the request fails with 500. It's proved that today's routes make that check before
+they show a shopper an order or a purchase, with its lines and cancelled units. For refunds and the
+history of moves, that's only tested. So is finding the right customer and role for a token.
 
 **Checked by the database at every commit:**
 - A purchase's lines and cancelled units add up to each item's quantity and tax, and to each
