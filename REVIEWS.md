@@ -46,3 +46,42 @@ Each of these was seen, and could hurt a user, but may be what's wanted.
    took 0.6 s alone, and about 3.5 s beside up to ten small purchases a second. Eight at once beside
    those took 25 s, and five got 500 or 503. It takes that contrived shape: 32 ordinary purchases of
    200 items at once each took under 2 s.
+
+## 2027-01-07, at 9c6e75a
+No new bug. The code hasn't changed since the review above, so its bug and questions still stand.
+
+### What was tried
+- The exact shares, against a separate model of the rules in README.md and NOTES.md: 9,500 purchases
+  with overlapping discounts and payments, then 26,000 moves, cancellations, locks and shipments.
+  Every cent, refusal, line id, refund and history agreed, as did a shopper's pages.
+- Losing the database rather than the server: about 4,700 cut connections, some at the commit, and
+  three outages, over 400 purchases. Each retried write happened once.
+- Upgrading from four earlier builds while they served, then retrying their keys and shipping and
+  cancelling their orders. Nothing was lost or repeated, nor after a dump and a restore. Under load,
+  an upgrade took up to 25 s, and the old copy answered a few requests with 503.
+- Up to 200 locks, unlocks or cancellations at once on one order, and orders of 1,000 lines beside
+  eight busy callers. None failed.
+- Following `next` through orders and refunds while they were being added, and a purchase's history
+  while two copies wrote to it. No row was missed or renumbered.
+- A shopper with 10,000 purchases, whose slowest read took about 1 s, and a purchase with 12,000
+  moves and 4,000 emptied orders, which didn't slow down.
+- Odd numbers and idempotency keys, a retry under a replaced token, and README.md's example.
+- About 2,900 letters in an address, each against its other case. Only the Turkish `ı` differed.
+
+### For the owner to decide
+Each of these was seen, and could hurt a user, but may be what's wanted.
+1. **Changing a leaked ADMIN_TOKEN doesn't shut out whoever had it.** An admin that was added with
+   the old token still worked afterward. It replaced an agent's token and cancelled an order, and
+   the history named that agent. NOTES.md says that such accounts last, but since accounts can't be
+   listed, no route would show the owner this one.
+2. **A body sent to `lock` or `ship-picked` is ignored.** On a line of 3, a lock with
+   `{"quantity": 2}` locked all 3. Then `ship-picked`, with `lines` that asked for 2 as a split's
+   would, got 200 and shipped all 3, which can't be undone. Should such a body get 400?
+3. **A build from before cancellations still starts on today's database.** README.md says to stop
+   such copies, but nothing prevents going back to one. With one unit cancelled, e61e49e answered
+   200 and showed 5250 paid for a purchase that was paid 6300.
+4. **A retry after a day cancels and refunds again.** With its key aged by 25 hours in the database,
+   a cancellation of 1 unit took a second one. README.md gives that limit, but a client's queue that
+   was stuck over a weekend would pass it, and gets no warning.
+5. **A discount of 0 is accepted, and never shown.** `{"code": "FREESHIP", "amount": 0}` was missing
+   from its purchase's `discounts`. Neither README.md nor NOTES.md says so.
