@@ -49,6 +49,17 @@ pub fn lamp_order(number: Str) -> Text {
   )
 }
 
+// Three mugs and a lamp, with no tax, which card C pays for.
+pub fn plain_order(number: Str) -> Text {
+  purchase(
+    number,
+    "ann",
+    `"items":[{"key":"mug","sku":"MUG","quantity":3,"unit_price":1000},`
+      + `{"key":"lamp","sku":"LMP","quantity":1,"unit_price":2500}],`
+      + `"payments":[{"reference":"C","amount":5500}]`,
+  )
+}
+
 pub fn purchase(number: Str, customer: Str, goods: Str) -> Text {
   "\{\"number\":\"{number}\",\"customer\":\"{customer}\",\"currency\":\"GBP\",\"address\":{home},{goods}}"
 }

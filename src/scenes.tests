@@ -42,6 +42,14 @@ pub fn with_mugs(scene: fn(Team)) { with_purchase(samples.mug_order("A"), scene)
 // Likewise with the lamp order, as number A.
 pub fn with_lamp(scene: fn(Team)) { with_purchase(samples.lamp_order("A"), scene) }
 
+// Likewise with two plain orders, as numbers A and B.
+pub fn with_two_orders(scene: fn(Team)) {
+  with_purchase(samples.plain_order("A"), team => {
+    team.record(samples.plain_order("B"))
+    scene(team)
+  })
+}
+
 fn with_purchase(purchase: Str, scene: fn(Team)) {
   with_server(() => {
     team = Team {
