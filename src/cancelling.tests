@@ -104,7 +104,7 @@ test "a cancellation that's refused changes nothing" {
     expect team.cancel("A", [("mug", 0)]).status() == 400
     expect team.cancel("A", [("mug", 1), ("mug", 1)]).text_at("code") == "duplicate"
     expect_conflict(team.cancel("A", [("mug", 4)]), "too_many")
-    unknown = `{"reason":"other","lines":[{"line":1,"quantity":null}]}`
+    unknown = `{"reason":"other","lines":[{"line":1}]}`
     expect_conflict(team.agent.post("/orders/A/cancel", unknown), "unknown_line")
     expect team.agent.post("/orders/Z/cancel", whole_order).status() == 404
     expect team.contents("A") == everything

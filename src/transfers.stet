@@ -10,8 +10,10 @@ import ./lines { Line }
 import ./orders { Order }
 import ./plans { Holding }
 
-// A line that an agent asks to move or cancel. With no quantity, that's all of it.
-pub data Pick is Json { line: Int, quantity: Quantity? }
+// A line that an agent asks to move or cancel. With no quantity, that's all of it. A null is
+// refused, since some clients send that for a number that they couldn't read.
+pub data Pick { line: Int, quantity: Quantity? }
+pub Pick is Json { null_is_none = false }
 pub type Picks = List<Pick> where not it.is_empty(), "can't be empty"
 
 pub fn everything(held: [Line]) -> List<Pick> {
