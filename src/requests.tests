@@ -40,3 +40,42 @@ test "a null quantity is refused, and one that's left out takes the whole line" 
     expect split.text_at("to.number") == "B.2" and split.json_at("to.address") == samples.home
   })
 }
+
+test "locking, unlocking and shipping refuse a body that asks for anything" {
+  with_two_orders(team => {
+    mugs = team.lock_path("A", "mug")
+    unlocked = state_of_goods(team)
+    expect team.picker.post(mugs, `{"quantity": 2}`).status() == 400
+    expect team.agent.post(mugs, `{"quantity": 2}`).status() == 403
+    expect state_of_goods(team) == unlocked
+
+    reply = team.picker.post(mugs, `{}`)
+    expect reply.status() == 200 and reply.int_at("quantity") == 3
+    locked = state_of_goods(team)
+    two_mugs = "\{\"lines\":{team.picks("A", "mug", 2)}}"
+    expect team.picker.call("DELETE", mugs, `{"quantity": 1}`).status() == 400
+    expect team.picker.post("/orders/A/ship-picked", two_mugs).status() == 400
+    expect state_of_goods(team) == locked
+
+    expect team.lock("A", "lamp").status() == 200
+    for body in [two_mugs, "[]", "oops", "null", "2", " ", `{"lines":null}`, `{}{}`, `"{}"`] {
+      expect team.picker.post("/orders/A/ship", body).status() == 400
+    }
+
+    shipped = team.picker.post("/orders/A/ship", "")
+    expect shipped.text_at("status") == "shipped" and shipped.int_at("totals.paid") == 5500
+  })
+}
+
+test "locking, unlocking and shipping accept no body, or an empty object" {
+  body = each("", `{}`, " \{\r\n\t}\n")
+  with_two_orders(team => {
+    for (number, item) in [("A", "mug"), ("A", "lamp"), ("B", "mug"), ("B", "lamp")] {
+      expect team.picker.post(team.lock_path(number, item), body).status() == 200
+    }
+
+    expect team.picker.call("DELETE", team.lock_path("B", "lamp"), body).status() == 204
+    expect team.picker.post("/orders/A/ship", body).text_at("status") == "shipped"
+    expect team.picker.post("/orders/B/ship-picked", body).text_at("rest.number") == "B.2"
+  })
+}
