@@ -1,6 +1,8 @@
 # Notes
 
 ## Open questions
+- Should `POST /accounts/:id/token` and the GET routes refuse a body, as locking and shipping do?
+  They touch no goods, so they ignore one.
 - What should shipping what's picked do if that would break up a bundle, or leave a gift in an order
   with none of its qualifying items? The ticket has every locked line ship and every other move, but
   rule 3 outranks it. So that gets 409 `splits_bundle` or `gift_stays_with_items`, and nothing

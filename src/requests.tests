@@ -1,7 +1,7 @@
 import keys
-import server/scenarios
+import server/scenarios { TestClient, anonymous }
 import ./samples
-import ./scenes { Team, test_keys, with_two_orders }
+import ./scenes { Team, account, admin, test_keys, with_two_orders }
 
 with scenarios, Keys, keys.KeyChecks = test_keys()
 
@@ -77,5 +77,38 @@ test "locking, unlocking and shipping accept no body, or an empty object" {
     expect team.picker.call("DELETE", team.lock_path("B", "lamp"), body).status() == 204
     expect team.picker.post("/orders/A/ship", body).text_at("status") == "shipped"
     expect team.picker.post("/orders/B/ship-picked", body).text_at("rest.number") == "B.2"
+  })
+}
+
+// The method and a path of each route, including any that's added later. The path names no row.
+fn every_route() -> List<(Text, Text)> {
+  routes = scenarios.served_routes().filter(((_, pattern)) => pattern != "/healthz")
+  expect not routes.is_empty()
+  routes.map(((method, pattern)) => (method, scenarios.fill_in_path(pattern, ["99"])[0]))
+}
+
+fn every_caller(team: Team) -> List<TestClient> {
+  [anonymous(), account("shopper", "ann"), team.picker, team.agent, team.shop, admin()]
+}
+
+test "no write ignores its body, and a caller who may not send it is told that first" {
+  with_two_orders(team => {
+    callers = every_caller(team)
+    var wrong = List<Text>()
+    for (method, path) in every_route() {
+      // A request for a token touches no goods. NOTES.md asks about it.
+      if method == "GET" or path == "/accounts/99/token" { continue }
+      for caller in callers {
+        usual = caller.call(method, path, "").status()
+        for body in [`{"unheard_of":1}`, "[]", "oops"] {
+          status = caller.call(method, path, body).status()
+          if status != if usual is 401 | 403 { usual } else { 400 } {
+            wrong.push_unique("{method} {path} as {caller.name}")
+          }
+        }
+      }
+    }
+
+    expect wrong == []
   })
 }
