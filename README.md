@@ -81,6 +81,7 @@ payment. The tea set is being picked, so it can't move.
   and a `postal_code`.
 - Each of `lines` has a `line` id, and a `quantity` unless all of it goes. The rest of its bundles
   and its gifts go too. The reply has both orders, as `from` and `to`. A null `quantity` gets 400.
+- Locking, unlocking, `ship` and `ship-picked` accept no body or `{}`. Any other body gets 400.
 - A list has up to 100 `items`, or `limit`. Pass its `next` as `after` to get more.
 - Send an `Idempotency-Key` header with a write, and a retry within a day isn't done twice. The
   exception is a request for a token, which makes a new one each time.
