@@ -1,6 +1,6 @@
 import keys
-import server/scenarios { anonymous }
-import ./scenes { account, admin, expect_conflict, test_keys, with_server }
+import server/scenarios { TestClient, anonymous, kill, start }
+import ./scenes { account, admin, expect_conflict, test_keys, with_server, with_token }
 
 with scenarios, Keys, keys.KeyChecks = test_keys()
 
@@ -28,5 +28,46 @@ test "a shopper's account names its customer, and no other does" {
     expect admin().post("/accounts", `{"name":"a","role":"shopper"}`).status() == 400
     expect admin().post("/accounts", `{"name":"a","role":"agent","customer":"c"}`).status() == 400
     expect admin().post("/accounts", `{"name":"a","role":"shopper","customer":"c"}`).status() == 201
+  })
+}
+
+// Follows `next` to the end, and returns each page's accounts as JSON.
+fn pages(caller: TestClient, limit: Int) -> List<List<Text>> {
+  var found = List<List<Text>>(), after = ""
+  loop {
+    page = caller.get("/accounts?limit={limit}&after={after}")
+    expect page.status() == 200
+    found.push(List.filled_by(page.int_at("items.size"), at => page.json_at("items.{at}")))
+    if not page.contains(`"next":`) { return found }
+    after = page.text_at("next")
+  }
+}
+
+test "the accounts that a leaked token made can be found and shut out" {
+  with_server(() => {
+    desk = account("agent", "desk")
+    extra = account("admin", "extra")
+    ann = account("shopper", "ann")
+    expect extra.post("/accounts", `{"name":"spare","role":"agent"}`).status() == 201
+
+    kill()
+    Keys.put("ADMIN_TOKEN", "the admin's token after a leak")
+    start([])
+    owner = with_token("owner", "the admin's token after a leak")
+    everyone: List<Text> = [
+      `{"id":1,"name":"admin","role":"admin"}`,
+      `{"id":2,"name":"desk","role":"agent"}`,
+      `{"id":3,"name":"extra","role":"admin"}`,
+      `{"id":4,"name":"ann","role":"shopper","customer":"ann"}`,
+      `{"id":5,"name":"spare","role":"agent"}`,
+    ]
+    expect owner.get("/accounts").body == "\{\"items\":[{everyone.join(",")}]}"
+    expect pages(owner, 2) == [everyone[..2], everyone[2..4], everyone[4..]]
+    for other in [desk, ann] { expect other.get("/accounts").status() == 403 }
+    expect admin().get("/accounts").status() == 401
+
+    expect extra.get("/accounts").status() == 200
+    expect owner.post("/accounts/3/token", "").status() == 201
+    expect extra.get("/accounts").status() == 401
   })
 }
