@@ -71,3 +71,39 @@ test "the accounts that a leaked token made can be found and shut out" {
     expect extra.get("/accounts").status() == 401
   })
 }
+
+data Drawn { role: Role, has_token: Bool }
+type FewAccounts = List<Drawn> where it.size <= 8
+type SmallLimit = Int where 1 <= it <= 10
+
+// The pages are compared whole, so they can't have anything of a token.
+test "any admin finds every account, whoever added it, and nobody else can list them" (
+  drawn: FewAccounts,
+  limit: SmallLimit,
+) {
+  with_server(() => {
+    var admins: List<TestClient> = [admin()]
+    var everyone: List<Text> = [`{"id":1,"name":"admin","role":"admin"}`]
+    for Drawn { role, has_token } in drawn {
+      customer = if role == :shopper { `,"customer":"ann"` } else { "" }
+      fields = "\"name\":\"admin\",\"role\":\"{role}\"{customer}"
+      newest_admin = admins[admins.size - 1]
+      id = newest_admin.post("/accounts", "\{{fields}}").int_at("id")
+      everyone.push("\{\"id\":{id},{fields}}")
+      if not has_token { continue }
+
+      caller = with_token("{id}", newest_admin.post("/accounts/{id}/token", "").text_at("token"))
+      if role == :admin {
+        admins.push(caller)
+      } else {
+        expect caller.get("/accounts").status() == 403
+      }
+    }
+
+    for caller in admins {
+      expect pages(caller, limit) == everyone.chunks(limit).map(page => page.list())
+    }
+
+    expect anonymous().get("/accounts").status() == 401
+  })
+}
