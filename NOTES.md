@@ -29,6 +29,7 @@
 12. Only goods that were picked are shipped.
 13. When what's picked is shipped, that and the rest add up to what the order held, to the unit and
     the cent.
+14. An admin can find every account, nobody else can list them, and no list reveals a token.
 
 ## Other rules
 - Discounts and payments are listed in the order that they're spread, which README.md gives.
@@ -77,7 +78,6 @@
 - A repeated request's reply shows the orders as they are then. A repeated cancellation has the same
   units and refunds, and shows a refund as paid if it has been since.
 - A name or an address may have any character but those below the space.
-- Accounts can't be listed or closed. The admin shuts one out by replacing its token, and those that
-  an admin added outlast a change of ADMIN_TOKEN.
+- Accounts can't be closed. An admin shuts one out by replacing its token.
 - A shopper sees who moved or cancelled their goods, as an `agent_id`, even if that was a picker.
 - `/healthz` gets 200 even while the database is down, when other routes get 503.

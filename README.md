@@ -54,6 +54,7 @@ payment. The tea set is being picked, so it can't move.
 ## Routes
 | Route | Role | Body or query |
 |-|-|-|
+| `GET /accounts` | admin | Each account's `id`, `name`, `role` and any `customer`, by rising id |
 | `POST /accounts` | admin | `name`, `role`, and for a shopper their `customer` |
 | `POST /accounts/:id/token` | admin | None. It ends the account's last token |
 | `POST /purchases` | shop | As above |
@@ -96,6 +97,22 @@ payment. The tea set is being picked, so it can't move.
   the longest texts, a reply can then be 200 MB, so one request may use up to 1 GiB of memory.
 
 NOTES.md has the rules.
+
+## After a token leaks
+If it isn't an admin's, replace it with `POST /accounts/:id/token`. An admin's token can add
+accounts and take over others, and those outlast a change of ADMIN_TOKEN. So for any admin's token:
+
+1. If it's ADMIN_TOKEN, change that, and restart every copy. If you can, let nobody else reach the
+   service until you've done step 4.
+2. As account 1, list the accounts with `GET /accounts`, following `next` to the last page.
+3. Replace the token of every account but account 1, the admins first. That includes those that you
+   know, since any of them may have been taken over. Keep the new tokens to yourself for now.
+4. Check that each new token still works, and then list the accounts again. If a token has stopped
+   working or an account has appeared, someone was still an admin, so go back to step 3.
+5. Give each token to its account's rightful holder, and discard those of the accounts that you
+   don't know. They stay listed, but nobody can use them. Go by ids, since names needn't differ.
+6. Check what was done meanwhile. `GET /refunds?status=due` has the refunds still to be paid, and a
+   purchase's moves have the id of the account that made each, as `agent_id`.
 
 ## Shipping what's been picked
 `ship-picked` ships an order's locked lines under its own number, whoever locked them. Each other

@@ -1,20 +1,28 @@
-// The admin adds accounts, and hands out their tokens.
+// The admin adds and lists accounts, and hands out their tokens.
 import error
 import json { Json }
 import sql { Row }
 import server/auth
-import server/db { Tx }
+import server/db { Page, Tx }
 import server/http { Created, Staff }
+import server/owned
 import server/row
 import server/verbs { Verbs }
 import ./access { Role }
 import ./names { Name }
 
 pub fn add_routes(edit router: http.Router<Text>) {
+  router.query("GET /accounts", list)
   router.change("POST /accounts", add_account)
 
   // A token is never stored, so a retry can't be sent the same one. It gets a new one.
   router.change("POST /accounts/:id/token", replace_token, key: :ignored)
+}
+
+data ListedAccount is Json, Row { id: Int, name: Text, role: Role, customer: Text? }
+
+fn list(admin: Staff<Text>, edit tx: Tx, paging: owned.Wanted<100>) -> Page<ListedAccount> {
+  tx.page<ListedAccount>(access.accounts(admin), "id", paging.page())
 }
 
 data NewAccount is Json { name: Name, role: Role, customer: Name? }
