@@ -80,6 +80,42 @@ test "locking, unlocking and shipping accept no body, or an empty object" {
   })
 }
 
+test "a mistyped query or an empty filter is refused" {
+  with_two_orders(team => {
+    first = team.cancel("A", [("mug", 3)]).int_at("refunds.0.id")
+    expect team.cancel("A", [("lamp", 1)]).status() == 200
+    expect team.mark_paid(first, "re_1").status() == 200
+    for query in ["status=due", "status=due&after=&limit=5", "%73tatus=due", "&status=due&"] {
+      due = team.shop.get("/refunds?purchase=A&{query}")
+      expect due.int_at("items.size") == 1 and due.int_at("items.0.amount") == 2500
+    }
+
+    for target in [
+      "/refunds?stauts=due",
+      "/refunds?Status=due",
+      "/refunds?status=due&=paid",
+      "/refunds?customer=ann",
+      "/refunds?status=",
+      "/refunds?purchase=",
+      "/orders?purchase=A",
+      "/orders?customer=",
+      "/orders?customer",
+      "/orders?status=",
+      "/orders/A?limit=1",
+      "/purchases/A/moves?limt=1",
+    ] {
+      expect team.agent.get(target).status() == 400
+      expect anonymous().get(target).status() == 401
+    }
+
+    before = state_of_goods(team)
+    expect team.agent.post("/orders/B/cancel?preview=true", `{"reason":"other"}`).status() == 400
+    expect state_of_goods(team) == before
+    expect team.agent.get("/orders/B?").status() == 200
+    expect anonymous().get("/healthz?probe=1").status() == 200
+  })
+}
+
 // The method and a path of each route, including any that's added later. The path names no row.
 fn every_route() -> List<(Text, Text)> {
   routes = scenarios.served_routes().filter(((_, pattern)) => pattern != "/healthz")
