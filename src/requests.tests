@@ -148,3 +148,42 @@ test "no write ignores its body, and a caller who may not send it is told that f
     expect wrong == []
   })
 }
+
+// The query names that README.md gives each route.
+fn names_taken(method: Str, path: Str) -> List<Text> {
+  match "{method} {path}" {
+    "GET /orders" => ["customer", "status", "after", "limit"]
+    "GET /refunds" => ["purchase", "status", "after", "limit"]
+    "GET /accounts" | "GET /purchases/99/moves" => ["after", "limit"]
+    else => []
+  }
+}
+
+test "no route ignores a query name, and a caller who may not send it is told that first" {
+  with_two_orders(team => {
+    callers = every_caller(team)
+    var wrong = List<Text>()
+    for (method, path) in every_route() {
+      for caller in callers {
+        usual = caller.call(method, path, "").status()
+        for name in [
+          "preview", "quantity", "id", "customer", "purchase", "status", "after", "limit",
+        ] {
+          if names_taken(method, path).has(name) { continue }
+          reply = caller.call(method, "{path}?{name}=1", "")
+
+          // A missing body gets 400 too, so the refusal has to be about this name.
+          is_right = if usual is 401 | 403 {
+            reply.status() == usual
+          } else {
+            reply.status() == 400 and reply.body.contains("\"field\":\"{name}\"")
+          }
+
+          if not is_right { wrong.push_unique("{method} {path}") }
+        }
+      }
+    }
+
+    expect wrong == []
+  })
+}
