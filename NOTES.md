@@ -30,6 +30,8 @@
 13. When what's picked is shipped, that and the rest add up to what the order held, to the unit and
     the cent.
 14. An admin can find every account, nobody else can list them, and no list reveals a token.
+15. Goods are never moved, locked, shipped or cancelled by a request with a quantity, a body or a
+    query that was ignored.
 
 ## Other rules
 - Discounts and payments are listed in the order that they're spread, which README.md gives.

@@ -83,7 +83,11 @@ payment. The tea set is being picked, so it can't move.
 - Each of `lines` has a `line` id, and a `quantity` unless all of it goes. The rest of its bundles
   and its gifts go too. The reply has both orders, as `from` and `to`. A null `quantity` gets 400.
 - Locking, unlocking, `ship` and `ship-picked` accept no body or `{}`. Any other body gets 400.
-- A list has up to 100 `items`, or `limit`. Pass its `next` as `after` to get more.
+- A list has up to 100 `items`, or `limit`. Pass its `next` as `after` to get more. An empty `after`
+  asks for the first page.
+- On every route but `/healthz`, a query name that it doesn't take gets 400. So does an empty
+  `customer`, `purchase` or `status`.
+- A caller with no token gets 401, and one with the wrong role 403, ahead of any of those 400s.
 - Send an `Idempotency-Key` header with a write, and a retry within a day isn't done twice. The
   exception is a request for a token, which makes a new one each time.
 - Such a retry of a lock never takes the line again. It gets 200 while that picker holds the line in

@@ -10,6 +10,7 @@ import server/row
 import server/verbs { Verbs }
 import ./access { Role }
 import ./names { Name }
+import ./requests { NoQuery }
 
 pub fn add_routes(edit router: http.Router<Text>) {
   router.query("GET /accounts", list)
@@ -21,14 +22,25 @@ pub fn add_routes(edit router: http.Router<Text>) {
 
 data ListedAccount is Json, Row { id: Int, name: Text, role: Role, customer: Text? }
 
-fn list(admin: Staff<Text>, edit tx: Tx, paging: owned.Wanted<100>) -> Page<ListedAccount> {
+fn list(
+  admin: Staff<Text>,
+  edit tx: Tx,
+  request: http.Request,
+  paging: owned.Wanted<100>,
+) -> Page<ListedAccount> {
+  requests.check_query(request, ["after", "limit"])
   tx.page<ListedAccount>(access.accounts(admin), "id", paging.page())
 }
 
 data NewAccount is Json { name: Name, role: Role, customer: Name? }
 data Added is Json, Row { id: Int }
 
-fn add_account(admin: Staff<Text>, edit tx: Tx, new: NewAccount) -> Created<Added> {
+fn add_account(
+  admin: Staff<Text>,
+  edit tx: Tx,
+  _query: NoQuery,
+  new: NewAccount,
+) -> Created<Added> {
   error.check(
     (new.role == :shopper) == (new.customer is not none),
     "a shopper needs a customer, and no other role has one",
@@ -40,7 +52,7 @@ fn add_account(admin: Staff<Text>, edit tx: Tx, new: NewAccount) -> Created<Adde
 }
 
 // The account's last token stops working.
-fn replace_token(admin: Staff<Text>, edit tx: Tx, id: Int) -> http.Response {
+fn replace_token(admin: Staff<Text>, edit tx: Tx, id: Int, _query: NoQuery) -> http.Response {
   if id == access.first_admin_id {
     fail error.conflict("this account's token is ADMIN_TOKEN", code: "token_is_a_setting")
   }

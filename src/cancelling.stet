@@ -10,6 +10,7 @@ import ./cancelled { Cancelled, Reason }
 import ./lines { Line }
 import ./orders { Order, OrderView }
 import ./refunds { Refund, Terms }
+import ./requests { NoQuery }
 import ./transfers { Picks }
 
 pub fn add_routes(edit router: http.Router<Text>) {
@@ -32,7 +33,13 @@ fn Cancel.departures(self, order: Order, held: [Line]) -> List<(Line, Int)> {
 // All that's kept for a repeated request.
 data Saved is Json { order: Text, cancellation_id: Int }
 
-fn cancel(agent: Agent, edit tx: Tx, number: Str, wanted: Cancel) -> Noted<(), Saved> {
+fn cancel(
+  agent: Agent,
+  edit tx: Tx,
+  number: Str,
+  _query: NoQuery,
+  wanted: Cancel,
+) -> Noted<(), Saved> {
   order = orders.find(edit tx, agent.viewer, number)
   held = lines.in_order(edit tx, agent.viewer, order.id)
   leaving = wanted.departures(order, held)
@@ -75,7 +82,7 @@ fn show_cancelled(agent: Agent, edit tx: Tx, saved: Saved) -> Outcome? {
 
 data Preview is Json { cancelled: List<CancelledView>, refunds: List<Terms> }
 
-fn preview(agent: Agent, edit tx: Tx, number: Str, wanted: Cancel) -> Preview {
+fn preview(agent: Agent, edit tx: Tx, number: Str, _query: NoQuery, wanted: Cancel) -> Preview {
   order = orders.find(edit tx, agent.viewer, number)
   held = lines.in_order(edit tx, agent.viewer, order.id)
   gone = wanted.departures(order, held).map(((line, units)) => Cancelled(line, units))

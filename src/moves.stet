@@ -8,6 +8,7 @@ import ./addresses { Address }
 import ./lines
 import ./names { Name }
 import ./orders { Order, OrderView }
+import ./requests { NoQuery }
 import ./transfers { Picks }
 
 pub fn add_routes(edit router: http.Router<Text>) {
@@ -19,7 +20,13 @@ pub fn add_routes(edit router: http.Router<Text>) {
 // With no address, the new order goes to the same one.
 data Split is Json { lines: Picks, address: Address? }
 
-fn split(agent: Agent, edit tx: Tx, number: Str, wanted: Split) -> Noted<(), Numbers> {
+fn split(
+  agent: Agent,
+  edit tx: Tx,
+  number: Str,
+  _query: NoQuery,
+  wanted: Split,
+) -> Noted<(), Numbers> {
   from = orders.find(edit tx, agent.viewer, number)
   to = transfers.split_off(edit tx, agent, from, wanted.address else from.address, wanted.lines)
   moved(from, to)
@@ -27,7 +34,13 @@ fn split(agent: Agent, edit tx: Tx, number: Str, wanted: Split) -> Noted<(), Num
 
 data Move is Json { lines: Picks, to: Name }
 
-fn move(agent: Agent, edit tx: Tx, number: Str, wanted: Move) -> Noted<(), Numbers> {
+fn move(
+  agent: Agent,
+  edit tx: Tx,
+  number: Str,
+  _query: NoQuery,
+  wanted: Move,
+) -> Noted<(), Numbers> {
   from = orders.find(edit tx, agent.viewer, number)
   to = orders.find(edit tx, agent.viewer, wanted.to)
   transfers.join(edit tx, agent, from, to, wanted.lines)
@@ -36,7 +49,13 @@ fn move(agent: Agent, edit tx: Tx, number: Str, wanted: Move) -> Noted<(), Numbe
 
 data Combine is Json { into: Name }
 
-fn combine(agent: Agent, edit tx: Tx, number: Str, wanted: Combine) -> Noted<(), Numbers> {
+fn combine(
+  agent: Agent,
+  edit tx: Tx,
+  number: Str,
+  _query: NoQuery,
+  wanted: Combine,
+) -> Noted<(), Numbers> {
   from = orders.find(edit tx, agent.viewer, number)
   to = orders.find(edit tx, agent.viewer, wanted.into)
   everything = transfers.everything(lines.in_order(edit tx, agent.viewer, from.id))

@@ -13,10 +13,11 @@ import ./addresses { Address }
 import ./amounts { Amounts, Totals }
 import ./lines { Line }
 import ./names { Name }
+import ./requests { NoQuery }
 
 pub fn add_routes(edit router: http.Router<Text>) {
   router.query("GET /orders", list)
-  router.query("GET /orders/:number", show)
+  router.query("GET /orders/:number", get)
 }
 
 // An order is emptied when its last line moves to another, and cancelled when that's cancelled.
@@ -140,11 +141,20 @@ pub data Summary is Json, Row {
 }
 
 data Listed is Row { id: Int, summary: Summary }
-data Filter is http.Query { customer: Name?, status: Status? }
+
+// An empty value is refused, since ignoring it would list more than was asked for.
+data Filter { customer: Name?, status: Status? }
+Filter is http.Query { null_is_none = false }
 
 // Oldest first. A page's `next` is its last order's number, since an id would count other
 // customers' orders.
-fn list(viewer: Viewer, edit tx: Tx, filter: Filter, paging: owned.Wanted<100>) -> Page<Summary> {
+fn list(
+  viewer: Viewer,
+  edit tx: Tx,
+  request: http.Request,
+  filter: Filter,
+  paging: owned.Wanted<100>,
+) -> Page<Summary> {
   claim if succeeds {
     every order in result.items { viewer.may_see(order.customer) }
   }
@@ -153,6 +163,7 @@ fn list(viewer: Viewer, edit tx: Tx, filter: Filter, paging: owned.Wanted<100>) 
     any order in result.items { order.number == next }
   }
 
+  requests.check_query(request, ["customer", "status", "after", "limit"])
   var rows = access.orders(viewer)
   if filter.customer is some(customer) { rows = rows.where("customer = {customer}") }
   if filter.status is some(status) { rows = rows.where("status = {status}") }
@@ -188,6 +199,10 @@ pub data LineView is Json {
 }
 
 pub data OrderView is Json { summary: Flat<Summary>, totals: Totals, lines: List<LineView> }
+
+fn get(viewer: Viewer, edit tx: Tx, number: Str, _query: NoQuery) -> OrderView {
+  show(viewer, edit tx, number)
+}
 
 pub fn show(viewer: Viewer, edit tx: Tx, number: Str) -> OrderView {
   claim if succeeds { viewer.may_see(result.summary.value.customer) }

@@ -7,7 +7,7 @@ import server/verbs { Verbs }
 import ./access { Picker }
 import ./lines { Line }
 import ./orders { LineView, Order, OrderView }
-import ./requests { NoBody }
+import ./requests { NoBody, NoQuery }
 import ./transfers
 
 pub fn add_routes(edit router: http.Router<Text>) {
@@ -28,7 +28,14 @@ fn find_line(edit tx: Tx, picker: Picker, number: Str, id: Int) -> (Order, Line)
 
 data Locked is Json { order_id: Int, line_id: Int }
 
-fn lock(picker: Picker, edit tx: Tx, number: Str, id: Int, _body: NoBody) -> Noted<(), Locked> {
+fn lock(
+  picker: Picker,
+  edit tx: Tx,
+  number: Str,
+  id: Int,
+  _query: NoQuery,
+  _body: NoBody,
+) -> Noted<(), Locked> {
   (order, line) = find_line(edit tx, picker, number, id)
   if not line.is_locked() {
     lines.lock(edit tx, picker, line)
@@ -61,7 +68,7 @@ fn show_locked(picker: Picker, edit tx: Tx, locked: Locked) -> Attempt<LineView>
 }
 
 // Any picker may unlock a line, since the one who locked it may have gone home.
-fn unlock(picker: Picker, edit tx: Tx, number: Str, id: Int, _body: NoBody) {
+fn unlock(picker: Picker, edit tx: Tx, number: Str, id: Int, _query: NoQuery, _body: NoBody) {
   (order, line) = find_line(edit tx, picker, number, id)
   if not line.is_locked() { return }
   held = lines.in_order(edit tx, picker.viewer, order.id)
@@ -69,7 +76,13 @@ fn unlock(picker: Picker, edit tx: Tx, number: Str, id: Int, _body: NoBody) {
 }
 
 // A line that an agent has only just moved in isn't locked, so it can't be shipped unseen.
-fn ship(picker: Picker, edit tx: Tx, number: Str, _body: NoBody) -> Noted<(), Text> {
+fn ship(
+  picker: Picker,
+  edit tx: Tx,
+  number: Str,
+  _query: NoQuery,
+  _body: NoBody,
+) -> Noted<(), Text> {
   order = orders.find(edit tx, picker.viewer, number)
   order.check_open()
   for line in lines.in_order(edit tx, picker.viewer, order.id) {
@@ -91,7 +104,13 @@ data Numbers is Json { shipped: Text, rest: Text? }
 data Shipment is Json { shipped: OrderView, rest: OrderView? }
 
 // The locked lines ship, whoever locked them, and any others wait in a new order.
-fn ship_picked(picker: Picker, edit tx: Tx, number: Str, _body: NoBody) -> Noted<(), Numbers> {
+fn ship_picked(
+  picker: Picker,
+  edit tx: Tx,
+  number: Str,
+  _query: NoQuery,
+  _body: NoBody,
+) -> Noted<(), Numbers> {
   order = orders.find(edit tx, picker.viewer, number)
   order.check_open()
   held = lines.in_order(edit tx, picker.viewer, order.id)

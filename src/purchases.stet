@@ -10,6 +10,7 @@ import ./checkout { NewPurchase }
 import ./lines { NewLine }
 import ./money { Cents }
 import ./orders
+import ./requests { NoQuery }
 import ./tracking { PurchaseView }
 
 pub fn add_routes(edit router: http.Router<Text>) {
@@ -19,7 +20,7 @@ pub fn add_routes(edit router: http.Router<Text>) {
 data DiscountRow is Row { position: Int, code: Text, amount: Cents }
 data PaymentRow is Row { position: Int, reference: Text, amount: Cents }
 
-fn record(shop: Shop, edit tx: Tx, new: NewPurchase) -> Noted<(), Text> {
+fn record(shop: Shop, edit tx: Tx, _query: NoQuery, new: NewPurchase) -> Noted<(), Text> {
   bought = new.checked_items()
   priced = new.priced()
 

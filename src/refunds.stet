@@ -11,6 +11,7 @@ import ./access { Agent, Shop, Viewer }
 import ./cancelled { Cancelled }
 import ./ids
 import ./names { Name }
+import ./requests { NoQuery }
 
 pub fn add_routes(edit router: http.Router<Text>) {
   router.query("GET /refunds", list)
@@ -141,12 +142,22 @@ fn find(edit tx: Tx, viewer: Viewer, id: Int) -> Refund? {
   load(edit tx, viewer, access.refunds(viewer).where("public_id = {id}").read_only()).first()
 }
 
-data Filter is http.Query { status: Status?, purchase: Name? }
+// An empty value is refused, since ignoring it would list more than was asked for.
+data Filter { status: Status?, purchase: Name? }
+Filter is http.Query { null_is_none = false }
+
 data RowId is Row { id: Int }
 
 // Oldest first. A page's `next` is its last refund's public id, since a row's id would count other
 // customers' refunds.
-fn list(viewer: Viewer, edit tx: Tx, filter: Filter, paging: owned.Wanted<100>) -> Page<Refund> {
+fn list(
+  viewer: Viewer,
+  edit tx: Tx,
+  request: http.Request,
+  filter: Filter,
+  paging: owned.Wanted<100>,
+) -> Page<Refund> {
+  requests.check_query(request, ["purchase", "status", "after", "limit"])
   var rows = access.refunds(viewer)
   if filter.status is some(status) { rows = rows.where("status = {status}") }
   if filter.purchase is some(number) {
@@ -174,7 +185,7 @@ fn row_id(edit tx: Tx, viewer: Viewer, cursor: Str) -> Int? {
 
 data Paid is Json { reference: Name }
 
-pub fn mark_paid(shop: Shop, edit tx: Tx, id: Int, paid: Paid) -> Noted<(), Int> {
+pub fn mark_paid(shop: Shop, edit tx: Tx, id: Int, _query: NoQuery, paid: Paid) -> Noted<(), Int> {
   refund = error.found(find(edit tx, shop.viewer, id))
   if refund.terms.value.status == :due {
     tx.must_change("""

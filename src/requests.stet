@@ -1,8 +1,9 @@
 // The library ignores any part of a request that its handler doesn't read, so a route could do more
-// than it was asked to. These inputs refuse those parts instead, once the caller has been admitted.
+// than it was asked to. These refuse those parts instead, once the caller has been admitted.
 
 import error
 import json { Json }
+import url
 import server/http
 
 // No body at all, or an empty JSON object.
@@ -21,5 +22,26 @@ pub NoBody is http.Input {
     }
 
     NoBody {}
+  }
+}
+
+// Every route takes this, apart from the lists and /healthz.
+pub type NoQuery {}
+
+pub NoQuery is http.Input {
+  source = :query
+  fn read(request: http.Request, _name: Str) -> NoQuery {
+    check_query(request, [])
+    NoQuery {}
+  }
+}
+
+// Fails with 400 if the query has a name other than these.
+pub fn check_query(request: http.Request, taken: [Str]) {
+  (_, query) = request.target().cut('?')
+  for param in url.parse_query(query else "") {
+    if not taken.has(param.name) {
+      fail error.with_field(error.bad_request("this route's query has no such name"), param.name)
+    }
   }
 }

@@ -15,9 +15,10 @@ import ./lines { Line }
 import ./orders { Order, Status, Summary }
 import ./portions { Portion }
 import ./refunds { Sums }
+import ./requests { NoQuery }
 
 pub fn add_routes(edit router: http.Router<Text>) {
-  router.query("GET /purchases/:number", show)
+  router.query("GET /purchases/:number", get)
   router.query("GET /purchases/:number/moves", list_moves)
 }
 
@@ -69,6 +70,10 @@ pub data PurchaseView is Json {
   refunds: Flat<Sums>,
   items: List<ItemView>,
   orders: List<Summary>,  // Those that have any of its goods.
+}
+
+fn get(viewer: Viewer, edit tx: Tx, number: Str, _query: NoQuery) -> PurchaseView {
+  show(viewer, edit tx, number)
 }
 
 // Every amount is added up from the lines as they are now, and what's been cancelled.
@@ -187,8 +192,10 @@ fn list_moves(
   viewer: Viewer,
   edit tx: Tx,
   number: Str,
+  request: http.Request,
   paging: owned.Wanted<100>,
 ) -> Page<Movement> {
+  requests.check_query(request, ["after", "limit"])
   purchase = find(edit tx, viewer, number)
   wanted = paging.page()
   seen = count_in(wanted.after else "0")
