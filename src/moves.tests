@@ -3,7 +3,7 @@ import keys
 import tasks
 import server/scenarios
 import ./samples { camera_order, elsewhere }
-import ./scenes { account, admin, expect_conflict, test_keys, with_order }
+import ./scenes { Team, account, admin, expect_conflict, test_keys, with_order }
 
 with scenarios, Keys, keys.KeyChecks = test_keys()
 
@@ -176,5 +176,61 @@ test "agents who split one line at once each get units of their own, while they 
     statuses = tasks.map_index(4, _ => team.agent.post("/orders/1001/split", body).status())
     expect statuses.sorted() == [201, 201, 201, 409]
     expect [2, 3, 4].map(n => team.contents("1001.{n}")) == ["1 film", "1 film", "1 film, 1 album"]
+  })
+}
+
+// Records a plain order to an address that has these fields.
+fn record_to(team: Team, number: Str, fields: Str) {
+  team.record(samples.plain_order(number).replace(samples.home, "\{{fields}}"))
+}
+
+fn in_turkey(city: Str) -> Text {
+  `"recipient":"Can Kaya","line1":"1 Lale Sok.","city":"?","country":"TR"`.replace("?", city)
+}
+
+fn in_germany(recipient: Str) -> Text {
+  `"recipient":"?","line1":"Ulmenweg 1","city":"Köln","country":"DE"`.replace("?", recipient)
+}
+
+fn in_leeds(postal_code: Str?, line1: Str = "1 Elm St") -> Text {
+  code = postal_code.map(text => "\"postal_code\":\"{text}\",") else ""
+  "\"recipient\":\"Ann Lee\",\"line1\":\"{line1}\",\"city\":\"Leeds\",{code}\"country\":\"GB\""
+}
+
+test "orders combine whichever i was typed, and however a postal code was spaced" {
+  with_order(team => {
+    for at, (one, other) in [
+      (in_turkey("Aydın"), in_turkey("AYDIN")),
+      (in_turkey("İzmir"), in_turkey("İZMİR")),
+      (in_turkey("izmir"), in_turkey("İZMİR")),
+      (in_turkey("Işık"), in_turkey("IŞIK")),
+      (in_turkey("Aydın"), in_turkey("Aydin")),
+      (in_turkey("izmir"), in_turkey("I\u{307}zmir")),
+      (in_germany("Can Işık"), in_germany("CAN IŞIK")),
+      (in_leeds("LS1 4AP"), in_leeds("ls14ap")),
+      (in_leeds("LS1\u{a0}4AP"), in_leeds("ls14ap")),
+    ] {
+      record_to(team, "A{at}", one)
+      record_to(team, "B{at}", other)
+      expect team.move("A{at}", "mug", 1, "B{at}").status() == 200
+      expect team.combine("A{at}", "B{at}").json_at("to.address") == "\{{other}}"
+    }
+  })
+}
+
+test "other accents, hyphens and the spaces between words still keep orders apart" {
+  with_order(team => {
+    for at, (one, other) in [
+      (in_turkey("Şile"), in_turkey("Sile")),
+      (in_turkey("Nîmes"), in_turkey("Nimes")),
+      (in_leeds("LS1 4AP"), in_leeds("LS1-4AP")),
+      (in_leeds("LS1 4AP"), in_leeds("LS1 4AQ")),
+      (in_leeds("LS1 4AP"), in_leeds(none)),
+      (in_leeds(none, "1 23 Elm St"), in_leeds(none, "12 3 Elm St")),
+    ] {
+      record_to(team, "A{at}", one)
+      record_to(team, "B{at}", other)
+      expect_conflict(team.combine("A{at}", "B{at}"), "address_differs")
+    }
   })
 }
