@@ -54,3 +54,91 @@ test "addresses that only look much alike don't agree" {
   )
   expect not agrees_after(`"city":"Leeds","region":"Yorks"`, `"city":"Yorks","region":"Leeds"`)
 }
+
+// `sample` is that part of `home`.
+table Part    | sample: Str {
+  recipient   | "Zoë Ng"
+  line1       | "1 Elm St"
+  line2       | "Flat 2"
+  city        | "Leeds"
+  region      | "Yorks"
+  postal_code | "LS1 4AP"
+}
+
+// Compares addresses that only differ in how one part ends.
+fn endings_agree(part: Part, one: Str, other: Str) -> Bool {
+  json.decode<Address>(home.replace(part.sample, "x{one}"))
+    .agrees_with(json.decode<Address>(home.replace(part.sample, "x{other}")))
+}
+
+test "every letter agrees with its capital and its small form" {
+  part = each(Part.all)
+  for code in 0..0x20000 {
+    letter = "{Char.of(u32(code)) else continue}"
+    for other in [unicode.upper(letter), unicode.lower(letter)] {
+      if other != letter { expect endings_agree(part, letter, other) }
+    }
+  }
+}
+
+// What a reader tells apart, and some ways of typing each.
+table Symbol   | ways: Str {
+  i            | "i,I,ı,İ,I\u{307},i\u{307},ı\u{307},İ\u{307}"
+  i_circumflex | "î,Î,i\u{302},ı\u{302},İ\u{302}"
+  i_dot_below  | "ị,Ị,ı\u{323},İ\u{323},ị\u{307}"
+  z            | "z,Z"
+  z_dot        | "ż,Ż,z\u{307}"
+  s            | "s,S"
+  s_cedilla    | "ş,Ş,S\u{327}"
+  hyphen       | "-"
+  space        | " ,\u{a0},\u{3000},  "
+}
+
+data Keystroke { symbol: Symbol, way: u8 }
+type Keystrokes = List<Keystroke> where it.size <= 12
+
+fn spelled(keystrokes: [Keystroke], shift: Int = 0) -> Text {
+  keystrokes
+    .map(keystroke => {
+      ways = keystroke.symbol.ways.split(',').list()
+      ways[(Int(keystroke.way) + shift) % ways.size]
+    })
+    .join("")
+}
+
+// A space counts once, if something follows it, and never in a postal code.
+fn reading(part: Part, keystrokes: [Keystroke]) -> List<Symbol> {
+  var symbols = List<Symbol>()
+  for at, keystroke in keystrokes {
+    if keystroke.symbol == :space { continue }
+    if part != :postal_code and at > 0 and keystrokes[at - 1].symbol == :space {
+      symbols.push(:space)
+    }
+
+    symbols.push(keystroke.symbol)
+  }
+
+  symbols
+}
+
+test "parts agree just when they read the same, however they were typed" (
+  part: Part,
+  one: Keystrokes,
+  unrelated: Keystrokes,
+  shift: u8,
+) {
+  for other in [one, one.filter(keystroke => keystroke.symbol != :space), unrelated] {
+    expect endings_agree(part, spelled(one), spelled(other, shift))
+      == (reading(part, one) == reading(part, other))
+  }
+}
+
+test "two ways of typing agree just when they're of the same symbol" {
+  part = each(Part.all)
+  typings = Symbol.all.flat_map(symbol => symbol.ways.split(',').map(way => (symbol, way)))
+  for (symbol, way) in typings {
+    for (other_symbol, other_way) in typings {
+      expect endings_agree(part, way, other_way) == (symbol == other_symbol)
+    }
+  }
+}
