@@ -16,7 +16,8 @@
 3. A bundle arrives whole, and a free gift arrives with an item that earned it.
 4. A line that's being picked never moves or changes, and a shipped order never changes. So goods
    that are being picked or have shipped are never cancelled.
-5. Orders are only combined if their customer, currency and delivery address agree.
+5. Orders are only combined if their customer, currency and delivery address agree. Two addresses
+   that agree with a third agree with each other.
 6. My original order number shows where every item went and what was paid for it, and no other
    shopper can see it. No reply to another shopper depends on my orders, even in an id or a cursor.
 7. A request that's refused changes nothing, and one that's retried under the same idempotency key
@@ -70,9 +71,8 @@
 - Cancelled units don't count toward the limits on lines.
 - A cancellation's refunds are listed by purchase, oldest first, and then as the purchase lists its
   payments. Refunds' references are compared exactly, and several refunds may share one.
-- Addresses agree if every part does, including the recipient, apart from case and repeated or outer
-  spaces. A no-break or a full-width space counts as a space. The order that receives the goods
-  keeps its spelling. Customers are compared exactly.
+- In an address, a no-break or a full-width space counts as a space, and an accent is the same
+  whether it was typed with its letter or after it. Customers are compared exactly.
 - A part of an address that isn't needed is left out or null. An empty one is refused.
 - When a line is divided, half a cent of tax or discount stays behind.
 - A purchase's number has only letters, digits, hyphens and underscores, and is recorded once.

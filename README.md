@@ -102,6 +102,17 @@ payment. The tea set is being picked, so it can't move.
 
 NOTES.md has the rules.
 
+## When addresses agree
+Orders are only combined if their countries are equal and every other part agrees, including the
+recipient. The order that receives the goods keeps its spelling.
+
+- Case doesn't count, and for any country `i`, `I`, `ı` and `İ` are one letter, however the dot was
+  typed. Other accents do count. So `Aydın` agrees with `AYDIN`, but `Şile` doesn't with `Sile`.
+- In a postal code, spaces don't count at all, so `LS1 4AP` agrees with `ls14ap`. In the other parts
+  a space between two words counts, but repeated or outer ones don't.
+- Nothing else is guessed, such as abbreviations or hyphens. `St` isn't `Street`, and `LS1-4AP`
+  isn't `LS1 4AP`.
+
 ## After a token leaks
 If it isn't an admin's, replace it with `POST /accounts/:id/token`. An admin's token can add
 accounts and take over others, and those outlast a change of ADMIN_TOKEN. So for any admin's token:

@@ -23,7 +23,7 @@ test "every part matters" {
   expect not agrees_after(`St","line2":"Flat 2"`, `St Flat 2"`)
 }
 
-// `folded` is the one part of the comparison that isn't proved.
+// Evening out a part's text is the one step of the comparison that isn't proved.
 type Letter = a | upper_a | b | one | hyphen | space
 
 fn typed(letters: [Letter]) -> Text {
