@@ -244,8 +244,12 @@ retry changes nothing, and that the holder gets 200 and anyone else `lock_lost`.
 - An order only ships if each of its lines was locked, or has been moved whole.
 - Units that move only join an unlocked line of the same item, in the order that they're going to.
   A line that's unlocked only takes in such a line from its own order.
-- Addresses agree just when their countries are equal, and each other part is equal once its case
-  and spacing are evened out. Evening out one part's text is only tested.
+- Addresses agree just when their countries are equal, and each other part is equal once it's
+  evened out. So two addresses that agree with a third agree with each other. Evening out one part's
+  case, spacing and dots is only tested.
+- Goods are only moved, cancelled, locked, unlocked or shipped once the request has passed the check
+  that it has no query, and for the last three, the check of its body. What those checks refuse is
+  only tested, as is refusing a null quantity or an unknown field.
 - Apart from migrations, only the functions that src/main.stet lists write to the service's tables.
   That their statements do what their names say is only tested.
 
@@ -279,6 +283,9 @@ history of moves, that's only tested. So is finding the right customer and role 
   that a preview agrees with its cancellation, and that cancelling everything returns every payment.
 - That shipping what's picked is accepted when it should be, keeps each line's id and money, and is
   listed in the history. Random sequences compare that with a plain model too.
+- That each route refuses the query names that it doesn't take, and a list an empty filter. The test
+  of names asks the server for its routes, so it covers any that's added later.
+- That admins find every account, that nobody else can list them, and that the list has no token.
 - How a line's share is divided among several discounts or payments, what replies show, which role
   may do what, and retries, crashes and races. The scripts in test/ send the largest orders through
   the built program, and race two copies of it. The gate doesn't run slow/heaviest.py, which sends

@@ -19,6 +19,7 @@ import ./orders
 import ./picking
 import ./purchases
 import ./refunds
+import ./requests { NoBody }
 import ./tracking
 import ./transfers
 
@@ -95,6 +96,23 @@ claim before lines.in_order(_, viewer, id) inside db.snapshot, db.change {
 claim before cancelled.of_purchase(_, viewer, id) inside db.snapshot, db.change {
   any tracking.find(_, _, _) returned found { found.id == id and viewer.may_see(found.customer) }
 }
+
+// In any route, goods only change once the request has been found to have no query. To lock, unlock
+// or ship them, it also has to have a body that asks for nothing.
+claim before lines.move inside db.change { has_no_query() }
+claim before lines.remove inside db.change { has_no_query() }
+claim before lines.lock inside db.change { has_no_query() and has_no_body() }
+claim before lines.unlock inside db.change { has_no_query() and has_no_body() }
+
+claim before orders.close(_, _, _, status) inside db.change {
+  has_no_query() and (status != :shipped or has_no_body())
+}
+
+spec fn has_no_query() -> Bool {
+  any requests.check_query(_, taken) returned _ { taken.is_empty() }
+}
+
+spec fn has_no_body() -> Bool { NoBody.read returned _ }
 
 // Only these functions write to the database, and only `lines.move` gives goods another order.
 claim never uses Db.write except [
