@@ -3,10 +3,6 @@
 ## Open questions
 - Should `POST /accounts/:id/token` and the GET routes refuse a body, as locking and shipping do?
   They touch no goods, so they ignore one.
-- What should shipping what's picked do if that would break up a bundle, or leave a gift in an order
-  with none of its qualifying items? The ticket has every locked line ship and every other move, but
-  rule 3 outranks it. So that gets 409 `splits_bundle` or `gift_stays_with_items`, and nothing
-  changes. The picker can unlock the part that was found, and send it all later.
 
 ## Rules that must always hold
 1. However my order is split, combined or cancelled, its quantities, discounts, tax and payments add
@@ -21,7 +17,7 @@
 6. My original order number shows where every item went and what was paid for it, and no other
    shopper can see it. No reply to another shopper depends on my orders, even in an id or a cursor.
 7. A request that's refused changes nothing, and one that's retried under the same idempotency key
-   happens once.
+   within a day happens once.
 8. A picker is only told that a line is theirs while it is.
 9. A purchase is only refused over its money if no spreading fits.
 10. Each payment's refunds come to exactly what it paid for my cancelled units. If I cancel
@@ -36,14 +32,16 @@
 
 ## Other rules
 - Discounts and payments are listed in the order that they're spread, which README.md gives.
+- A discount or a payment of 0 is accepted, and isn't shown.
 - A purchase that isn't fully paid is refused, and there are no delivery fees.
 - Tax is divided, and never worked out again, even for a new address in another country.
 - Moving lines into an existing order counts as combining, so rule 5 applies.
 - In an agent's move, gifts go in proportion to their qualifying units, to the nearest whole gift,
-  and stay on a tie. Each move is rounded by itself: of 6 films with 2 gifts, 3 moved at once take a
-  gift, and 3 moved one by one take none.
-- When what's picked is shipped, the locks alone say what goes where. So gifts needn't be in
-  proportion, as long as each is with one of its qualifying items.
+  and stay on a tie.
+- Each move or cancellation is rounded by itself, for both gifts and cents. Of 6 films with 2 gifts,
+  3 moved at once take a gift, and 3 moved one by one take none.
+- Shipping what's picked is refused if it would break up a bundle or strand a gift. Otherwise the
+  locks alone say where gifts go, so they needn't be in proportion.
 - A gift has a price of 0, isn't in a bundle, and can't earn another gift. It may be taxed.
 - A quantity that an agent names moves exactly, or the request is refused. So half a bundle isn't
   rounded up, and a gift can only be named in the quantity that would go anyway. A cancellation may
@@ -66,6 +64,8 @@
 - An order that loses its last line is cancelled if a cancellation took that, and otherwise emptied.
   It never takes lines again.
 - Locking or unlocking in a cancelled order gets 409 `order_cancelled`, and in an emptied one 404.
+- A cancellation with no `lines` takes whatever the order has by then. To take no more than a
+  preview showed, name the lines and their quantities.
 - `"lines": null` gets 400 and doesn't cancel the whole order, since some clients send an empty list
   as null.
 - Cancelled units don't count toward the limits on lines.
@@ -77,6 +77,8 @@
 - When a line is divided, half a cent of tax or discount stays behind.
 - A purchase's number has only letters, digits, hyphens and underscores, and is recorded once.
 - An order's address never changes. To send its goods elsewhere, split them all off.
+- An idempotency key lasts a day. After that, a retry is a new request, and is done again.
+- Stopping old builds is the operator's job. Nothing keeps one from starting on today's database.
 - A repeated request's reply shows the orders as they are then. A repeated cancellation has the same
   units and refunds, and shows a refund as paid if it has been since.
 - A name or an address may have any character but those below the space.

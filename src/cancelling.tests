@@ -1,7 +1,7 @@
 import keys
 import server/scenarios
 import ./samples { elsewhere }
-import ./scenes { expect_conflict, test_keys, with_mugs }
+import ./scenes { expect_conflict, test_keys, with_mugs, with_two_orders }
 
 with scenarios, Keys, keys.KeyChecks = test_keys()
 
@@ -147,5 +147,13 @@ test "a preview gets the refusal that the cancellation would" {
       reply = team.agent.post("/orders/{number}/cancel", body)
       expect preview.status() == reply.status() >= 400 and preview.body == reply.body
     }
+  })
+}
+
+test "with no lines, a cancellation also takes goods that came after its preview" {
+  with_two_orders(team => {
+    expect team.agent.post("/orders/A/cancel/preview", whole_order).int_at("cancelled.size") == 2
+    expect team.combine("B", "A").status() == 200
+    expect team.agent.post("/orders/A/cancel", whole_order).int_at("cancelled.size") == 4
   })
 }

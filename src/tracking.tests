@@ -127,3 +127,14 @@ test "a purchase's history has each cancelled item, with the reason and nowhere 
     }
   })
 }
+
+test "a discount or a payment of 0 is accepted, and isn't shown" {
+  with_order(team => {
+    zeros = `"discounts":[{"code":"ZERO","amount":0}],"payments":[{"reference":"ZERO","amount":0},`
+    team.record(samples.plain_order("A").replace(`"payments":[`, zeros))
+    for path in ["/purchases/A", "/orders/A"] {
+      reply = team.agent.get(path)
+      expect reply.int_at("totals.paid") == 5500 and not reply.contains("ZERO")
+    }
+  })
+}
