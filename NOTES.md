@@ -1,9 +1,5 @@
 # Notes
 
-## Open questions
-- Should `POST /accounts/:id/token` and the GET routes refuse a body, as locking and shipping do?
-  They touch no goods, so they ignore one.
-
 ## Rules that must always hold
 1. However my order is split, combined or cancelled, its quantities, discounts, tax and payments add
    up to what I bought and paid. Every unit and cent is either in one order or cancelled.
@@ -84,4 +80,5 @@
 - A name or an address may have any character but those below the space.
 - Accounts can't be closed. An admin shuts one out by replacing its token.
 - A shopper sees who moved or cancelled their goods, as an `agent_id`, even if that was a picker.
+- A request for a token and the GET routes ignore a body.
 - `/healthz` gets 200 even while the database is down, when other routes get 503.

@@ -132,7 +132,7 @@ test "no write ignores its body, and a caller who may not send it is told that f
     callers = every_caller(team)
     var wrong = List<Text>()
     for (method, path) in every_route() {
-      // A request for a token touches no goods. NOTES.md asks about it.
+      // These touch no goods, and ignore a body, as NOTES.md says.
       if method == "GET" or path == "/accounts/99/token" { continue }
       for caller in callers {
         usual = caller.call(method, path, "").status()
