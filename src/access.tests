@@ -3,6 +3,7 @@ import server/access_test { Customer }
 import server/scenarios
 import server/test_db
 import server/two_worlds
+import ./bodies { cancel_everything }
 import ./samples { camera_order, elsewhere }
 import ./scenes { Team, account, admin, test_keys, with_order, with_server }
 
@@ -25,7 +26,7 @@ fn set_up_shopper(name: Str) -> Customer {
   _ = team.move(number, "film", 1, "{number}.3")
   _ = team.combine("{number}.3", number)
   _ = team.mark_paid(team.cancel(number, [("film", 1)]).int_at("refunds.0.id"), "to {name}")
-  _ = team.agent.post("/orders/{number}/cancel/preview", `{"reason":"other"}`)
+  _ = team.agent.post("/orders/{number}/cancel/preview", cancel_everything)
   _ = team.lock(number, "camera")
   _ = team.picker.delete(team.lock_path(number, "camera"))
   team.record(camera_order("other-{number}", name))

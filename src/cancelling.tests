@@ -1,12 +1,12 @@
 import keys
 import server/scenarios
+import ./bodies { cancel_everything }
 import ./samples { elsewhere }
 import ./scenes { expect_conflict, test_keys, with_mugs, with_two_orders }
 
 with scenarios, Keys, keys.KeyChecks = test_keys()
 
 const everything: Str = "3 mug, 3 coaster, 1 pot, 2 filter"
-const whole_order: Str = `{"reason":"other"}`
 
 test "a cancellation takes the units and money that a split would" {
   with_mugs(team => {
@@ -27,7 +27,7 @@ test "a cancellation takes the units and money that a split would" {
 test "an order that loses its last line is cancelled, and refuses everything" {
   with_mugs(team => {
     team.record(samples.mug_order("B"))
-    (lock, some_mugs) = (team.lock_path("A", "mug"), team.picks("A", "mug", 1))
+    (lock, some_mugs) = (team.lock_path("A", "mug"), team.units("A", "mug", 1))
     for _ in 0..3 { expect team.cancel("A", [("mug", 1)]).status() == 200 }
     expect_conflict(team.cancel("A", [("filter", 1)]), "splits_bundle")
     reply = team.cancel("A", [("pot", 1)])
@@ -37,8 +37,8 @@ test "an order that loses its last line is cancelled, and refuses everything" {
     listed = team.agent.get("/orders?status=cancelled")
     expect listed.int_at("items.size") == 1 and listed.text_at("items.0.number") == "A"
     for refused in [
-      team.agent.post("/orders/A/cancel", whole_order),
-      team.agent.post("/orders/A/split", "\{\"lines\":{some_mugs}}"),
+      team.agent.post("/orders/A/cancel", cancel_everything),
+      team.agent.post("/orders/A/split", bodies.split([some_mugs])),
       team.combine("B", "A"),
       team.combine("A", "B"),
       team.move("B", "pot", 1, "A"),
@@ -54,12 +54,12 @@ test "an order that loses its last line is cancelled, and refuses everything" {
 test "with no lines, the whole order is cancelled, and no other" {
   with_mugs(team => {
     _ = team.split("A", "mug", 1, elsewhere)
-    reply = team.agent.post("/orders/A/cancel", whole_order)
+    reply = team.agent.post("/orders/A/cancel", cancel_everything)
     expect reply.int_at("cancelled.size") == 4 and reply.text_at("order.status") == "cancelled"
     expect team.contents("A.2") == "1 mug, 1 coaster"
 
     _ = team.split("A.2", "mug", 1)
-    expect_conflict(team.agent.post("/orders/A.2/cancel", whole_order), "order_emptied")
+    expect_conflict(team.agent.post("/orders/A.2/cancel", cancel_everything), "order_emptied")
   })
 }
 
@@ -67,7 +67,7 @@ test "goods that are being picked or have shipped aren't cancelled, but their gi
   with_mugs(team => {
     _ = team.lock("A", "mug")
     expect_conflict(team.cancel("A", [("mug", 1)]), "line_locked")
-    expect_conflict(team.agent.post("/orders/A/cancel", whole_order), "line_locked")
+    expect_conflict(team.agent.post("/orders/A/cancel", cancel_everything), "line_locked")
     expect team.contents("A") == everything
 
     reply = team.cancel("A", [("coaster", 3)], "out_of_stock")
@@ -76,7 +76,7 @@ test "goods that are being picked or have shipped aren't cancelled, but their gi
     expect_conflict(team.cancel("A", [("pot", 1)]), "line_locked")
     _ = team.lock("A", "pot")
     expect team.picker.post("/orders/A/ship", "").status() == 200
-    expect_conflict(team.agent.post("/orders/A/cancel", whole_order), "order_shipped")
+    expect_conflict(team.agent.post("/orders/A/cancel", cancel_everything), "order_shipped")
   })
 }
 
@@ -104,9 +104,9 @@ test "a cancellation that's refused changes nothing" {
     expect team.cancel("A", [("mug", 0)]).status() == 400
     expect team.cancel("A", [("mug", 1), ("mug", 1)]).text_at("code") == "duplicate"
     expect_conflict(team.cancel("A", [("mug", 4)]), "too_many")
-    unknown = `{"reason":"other","lines":[{"line":1}]}`
+    unknown = bodies.cancel([bodies.whole_line(1)])
     expect_conflict(team.agent.post("/orders/A/cancel", unknown), "unknown_line")
-    expect team.agent.post("/orders/Z/cancel", whole_order).status() == 404
+    expect team.agent.post("/orders/Z/cancel", cancel_everything).status() == 404
     expect team.contents("A") == everything
   })
 }
@@ -132,16 +132,16 @@ test "a preview shows what would go and come back, and changes nothing" {
 test "a preview gets the refusal that the cancellation would" {
   with_mugs(team => {
     _ = team.split("A", "mug", 1)
-    _ = team.agent.post("/orders/A.2/cancel", whole_order)
+    _ = team.agent.post("/orders/A.2/cancel", cancel_everything)
     _ = team.lock("A", "filter")
     for (number, body) in [
-      ("A", copy whole_order),
+      ("A", copy cancel_everything),
       ("A", team.cancellation("A", [("mug", 2), ("coaster", 1)])),
       ("A", team.cancellation("A", [("mug", 3)])),
       ("A", `{"lines":[{"line":1}]}`),
       ("A", `{"reason":"other","lines":[]}`),
-      ("A.2", copy whole_order),
-      ("Z", copy whole_order),
+      ("A.2", copy cancel_everything),
+      ("Z", copy cancel_everything),
     ] {
       preview = team.agent.post("/orders/{number}/cancel/preview", body)
       reply = team.agent.post("/orders/{number}/cancel", body)
@@ -152,8 +152,9 @@ test "a preview gets the refusal that the cancellation would" {
 
 test "with no lines, a cancellation also takes goods that came after its preview" {
   with_two_orders(team => {
-    expect team.agent.post("/orders/A/cancel/preview", whole_order).int_at("cancelled.size") == 2
+    expect team.agent.post("/orders/A/cancel/preview", cancel_everything).int_at("cancelled.size")
+      == 2
     expect team.combine("B", "A").status() == 200
-    expect team.agent.post("/orders/A/cancel", whole_order).int_at("cancelled.size") == 4
+    expect team.agent.post("/orders/A/cancel", cancel_everything).int_at("cancelled.size") == 4
   })
 }

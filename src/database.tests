@@ -4,6 +4,7 @@ import keys
 import sql
 import server/scenarios
 import server/test_db
+import ./bodies { cancel_everything }
 import ./main
 import ./samples { camera_order }
 import ./scenes { account, test_keys, with_order }
@@ -227,7 +228,7 @@ test "a purchase that was recorded before there were cancellations can be cancel
     """
   test_db.run(main.main, Migrations.steps[..6], inserts: [saved], () => {
     agent = account("agent", "sam")
-    reply = agent.post("/orders/1001.2/cancel", `{"reason":"other"}`)
+    reply = agent.post("/orders/1001.2/cancel", cancel_everything)
     expect reply.text_at("order.status") == "cancelled" and reply.int_at("refunds.0.amount") == 1000
     moves = agent.get("/purchases/1001/moves")
     expect moves.text_at("items.0.to") == "1001.2" and moves.text_at("items.1.reason") == "other"

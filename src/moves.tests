@@ -1,7 +1,7 @@
-import json
 import keys
 import tasks
 import server/scenarios
+import ./bodies
 import ./samples { camera_order, elsewhere }
 import ./scenes { Team, account, admin, expect_conflict, test_keys, with_order }
 
@@ -44,7 +44,7 @@ test "a split takes whole bundles and earned gifts along" {
 test "a line with no quantity goes whole, and an order that loses every line is emptied" {
   with_order(team => {
     strap = team.line("1001", "strap")
-    body = "\{\"lines\":[\{\"line\":{strap}}]}"
+    body = bodies.split([bodies.whole_line(strap)])
     expect team.agent.post("/orders/1001/split", body).int_at("to.lines.0.id") == strap
 
     reply = team.agent.post("/orders/1001.2/split", body)
@@ -62,12 +62,12 @@ test "a split that's refused changes nothing" {
     expect_conflict(team.split("1001", "film", 4), "too_many")
     expect team.split("1001", "film", 0).status() == 400
 
-    body = "\{\"lines\":{team.picks("1001", "film", 1)}}"
+    body = bodies.split([team.units("1001", "film", 1)])
     expect_conflict(team.agent.post("/orders/1002/split", body), "unknown_line")
     expect team.agent.post("/orders/1009/split", body).status() == 404
-    expect team.agent.post("/orders/1001/split", `{"lines":[]}`).status() == 400
-    film = json.object().int("line", team.line("1001", "film")).finish()
-    expect team.agent.post("/orders/1001/split", "\{\"lines\":[{film},{film}]}").status() == 400
+    expect team.agent.post("/orders/1001/split", bodies.split([])).status() == 400
+    film = bodies.whole_line(team.line("1001", "film"))
+    expect team.agent.post("/orders/1001/split", bodies.split([film, film])).status() == 400
     for other in [team.shop, team.picker, admin(), account("shopper", "ann")] {
       expect other.post("/orders/1001/split", body).status() == 403
     }
@@ -80,7 +80,7 @@ test "a split that's refused changes nothing" {
 test "a retry doesn't split twice, even if a reply is lost" {
   with_order(team => {
     agent = team.agent.with_header("idempotency-key", "k")
-    body = "\{\"lines\":{team.picks("1001", "film", 1)}}"
+    body = bodies.split([team.units("1001", "film", 1)])
     _ = simulate(only: [:lost_reply], () => agent.post("/orders/1001/split", body))
     expect agent.post("/orders/1001/split", body).text_at("to.number") == "1001.2"
     expect team.contents("1001") == "2 camera, 4 battery, 2 film, 1 album, 1 strap"
@@ -146,7 +146,7 @@ test "a move is saved whole or not at all, whatever fails" {
   with_order(team => {
     _ = team.split("1001", "strap", 1)
     agent = team.agent.with_header("idempotency-key", "k")
-    body = "\{\"lines\":{team.picks("1001", "camera", 1)},\"to\":\"1001.2\"}"
+    body = bodies.move([team.units("1001", "camera", 1)], "1001.2")
     _ = simulate(() => agent.post("/orders/1001/move", body))
     moved = "1 camera, 2 battery, 1 strap"
     expect ["1 strap", moved].has(team.contents("1001.2"))
@@ -172,7 +172,7 @@ test "if two orders are combined into each other at once, one ends up with every
 
 test "agents who split one line at once each get units of their own, while they last" {
   with_order(team => {
-    body = "\{\"lines\":{team.picks("1001", "film", 1)}}"
+    body = bodies.split([team.units("1001", "film", 1)])
     statuses = tasks.map_index(4, _ => team.agent.post("/orders/1001/split", body).status())
     expect statuses.sorted() == [201, 201, 201, 409]
     expect [2, 3, 4].map(n => team.contents("1001.{n}")) == ["1 film", "1 film", "1 film, 1 album"]

@@ -1,6 +1,7 @@
 import keys
 import tasks
 import server/scenarios
+import ./bodies { cancel_everything }
 import ./samples { camera_order }
 import ./scenes { Team, account, expect_conflict, test_keys, with_lamp, with_mugs, with_order }
 
@@ -78,7 +79,7 @@ test "an order ships once every line is locked, and then never changes" {
 test "if a line is locked as it's moved, only one of those happens" {
   with_order(team => {
     path = team.lock_path("1001", "strap")
-    body = "\{\"lines\":{team.picks("1001", "strap", 1)}}"
+    body = bodies.split([team.units("1001", "strap", 1)])
     statuses = simulate(only: [], () => tasks.map_index(2, i => {
       if i == 0 { return team.picker.post(path, "").status() }
       team.agent.post("/orders/1001/split", body).status()
@@ -175,7 +176,7 @@ test "a picker is told that a line is theirs just while it is" (steps: Steps) {
           continue
         }
         :move => {
-          body = "\{\"lines\":[\{\"line\":{id}}],\"to\":\"{numbers[1 - place]}\"}"
+          body = bodies.move([bodies.whole_line(id)], numbers[1 - place])
           status = team.agent.post("/orders/{numbers[place]}/move", body).status()
           expect status == if holder is none { 200 } else { 409 }
           if holder is none { place = 1 - place }
@@ -317,7 +318,7 @@ test "shipping what's picked takes a picker, an open order and a locked line" {
     team.record(samples.lamp_order("B"))
     expect team.combine("B", "A").status() == 200
     expect_conflict(team.ship_picked("B"), "order_emptied")
-    expect team.agent.post("/orders/A/cancel", `{"reason":"other"}`).status() == 200
+    expect team.agent.post("/orders/A/cancel", cancel_everything).status() == 200
     expect_conflict(team.ship_picked("A"), "order_cancelled")
   })
 }

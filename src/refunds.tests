@@ -1,12 +1,11 @@
 import keys
 import tasks
 import server/scenarios { Reply }
+import ./bodies { cancel_everything }
 import ./samples { mug_order }
 import ./scenes { account, admin, expect_conflict, test_keys, with_mugs }
 
 with scenarios, Keys, keys.KeyChecks = test_keys()
-
-const whole_order: Str = `{"reason":"other"}`
 
 // Lists a reply's refunds, as in "500 to A's V, 534 to A's C".
 fn listed(reply: Reply, field: Str = "refunds") -> Text {
@@ -35,7 +34,7 @@ test "a cancellation refunds each payment that paid for its units, and a retry a
     expect purchase.int_at("refund_due") == 1034 and purchase.int_at("refunded") == 0
 
     // The retry has its own units and refunds, even after more have been cancelled.
-    _ = team.agent.post("/orders/A/cancel", whole_order)
+    _ = team.agent.post("/orders/A/cancel", cancel_everything)
     again = agent.post("/orders/A/cancel", body)
     for field in ["cancelled", "refunds"] { expect again.json_at(field) == first.json_at(field) }
     expect again.text_at("order.status") == "cancelled"
@@ -111,7 +110,7 @@ test "if an order is cancelled just as a picker locks a line, exactly one succee
     lock = team.lock_path("A", "mug")
     replies = simulate(only: [], () => tasks.map_index(2, i => {
       if i == 0 {
-        team.agent.post("/orders/A/cancel", whole_order)
+        team.agent.post("/orders/A/cancel", cancel_everything)
       } else {
         team.picker.post(lock, "")
       }

@@ -1,5 +1,6 @@
 import keys
 import server/scenarios { TestClient, anonymous }
+import ./bodies { cancel_everything }
 import ./samples
 import ./scenes { Team, account, admin, test_keys, with_two_orders }
 
@@ -13,12 +14,12 @@ fn state_of_goods(team: Team) -> List<Text> {
 }
 
 // Each route that takes `lines`, and a body for it that has these.
-fn requests_for(lines: Str) -> List<(Text, Text)> {
+fn requests_for(lines: [Text]) -> List<(Text, Text)> {
   [
-    ("/orders/A/cancel", "\{\"lines\":[{lines}],\"reason\":\"other\"}"),
-    ("/orders/A/cancel/preview", "\{\"lines\":[{lines}],\"reason\":\"other\"}"),
-    ("/orders/A/split", "\{\"lines\":[{lines}]}"),
-    ("/orders/A/move", "\{\"lines\":[{lines}],\"to\":\"B\"}"),
+    ("/orders/A/cancel", bodies.cancel(lines)),
+    ("/orders/A/cancel/preview", bodies.cancel(lines)),
+    ("/orders/A/split", bodies.split(lines)),
+    ("/orders/A/move", bodies.move(lines, "B")),
   ]
 }
 
@@ -26,14 +27,15 @@ test "a null quantity is refused, and one that's left out takes the whole line" 
   with_two_orders(team => {
     before = state_of_goods(team)
     (mugs, lamp) = (team.line("A", "mug"), team.line("A", "lamp"))
-    null_mugs = "\{\"line\":{mugs},\"quantity\":null}"
-    for (path, body) in requests_for(null_mugs) + requests_for("\{\"line\":{lamp}},{null_mugs}") {
+    null_mugs = json.object().int("line", mugs).raw("quantity", "null").finish()
+    whole_lamp = bodies.whole_line(lamp)
+    for (path, body) in requests_for([null_mugs]) + requests_for([whole_lamp, null_mugs]) {
       expect team.agent.post(path, body).status() == 400
     }
 
     expect state_of_goods(team) == before
     expect team.cancel("A", [("mug", 1)]).int_at("refunds.0.amount") == 1000
-    the_rest = "\{\"lines\":[\{\"line\":{mugs}}],\"reason\":\"other\"}"
+    the_rest = bodies.cancel([bodies.whole_line(mugs)])
     expect team.agent.post("/orders/A/cancel", the_rest).int_at("refunds.0.amount") == 2000
 
     split = team.split("B", "lamp", 1, address: "null")
@@ -52,7 +54,7 @@ test "locking, unlocking and shipping refuse a body that asks for anything" {
     reply = team.picker.post(mugs, `{}`)
     expect reply.status() == 200 and reply.int_at("quantity") == 3
     locked = state_of_goods(team)
-    two_mugs = "\{\"lines\":{team.picks("A", "mug", 2)}}"
+    two_mugs = bodies.split([team.units("A", "mug", 2)])
     expect team.picker.call("DELETE", mugs, `{"quantity": 1}`).status() == 400
     expect team.picker.post("/orders/A/ship-picked", two_mugs).status() == 400
     expect state_of_goods(team) == locked
@@ -109,7 +111,7 @@ test "a mistyped query or an empty filter is refused" {
     }
 
     before = state_of_goods(team)
-    expect team.agent.post("/orders/B/cancel?preview=true", `{"reason":"other"}`).status() == 400
+    expect team.agent.post("/orders/B/cancel?preview=true", cancel_everything).status() == 400
     expect state_of_goods(team) == before
     expect team.agent.get("/orders/B?").status() == 200
     expect anonymous().get("/healthz?probe=1").status() == 200

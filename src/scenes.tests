@@ -4,6 +4,7 @@ import keys { FakeKeys }
 import server/db { Schema }
 import server/scenarios { Reply, TestClient, as_user }
 import server/test_db
+import ./bodies
 import ./database
 import ./main
 import ./samples
@@ -87,18 +88,17 @@ pub fn Team.contents(self, number: Str) -> Text {
     .join(", ")
 }
 
-pub fn Team.picks(self, number: Str, item: Str, quantity: Int) -> Text {
-  "[{json.object().int("line", @line(number, item)).int("quantity", quantity).finish()}]"
+// The entry in a body's `lines` that asks for this many of an item.
+pub fn Team.units(self, number: Str, item: Str, quantity: Int) -> Text {
+  bodies.units(@line(number, item), quantity)
 }
 
 pub fn Team.split(self, number: Str, item: Str, quantity: Int, address: Str = "null") -> Reply {
-  body = "\{\"lines\":{@picks(number, item, quantity)},\"address\":{address}}"
-  @agent.post("/orders/{number}/split", body)
+  @agent.post("/orders/{number}/split", bodies.split_to([@units(number, item, quantity)], address))
 }
 
 pub fn Team.move(self, number: Str, item: Str, quantity: Int, to: Str) -> Reply {
-  body = "\{\"lines\":{@picks(number, item, quantity)},\"to\":\"{to}\"}"
-  @agent.post("/orders/{number}/move", body)
+  @agent.post("/orders/{number}/move", bodies.move([@units(number, item, quantity)], to))
 }
 
 pub fn Team.combine(self, number: Str, into: Str) -> Reply {
@@ -107,11 +107,7 @@ pub fn Team.combine(self, number: Str, into: Str) -> Reply {
 
 // The body that cancels these quantities of these items.
 pub fn Team.cancellation(self, number: Str, goods: [(Str, Int)], reason: Str = "other") -> Text {
-  picks = goods.map(((item, quantity)) => {
-    json.object().int("line", @line(number, item)).int("quantity", quantity).finish()
-  })
-
-  "\{\"reason\":\"{reason}\",\"lines\":[{picks.join(",")}]}"
+  bodies.cancel(goods.map(((item, quantity)) => @units(number, item, quantity)), reason)
 }
 
 pub fn Team.cancel(self, number: Str, goods: [(Str, Int)], reason: Str = "other") -> Reply {

@@ -1,5 +1,6 @@
 import keys
 import server/scenarios
+import ./bodies { cancel_everything }
 import ./samples { camera_order }
 import ./scenes { account, test_keys, with_mugs, with_order }
 
@@ -95,7 +96,7 @@ test "a purchase still shows what was bought and paid, and how much of each item
       and after.json_at("items.1.lines") == "[]"
     expect not after.json_at("items.2").contains("cancelled")
 
-    _ = team.agent.post("/orders/A/cancel", `{"reason":"other"}`)
+    _ = team.agent.post("/orders/A/cancel", cancel_everything)
     last = team.agent.get("/purchases/A")
     expect last.json_at("orders") == "[]"
     for shown in [after, last] {

@@ -3,6 +3,7 @@
 import json { Json }
 import keys
 import server/scenarios { Reply }
+import ./bodies { cancel_everything }
 import ./samples { camera_order, elsewhere, home }
 import ./scenes { Team, test_keys, with_order }
 
@@ -263,21 +264,21 @@ fn take_step(team: Team, orders: [Order], step: Step) -> Reply? {
     :split(from, at, units, is_elsewhere) => {
       (number, line) = try choose(orders, from, at)
       address = if is_elsewhere { elsewhere } else { home }
-      team.agent.post("/orders/{number}/split", "\{{picks(line, units)},\"address\":{address}}")
+      team.agent.post("/orders/{number}/split", bodies.split_to([some_of(line, units)], address))
     }
     :move(from, at, units, to) => {
       (number, line) = try choose(orders, from, at)
-      body = "\{{picks(line, units)},\"to\":\"{orders[to % orders.size].number}\"}"
+      body = bodies.move([some_of(line, units)], orders[to % orders.size].number)
       team.agent.post("/orders/{number}/move", body)
     }
     :combine(from, into) =>
       team.combine(orders[from % orders.size].number, orders[into % orders.size].number)
     :cancel(from, at, units) => {
       (number, line) = try choose(orders, from, at)
-      preview_and_cancel(team, number, "\{{picks(line, units)},\"reason\":\"other\"}")
+      preview_and_cancel(team, number, bodies.cancel([some_of(line, units)]))
     }
     :cancel_order(from) =>
-      preview_and_cancel(team, orders[from % orders.size].number, `{"reason":"other"}`)
+      preview_and_cancel(team, orders[from % orders.size].number, cancel_everything)
     :lock(from, at) => {
       (number, line) = try choose(orders, from, at)
       team.picker.post("/orders/{number}/lines/{line.id}/lock", "")
@@ -335,9 +336,7 @@ fn choose(orders: [Order], from: Choice, at: Choice) -> (Text, Line)? {
   (copy order.number, copy order.lines[at % order.lines.size])
 }
 
-fn picks(line: Line, units: Choice) -> Text {
-  "\"lines\":[\{\"line\":{line.id},\"quantity\":{1 + units % line.quantity}}]"
-}
+fn some_of(line: Line, units: Choice) -> Text { bodies.units(line.id, 1 + units % line.quantity) }
 
 type Walk = List<Step> where it.size <= 20
 
@@ -419,7 +418,7 @@ test "after any steps, cancelling all that's left brings each payment back in fu
         expect team.picker.delete("/orders/{order.number}/lines/{line.id}/lock").status() == 204
       }
 
-      expect preview_and_cancel(team, order.number, `{"reason":"other"}`).status() == 200
+      expect preview_and_cancel(team, order.number, cancel_everything).status() == 200
     }
 
     refunds = json.decode<List<Refund>>(team.shop.get("/refunds").json_at("items"))
