@@ -5,7 +5,7 @@ import server/test_db
 import server/two_worlds
 import ./bodies { cancel_everything }
 import ./samples { camera_order, elsewhere }
-import ./scenes { Team, account, admin, test_keys, with_order, with_server }
+import ./scenes { Team, account, admin, test_keys, with_cameras, with_server }
 
 with scenarios, Keys, keys.KeyChecks = test_keys()
 
@@ -60,7 +60,7 @@ test "each route keeps shoppers apart" {
 
 // The test above can't try a write that only works once.
 test "each write is for one role, and refuses every other" {
-  with_order(team => {
+  with_cameras(team => {
     callers = [
       ("shop", copy team.shop),
       ("agent", copy team.agent),

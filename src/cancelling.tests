@@ -113,8 +113,7 @@ test "a cancellation that's refused changes nothing" {
 
 test "a preview shows what would go and come back, and changes nothing" {
   with_mugs(team => {
-    paths = ["/orders/A", "/purchases/A", "/purchases/A/moves", "/refunds"]
-    before = paths.map(path => team.agent.get(path).body)
+    before = team.state_of_goods(["A"])
 
     // It doesn't use up a key.
     agent = team.agent.with_header("idempotency-key", "k")
@@ -124,7 +123,7 @@ test "a preview shows what would go and come back, and changes nothing" {
       and preview.json_at("refunds")
         == `[{"purchase":"A","payment":"V","currency":"GBP","amount":500,"status":"due"},`
           + `{"purchase":"A","payment":"C","currency":"GBP","amount":534,"status":"due"}]`
-    expect paths.map(path => team.agent.get(path).body) == before
+    expect team.state_of_goods(["A"]) == before
     expect agent.post("/orders/A/cancel", body).json_at("cancelled") == preview.json_at("cancelled")
   })
 }

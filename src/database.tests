@@ -7,7 +7,7 @@ import server/test_db
 import ./bodies { cancel_everything }
 import ./main
 import ./samples { camera_order }
-import ./scenes { account, test_keys, with_order }
+import ./scenes { account, test_keys, with_cameras }
 
 with scenarios, Keys, keys.KeyChecks = test_keys()
 
@@ -23,7 +23,7 @@ fn expect_refused(rule: Str, statement: Sql) {
 }
 
 test "the database refuses to gain or lose a unit or a cent" {
-  with_order(_ => {
+  with_cameras(_ => {
     expect_refused("item_adds_up", "update line set quantity = 2 where item_key = 'film'")
     expect_refused("item_adds_up", "update line set tax = tax + 1 where item_key = 'film'")
     expect_refused("item_adds_up", "delete from line where item_key = 'album'")
@@ -33,7 +33,7 @@ test "the database refuses to gain or lose a unit or a cent" {
 }
 
 test "the database counts cancelled units, and refuses to bring them back" {
-  with_order(team => {
+  with_cameras(team => {
     expect_refused("status_fits_lines", "update orders set status = 'cancelled'")
     expect team.cancel("1001", [("strap", 1)]).status() == 200
     expect_refused("item_adds_up", "update cancelled_item set quantity = 2")
@@ -62,7 +62,7 @@ test "the database counts cancelled units, and refuses to bring them back" {
 }
 
 test "the database refuses to refund a payment more or less than it paid for cancelled units" {
-  with_order(team => {
+  with_cameras(team => {
     expect team.cancel("1001", [("strap", 1)]).status() == 200
     expect_refused(
       "refund_stays",
@@ -88,7 +88,7 @@ test "the database refuses to refund a payment more or less than it paid for can
 }
 
 test "the database refuses to change a refund, except to pay it once" {
-  with_order(team => {
+  with_cameras(team => {
     id = team.cancel("1001", [("strap", 1)]).int_at("refunds.0.id")
     expect_refused("refund_is_paid_once", "update refund set public_id = id")
     expect team.mark_paid(id, "re_1").status() == 200
@@ -98,7 +98,7 @@ test "the database refuses to change a refund, except to pay it once" {
 }
 
 test "the database refuses to put goods in another customer's or currency's order" {
-  with_order(team => {
+  with_cameras(team => {
     team.record(camera_order("1002", "bo"))
     team.record(camera_order("1003").replace("GBP", "EUR"))
     expect_refused("line_is_its_buyers", "update line set order_id = 2 where id = 5")
@@ -107,7 +107,7 @@ test "the database refuses to put goods in another customer's or currency's orde
 }
 
 test "the database refuses to move a locked line, or to reopen a shipped order" {
-  with_order(team => {
+  with_cameras(team => {
     _ = team.split("1001", "strap", 1)
     _ = team.lock("1001", "camera")
     expect_refused("locked_line_is_fixed", "update line set order_id = 2 where item_key = 'camera'")
@@ -133,7 +133,7 @@ test "the database refuses to move a locked line, or to reopen a shipped order" 
 }
 
 test "the database refuses to part the items of a bundle" {
-  with_order(team => {
+  with_cameras(team => {
     _ = team.split("1001", "strap", 1)
     expect_refused("bundles_are_whole", "update line set order_id = 2 where item_key = 'battery'")
 
@@ -157,7 +157,7 @@ test "the database refuses to part the items of a bundle" {
 }
 
 test "the database refuses unequal numbers of bundles, and halves that match" {
-  with_order(team => {
+  with_cameras(team => {
     goods = `"items":[{"key":"left","sku":"L","quantity":6,"unit_price":0},`
       + `{"key":"right","sku":"R","quantity":6,"unit_price":0}],`
       + `"bundles":[{"name":"two pairs","quantity":3,"items":["left","right"]}]`
@@ -172,7 +172,7 @@ test "the database refuses unequal numbers of bundles, and halves that match" {
 }
 
 test "the database refuses to part a gift from its own purchase's qualifying items" {
-  with_order(team => {
+  with_cameras(team => {
     team.record(camera_order("1002"))
     rule = "gifts_are_with_their_items"
     expect_refused(
@@ -184,7 +184,7 @@ test "the database refuses to part a gift from its own purchase's qualifying ite
 }
 
 test "the database refuses to change what was bought, or where an order goes" {
-  with_order(_ => {
+  with_cameras(_ => {
     expect_refused("purchase_is_fixed", "update purchase set number = '1009'")
     expect_refused("item_is_fixed", "update item set bundle = null")
     expect_refused("discount_is_fixed", "update discount set code = 'OTHER'")

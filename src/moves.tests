@@ -3,14 +3,14 @@ import tasks
 import server/scenarios
 import ./bodies
 import ./samples { camera_order, elsewhere }
-import ./scenes { Team, account, admin, expect_conflict, test_keys, with_order }
+import ./scenes { Team, account, admin, expect_conflict, test_keys, with_cameras }
 
 with scenarios, Keys, keys.KeyChecks = test_keys()
 
 const everything: Str = "2 camera, 4 battery, 3 film, 1 album, 1 strap"
 
 test "one item is sent elsewhere, and the original number shows where it went" {
-  with_order(team => {
+  with_cameras(team => {
     before = team.agent.get("/purchases/1001")
     reply = team.split("1001", "film", 1, elsewhere)
     expect reply.status() == 201 and reply.text_at("to.number") == "1001.2"
@@ -31,7 +31,7 @@ test "one item is sent elsewhere, and the original number shows where it went" {
 }
 
 test "a split takes whole bundles and earned gifts along" {
-  with_order(team => {
+  with_cameras(team => {
     _ = team.split("1001", "battery", 2)
     expect team.contents("1001.2") == "1 camera, 2 battery"
     _ = team.split("1001", "film", 2)
@@ -42,7 +42,7 @@ test "a split takes whole bundles and earned gifts along" {
 }
 
 test "a line with no quantity goes whole, and an order that loses every line is emptied" {
-  with_order(team => {
+  with_cameras(team => {
     strap = team.line("1001", "strap")
     body = bodies.split([bodies.whole_line(strap)])
     expect team.agent.post("/orders/1001/split", body).int_at("to.lines.0.id") == strap
@@ -55,7 +55,7 @@ test "a line with no quantity goes whole, and an order that loses every line is 
 }
 
 test "a split that's refused changes nothing" {
-  with_order(team => {
+  with_cameras(team => {
     team.record(camera_order("1002", "bo"))
     expect_conflict(team.split("1001", "battery", 3), "splits_bundle")
     expect_conflict(team.split("1001", "album", 1), "gift_stays_with_items")
@@ -78,7 +78,7 @@ test "a split that's refused changes nothing" {
 }
 
 test "a retry doesn't split twice, even if a reply is lost" {
-  with_order(team => {
+  with_cameras(team => {
     agent = team.agent.with_header("idempotency-key", "k")
     body = bodies.split([team.units("1001", "film", 1)])
     _ = simulate(only: [:lost_reply], () => agent.post("/orders/1001/split", body))
@@ -88,7 +88,7 @@ test "a retry doesn't split twice, even if a reply is lost" {
 }
 
 test "two orders are combined, and each line keeps its own purchase's payments" {
-  with_order(team => {
+  with_cameras(team => {
     team.record(camera_order("1002").replace("visa", "amex").replace("1 Elm St", " 1  ELM st"))
     before = team.agent.get("/purchases/1002")
     reply = team.combine("1002", "1001")
@@ -114,7 +114,7 @@ test "two orders are combined, and each line keeps its own purchase's payments" 
 }
 
 test "goods don't join an order of another customer, currency or address" {
-  with_order(team => {
+  with_cameras(team => {
     for at, (before, after, code) in [
       (`"ann"`, `"Ann"`, "customer_differs"),
       ("GBP", "EUR", "currency_differs"),
@@ -131,7 +131,7 @@ test "goods don't join an order of another customer, currency or address" {
 }
 
 test "units that come back rejoin their lines, with exactly the money that they had" {
-  with_order(team => {
+  with_cameras(team => {
     before = team.agent.get("/orders/1001")
     _ = team.split("1001", "film", 1)
     expect team.move("1001", "film", 1, "1001.2").status() == 200
@@ -143,7 +143,7 @@ test "units that come back rejoin their lines, with exactly the money that they 
 
 test "a move is saved whole or not at all, whatever fails" {
   set_time_limit(5m)
-  with_order(team => {
+  with_cameras(team => {
     _ = team.split("1001", "strap", 1)
     agent = team.agent.with_header("idempotency-key", "k")
     body = bodies.move([team.units("1001", "camera", 1)], "1001.2")
@@ -157,7 +157,7 @@ test "a move is saved whole or not at all, whatever fails" {
 }
 
 test "if two orders are combined into each other at once, one ends up with everything" {
-  with_order(team => {
+  with_cameras(team => {
     team.record(camera_order("1002"))
     numbers = ["1001", "1002"]
     statuses = simulate(only: [], () => {
@@ -171,7 +171,7 @@ test "if two orders are combined into each other at once, one ends up with every
 }
 
 test "agents who split one line at once each get units of their own, while they last" {
-  with_order(team => {
+  with_cameras(team => {
     body = bodies.split([team.units("1001", "film", 1)])
     statuses = tasks.map_index(4, _ => team.agent.post("/orders/1001/split", body).status())
     expect statuses.sorted() == [201, 201, 201, 409]
@@ -198,7 +198,7 @@ fn in_leeds(postal_code: Str?, line1: Str = "1 Elm St") -> Text {
 }
 
 test "orders combine whichever i was typed, and however a postal code was spaced" {
-  with_order(team => {
+  with_cameras(team => {
     for at, (one, other) in [
       (in_turkey("Aydın"), in_turkey("AYDIN")),
       (in_turkey("İzmir"), in_turkey("İZMİR")),
@@ -219,7 +219,7 @@ test "orders combine whichever i was typed, and however a postal code was spaced
 }
 
 test "other accents, hyphens and the spaces between words still keep orders apart" {
-  with_order(team => {
+  with_cameras(team => {
     for at, (one, other) in [
       (in_turkey("Şile"), in_turkey("Sile")),
       (in_turkey("Nîmes"), in_turkey("Nimes")),

@@ -1,12 +1,12 @@
 import keys
 import server/scenarios
 import ./samples { camera_order }
-import ./scenes { account, test_keys, with_order }
+import ./scenes { account, test_keys, with_cameras }
 
 with scenarios, Keys, keys.KeyChecks = test_keys()
 
 test "an order shows each line's share of the discounts and payments" {
-  with_order(team => {
+  with_cameras(team => {
     order = team.agent.get("/orders/1001")
     expect order.text_at("status") == "open" and order.text_at("address.city") == "Leeds"
     expect order.json_at("totals") == `{"subtotal":46500,"discount":1300,"tax":3681,"paid":48881}`
@@ -23,7 +23,7 @@ test "an order shows each line's share of the discounts and payments" {
 }
 
 test "a shopper sees only their own orders, and staff see everyone's" {
-  with_order(team => {
+  with_cameras(team => {
     team.record(camera_order("1002", "bo"))
     bo = account("shopper", "bo")
     expect bo.get("/orders/1002").int_at("lines.size") == 5
@@ -40,7 +40,7 @@ test "a shopper sees only their own orders, and staff see everyone's" {
 }
 
 test "pages have each order once, and a cursor doesn't count other customers' orders" {
-  with_order(team => {
+  with_cameras(team => {
     for number in ["9", "3", "5"] { team.record(camera_order(number, "bo")) }
     bo = account("shopper", "bo")
     first = bo.get("/orders?limit=2")

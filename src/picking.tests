@@ -3,12 +3,14 @@ import tasks
 import server/scenarios
 import ./bodies { cancel_everything }
 import ./samples { camera_order }
-import ./scenes { Team, account, expect_conflict, test_keys, with_lamp, with_mugs, with_order }
+import ./scenes {
+  Team, account, expect_conflict, refunds_in, test_keys, with_lamp, with_mugs, with_cameras,
+}
 
 with scenarios, Keys, keys.KeyChecks = test_keys()
 
 test "a locked line doesn't move, by itself, with its bundle or as a gift" {
-  with_order(team => {
+  with_cameras(team => {
     team.record(camera_order("1002"))
     expect team.lock("1001", "battery").int_at("quantity") == 4
     expect team.lock("1001", "album").status() == 200
@@ -24,7 +26,7 @@ test "a locked line doesn't move, by itself, with its bundle or as a gift" {
 }
 
 test "a line has one picker, and can move again once it's unlocked" {
-  with_order(team => {
+  with_cameras(team => {
     (kim, path) = (account("warehouse", "kim"), team.lock_path("1001", "strap"))
     expect team.agent.post(path, "").status() == 403
     for _ in 0..2 { expect team.picker.post(path, "").status() == 200 }
@@ -42,7 +44,7 @@ test "a line has one picker, and can move again once it's unlocked" {
 }
 
 test "units that come while their item is being picked wait on a line of their own" {
-  with_order(team => {
+  with_cameras(team => {
     before = team.agent.get("/orders/1001")
     _ = team.split("1001", "camera", 1)
     path = team.lock_path("1001", "camera")
@@ -61,7 +63,7 @@ test "units that come while their item is being picked wait on a line of their o
 }
 
 test "an order ships once every line is locked, and then never changes" {
-  with_order(team => {
+  with_cameras(team => {
     _ = team.split("1001", "strap", 1)
     expect_conflict(team.picker.post("/orders/1001.2/ship", ""), "not_picked")
     _ = team.lock("1001.2", "strap")
@@ -77,7 +79,7 @@ test "an order ships once every line is locked, and then never changes" {
 }
 
 test "if a line is locked as it's moved, only one of those happens" {
-  with_order(team => {
+  with_cameras(team => {
     path = team.lock_path("1001", "strap")
     body = bodies.split([team.units("1001", "strap", 1)])
     statuses = simulate(only: [], () => tasks.map_index(2, i => {
@@ -91,7 +93,7 @@ test "if a line is locked as it's moved, only one of those happens" {
 }
 
 test "if an order is shipped as another joins it, no unpicked line is shipped" {
-  with_order(team => {
+  with_cameras(team => {
     _ = team.split("1001", "strap", 1)
     _ = team.lock("1001.2", "strap")
     statuses = simulate(only: [], () => tasks.map_index(2, i => {
@@ -105,7 +107,7 @@ test "if an order is shipped as another joins it, no unpicked line is shipped" {
 }
 
 test "a retried lock is refused once the line is unlocked or someone else's" {
-  with_order(team => {
+  with_cameras(team => {
     (kim, path) = (account("warehouse", "kim"), team.lock_path("1001", "strap"))
     pat = team.picker.with_header("idempotency-key", "k")
     for _ in 0..2 { expect pat.post(path, "").status() == 200 }
@@ -122,7 +124,7 @@ test "a retried lock is refused once the line is unlocked or someone else's" {
 }
 
 test "a retried lock is refused once the line has left its order" {
-  with_order(team => {
+  with_cameras(team => {
     path = team.lock_path("1001", "strap")
     pat = team.picker.with_header("idempotency-key", "m")
     expect pat.post(path, "").status() == 200
@@ -137,7 +139,7 @@ test "a retried lock is refused once the line has left its order" {
 }
 
 test "a retried lock gets 200 once its picker holds the line again, and after it's shipped" {
-  with_order(team => {
+  with_cameras(team => {
     _ = team.split("1001", "strap", 1)
     path = team.lock_path("1001.2", "strap")
     pat = team.picker.with_header("idempotency-key", "k")
@@ -160,7 +162,7 @@ type Steps = List<Step> where it.size <= 20
 // Two pickers want one strap, which an agent moves back and forth between two orders.
 test "a picker is told that a line is theirs just while it is" (steps: Steps) {
   set_time_limit(5m)
-  with_order(team => {
+  with_cameras(team => {
     team.record(camera_order("1002"))
     pickers = [copy team.picker, account("warehouse", "kim")]
     (numbers, id) = (["1001", "1002"], team.line("1001", "strap"))
@@ -212,7 +214,7 @@ test "a picker is told that a line is theirs just while it is" (steps: Steps) {
 }
 
 test "if a lock is retried as a colleague takes the line, it's never taken back" {
-  with_order(team => {
+  with_cameras(team => {
     (kim, path) = (account("warehouse", "kim"), team.lock_path("1001", "strap"))
     pat = team.picker.with_header("idempotency-key", "k")
     expect pat.post(path, "").status() == 200
@@ -282,11 +284,7 @@ test "a retry ships nothing more, and the rest is an order like any other" {
       == team.agent.get("/orders/A.2").body
 
     reply = team.agent.post("/orders/A.3/cancel", `{"reason":"out_of_stock"}`)
-    refunds = List.filled_by(reply.int_at("refunds.size"), at => {
-      "{reply.int_at("refunds.{at}.amount")} to {reply.text_at("refunds.{at}.payment")}"
-    })
-
-    expect refunds == ["1500 to V", "1600 to C"]
+    expect refunds_in(reply) == "1500 to A's V, 1600 to A's C"
   })
 }
 
@@ -378,7 +376,7 @@ test "what's picked doesn't ship if that would break up a bundle or strand a gif
 }
 
 test "a picked gift ships with any of its items, even where a split would take it along" {
-  with_order(team => {
+  with_cameras(team => {
     _ = team.split("1001", "film", 2)
     _ = team.split("1001.2", "film", 1)
     team.lock_all("1001.2", ["film", "album"])

@@ -4,7 +4,7 @@ import tasks
 import server/scenarios { Reply, anonymous }
 import server/test_db
 import ./samples { camera_order }
-import ./scenes { account, admin, test_keys, with_order, with_server }
+import ./scenes { account, admin, test_keys, with_cameras, with_server }
 
 with scenarios, Keys, keys.KeyChecks = test_keys()
 
@@ -107,7 +107,7 @@ test "a discount's odd cent goes where the payments need it" {
 }
 
 test "payments whose items partly overlap are recorded, and stay with their goods" {
-  with_order(team => {
+  with_cameras(team => {
     reply =
       team.shop.post("/purchases", three_items(no_tax, [], [("X", 1500, "ab"), ("Y", 1500, "bc")]))
     expect reply.status() == 201 and shares(reply) == ["X 1000", "X 500, Y 500", "Y 1000"]

@@ -1,29 +1,18 @@
 import keys
 import tasks
-import server/scenarios { Reply }
+import server/scenarios
 import ./bodies { cancel_everything }
 import ./samples { mug_order }
-import ./scenes { account, admin, expect_conflict, test_keys, with_mugs }
+import ./scenes { account, admin, expect_conflict, refunds_in, test_keys, with_mugs }
 
 with scenarios, Keys, keys.KeyChecks = test_keys()
-
-// Lists a reply's refunds, as in "500 to A's V, 534 to A's C".
-fn listed(reply: Reply, field: Str = "refunds") -> Text {
-  List
-    .filled_by(reply.int_at("{field}.size"), at => {
-      (purchase, payment) =
-        (reply.text_at("{field}.{at}.purchase"), reply.text_at("{field}.{at}.payment"))
-      "{reply.int_at("{field}.{at}.amount")} to {purchase}'s {payment}"
-    })
-    .join(", ")
-}
 
 test "a cancellation refunds each payment that paid for its units, and a retry adds none" {
   with_mugs(team => {
     agent = team.agent.with_header("idempotency-key", "k")
     body = team.cancellation("A", [("mug", 1)])
     first = agent.post("/orders/A/cancel", body)
-    expect listed(first) == "500 to A's V, 534 to A's C"
+    expect refunds_in(first) == "500 to A's V, 534 to A's C"
       and first.text_at("refunds.0.id").size == 15
     expect first.json_at("refunds.0")
       .ends_with(`"purchase":"A","payment":"V","currency":"GBP","amount":500,"status":"due"}`)
@@ -44,10 +33,10 @@ test "a cancellation refunds each payment that paid for its units, and a retry a
 test "if everything is cancelled in steps, each payment comes back in full" {
   with_mugs(team => {
     for card in [534, 533, 533] {
-      expect listed(team.cancel("A", [("mug", 1)])) == "500 to A's V, {card} to A's C"
+      expect refunds_in(team.cancel("A", [("mug", 1)])) == "500 to A's V, {card} to A's C"
     }
 
-    expect listed(team.cancel("A", [("pot", 1)])) == "3000 to A's C"
+    expect refunds_in(team.cancel("A", [("pot", 1)])) == "3000 to A's C"
     expect team.agent.get("/purchases/A").json_at("payments")
       == `[{"reference":"V","amount":1500,"refund_due":1500,"refunded":0},`
         + `{"reference":"C","amount":4600,"refund_due":4600,"refunded":0}]`
@@ -56,9 +45,9 @@ test "if everything is cancelled in steps, each payment comes back in full" {
 
 test "a free gift has no refund, unless it was taxed" {
   with_mugs(team => {
-    expect listed(team.cancel("A", [("coaster", 3)], "out_of_stock")) == ""
+    expect refunds_in(team.cancel("A", [("coaster", 3)], "out_of_stock")) == ""
     team.record(mug_order("B").replace(`"gift_for"`, `"tax":30,"gift_for"`).replace("4600", "4630"))
-    expect listed(team.cancel("B", [("coaster", 1)])) == "10 to B's C"
+    expect refunds_in(team.cancel("B", [("coaster", 1)])) == "10 to B's C"
   })
 }
 
@@ -68,7 +57,7 @@ test "in a combined order, money goes back to each purchase's own payments, even
       + `"payments":[{"reference":"C","amount":1000},{"reference":"C","amount":600}]`
     team.record(samples.purchase("B", "ann", goods))
     _ = team.combine("B", "A")
-    expect listed(team.cancel("A", [("towel", 1), ("pot", 1)]))
+    expect refunds_in(team.cancel("A", [("towel", 1), ("pot", 1)]))
       == "3000 to A's C, 500 to B's C, 300 to B's C"
 
     purchase = team.agent.get("/purchases/B")
@@ -84,7 +73,7 @@ test "a payment of nothing gets no refund, and doesn't displace the others'" {
     team.record(
       mug_order("B").replace(`{"reference":"C"`, `{"reference":"Z","amount":0},{"reference":"C"`)
     )
-    expect listed(team.cancel("B", [("pot", 1)])) == "3000 to B's C"
+    expect refunds_in(team.cancel("B", [("pot", 1)])) == "3000 to B's C"
     expect team.agent.get("/purchases/B").json_at("payments.1")
       == `{"reference":"C","amount":4600,"refund_due":3000,"refunded":0}`
   })
@@ -100,7 +89,7 @@ test "a cancellation and its refunds are saved whole or not at all, whatever fai
     expect (purchase.int_at("items.0.lines.0.quantity"), purchase.int_at("refund_due")) is (3, 0)
       | (2, 1034)
 
-    expect listed(agent.post("/orders/A/cancel", body)) == "500 to A's V, 534 to A's C"
+    expect refunds_in(agent.post("/orders/A/cancel", body)) == "500 to A's V, 534 to A's C"
     expect team.agent.get("/purchases/A").int_at("refund_due") == 1034
   })
 }
@@ -120,7 +109,7 @@ test "if an order is cancelled just as a picker locks a line, exactly one succee
     if replies[0].status() == 200 {
       expect_conflict(replies[1], "order_cancelled")
       expect order.text_at("status") == "cancelled"
-      expect listed(replies[0]) == "1500 to A's V, 4600 to A's C"
+      expect refunds_in(replies[0]) == "1500 to A's V, 4600 to A's C"
     } else {
       expect_conflict(replies[0], "line_locked")
       expect replies[1].status() == 200 and order.json_at("lines.0.is_locked") == "true"
@@ -154,7 +143,7 @@ test "the shop marks a refund as paid, under one reference" {
     expect purchase.int_at("refunded") == 500 and purchase.int_at("refund_due") == 534
     expect purchase.json_at("payments.0")
       == `{"reference":"V","amount":1500,"refund_due":0,"refunded":500}`
-    expect listed(team.shop.get("/refunds?purchase=A&status=due"), "items") == "534 to A's C"
+    expect refunds_in(team.shop.get("/refunds?purchase=A&status=due"), "items") == "534 to A's C"
     expect team.shop.get("/refunds?status=paid").json_at("items") == "[{first.body}]"
 
     // A retried cancellation mustn't tell anyone that it's still due.
@@ -188,7 +177,7 @@ test "a shopper lists only their own refunds, and staff list everyone's" {
     id = team.cancel("A", [("mug", 1)]).int_at("refunds.0.id")
     (ann, bob) = (account("shopper", "ann"), account("shopper", "bob"))
     for caller in [ann, team.shop, team.agent, team.picker, admin()] {
-      expect listed(caller.get("/refunds"), "items") == "500 to A's V, 534 to A's C"
+      expect refunds_in(caller.get("/refunds"), "items") == "500 to A's V, 534 to A's C"
     }
 
     for query in ["", "?purchase=A", "?purchase=Z"] {
@@ -211,15 +200,15 @@ test "refunds are paged oldest first, and paying one page doesn't lose the next"
     _ = team.cancel("B", [("mug", 3)])
 
     first = team.shop.get("/refunds?status=due&limit=2")
-    expect listed(first, "items") == "3000 to B's C, 500 to A's V"
+    expect refunds_in(first, "items") == "3000 to B's C, 500 to A's V"
     for at in 0..2 {
       expect team.mark_paid(first.int_at("items.{at}.id"), "re_1").status() == 200
     }
 
     last = team.shop.get("/refunds?status=due&limit=3&after={first.text_at("next")}")
-    expect listed(last, "items") == "534 to A's C, 1500 to B's V, 1600 to B's C"
+    expect refunds_in(last, "items") == "534 to A's C, 1500 to B's V, 1600 to B's C"
     expect not last.contains("next")
-    expect listed(team.shop.get("/refunds?purchase=A"), "items") == "500 to A's V, 534 to A's C"
+    expect refunds_in(team.shop.get("/refunds?purchase=A"), "items") == "500 to A's V, 534 to A's C"
     expect team.shop.get("/refunds?status=lost").status() == 400
   })
 }

@@ -6,13 +6,6 @@ import ./scenes { Team, account, admin, test_keys, with_two_orders }
 
 with scenarios, Keys, keys.KeyChecks = test_keys()
 
-// All that a request could change about the goods of A and B.
-fn state_of_goods(team: Team) -> List<Text> {
-  ["/orders", "/purchases/A", "/purchases/B", "/purchases/A/moves", "/refunds"].map(
-    path => team.agent.get(path).body
-  )
-}
-
 // Each route that takes `lines`, and a body for it that has these.
 fn requests_for(lines: [Text]) -> List<(Text, Text)> {
   [
@@ -25,7 +18,7 @@ fn requests_for(lines: [Text]) -> List<(Text, Text)> {
 
 test "a null quantity is refused, and one that's left out takes the whole line" {
   with_two_orders(team => {
-    before = state_of_goods(team)
+    before = team.state_of_goods(["A", "B"])
     (mugs, lamp) = (team.line("A", "mug"), team.line("A", "lamp"))
     null_mugs = json.object().int("line", mugs).raw("quantity", "null").finish()
     whole_lamp = bodies.whole_line(lamp)
@@ -33,7 +26,7 @@ test "a null quantity is refused, and one that's left out takes the whole line" 
       expect team.agent.post(path, body).status() == 400
     }
 
-    expect state_of_goods(team) == before
+    expect team.state_of_goods(["A", "B"]) == before
     expect team.cancel("A", [("mug", 1)]).int_at("refunds.0.amount") == 1000
     the_rest = bodies.cancel([bodies.whole_line(mugs)])
     expect team.agent.post("/orders/A/cancel", the_rest).int_at("refunds.0.amount") == 2000
@@ -46,18 +39,18 @@ test "a null quantity is refused, and one that's left out takes the whole line" 
 test "locking, unlocking and shipping refuse a body that asks for anything" {
   with_two_orders(team => {
     mugs = team.lock_path("A", "mug")
-    unlocked = state_of_goods(team)
+    unlocked = team.state_of_goods(["A", "B"])
     expect team.picker.post(mugs, `{"quantity": 2}`).status() == 400
     expect team.agent.post(mugs, `{"quantity": 2}`).status() == 403
-    expect state_of_goods(team) == unlocked
+    expect team.state_of_goods(["A", "B"]) == unlocked
 
     reply = team.picker.post(mugs, `{}`)
     expect reply.status() == 200 and reply.int_at("quantity") == 3
-    locked = state_of_goods(team)
+    locked = team.state_of_goods(["A", "B"])
     two_mugs = bodies.split([team.units("A", "mug", 2)])
     expect team.picker.call("DELETE", mugs, `{"quantity": 1}`).status() == 400
     expect team.picker.post("/orders/A/ship-picked", two_mugs).status() == 400
-    expect state_of_goods(team) == locked
+    expect team.state_of_goods(["A", "B"]) == locked
 
     expect team.lock("A", "lamp").status() == 200
     for body in [two_mugs, "[]", "oops", "null", "2", " ", `{"lines":null}`, `{}{}`, `"{}"`] {
@@ -110,9 +103,9 @@ test "a mistyped query or an empty filter is refused" {
       expect anonymous().get(target).status() == 401
     }
 
-    before = state_of_goods(team)
+    before = team.state_of_goods(["A", "B"])
     expect team.agent.post("/orders/B/cancel?preview=true", cancel_everything).status() == 400
-    expect state_of_goods(team) == before
+    expect team.state_of_goods(["A", "B"]) == before
     expect team.agent.get("/orders/B?").status() == 200
     expect anonymous().get("/healthz?probe=1").status() == 200
   })

@@ -35,7 +35,7 @@ pub fn account(role: Str, name: Str) -> TestClient {
 pub data Team { shop: TestClient, agent: TestClient, picker: TestClient }
 
 // Runs a scene in which Ann has placed the camera order, as number 1001.
-pub fn with_order(scene: fn(Team)) { with_purchase(samples.camera_order("1001"), scene) }
+pub fn with_cameras(scene: fn(Team)) { with_purchase(samples.camera_order("1001"), scene) }
 
 // Likewise with the mug order, as number A.
 pub fn with_mugs(scene: fn(Team)) { with_purchase(samples.mug_order("A"), scene) }
@@ -128,6 +128,27 @@ pub fn Team.lock(self, number: Str, item: Str) -> Reply {
 
 pub fn Team.ship_picked(self, number: Str) -> Reply {
   @picker.post("/orders/{number}/ship-picked", "")
+}
+
+// All that a request could change about these purchases' goods, as the replies that show it.
+pub fn Team.state_of_goods(self, numbers: [Str]) -> List<Text> {
+  var paths: List<Text> = ["/orders", "/refunds"]
+  for number in numbers {
+    paths += ["/orders/{number}", "/purchases/{number}", "/purchases/{number}/moves"]
+  }
+
+  paths.map(path => @agent.get(path).body)
+}
+
+// Lists a reply's refunds, as in "500 to A's V, 534 to A's C".
+pub fn refunds_in(reply: Reply, field: Str = "refunds") -> Text {
+  List
+    .filled_by(reply.int_at("{field}.size"), at => {
+      (purchase, payment) =
+        (reply.text_at("{field}.{at}.purchase"), reply.text_at("{field}.{at}.payment"))
+      "{reply.int_at("{field}.{at}.amount")} to {purchase}'s {payment}"
+    })
+    .join(", ")
 }
 
 pub fn expect_conflict(reply: Reply, code: Str) {

@@ -2,12 +2,12 @@ import keys
 import server/scenarios
 import ./bodies { cancel_everything }
 import ./samples { camera_order }
-import ./scenes { account, test_keys, with_mugs, with_order }
+import ./scenes { account, test_keys, with_mugs, with_cameras }
 
 with scenarios, Keys, keys.KeyChecks = test_keys()
 
 test "a purchase shows what was paid, and which order has each item" {
-  with_order(_ => {
+  with_cameras(_ => {
     purchase = account("shopper", "ann").get("/purchases/1001")
     expect purchase.json_at("payments")
       == `[{"reference":"gift-card","amount":5000,"refund_due":0,"refunded":0},`
@@ -22,7 +22,7 @@ test "a purchase shows what was paid, and which order has each item" {
 }
 
 test "another shopper's purchase looks like one that doesn't exist" {
-  with_order(_ => {
+  with_cameras(_ => {
     bo = account("shopper", "bo")
     expect bo.get("/purchases/1001").status() == 404
     expect bo.get("/purchases/1001").body == bo.get("/purchases/1009").body
@@ -30,7 +30,7 @@ test "another shopper's purchase looks like one that doesn't exist" {
 }
 
 test "the shop is sent the purchase that it recorded, and again if it retries" {
-  with_order(team => {
+  with_cameras(team => {
     shop = team.shop.with_header("idempotency-key", "k")
     for _ in 0..2 {
       reply = shop.post("/purchases", camera_order("1002"))
@@ -40,7 +40,7 @@ test "the shop is sent the purchase that it recorded, and again if it retries" {
 }
 
 test "a purchase lists each move of its own goods, and who made it" {
-  with_order(team => {
+  with_cameras(team => {
     team.record(camera_order("1002"))
     _ = team.split("1001", "film", 2)
     _ = team.combine("1001.2", "1002")
@@ -60,7 +60,7 @@ test "a purchase lists each move of its own goods, and who made it" {
 }
 
 test "moves are numbered and paged within their own purchase" {
-  with_order(team => {
+  with_cameras(team => {
     team.record(camera_order("1002", "bo"))
     for item in ["strap", "film", "camera"] {
       for number in ["1002", "1001"] { _ = team.split(number, item, 1) }
@@ -130,7 +130,7 @@ test "a purchase's history has each cancelled item, with the reason and nowhere 
 }
 
 test "a discount or a payment of 0 is accepted, and isn't shown" {
-  with_order(team => {
+  with_cameras(team => {
     zeros = `"discounts":[{"code":"ZERO","amount":0}],"payments":[{"reference":"ZERO","amount":0},`
     team.record(samples.plain_order("A").replace(`"payments":[`, zeros))
     for path in ["/purchases/A", "/orders/A"] {

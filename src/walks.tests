@@ -5,7 +5,7 @@ import keys
 import server/scenarios { Reply }
 import ./bodies { cancel_everything }
 import ./samples { camera_order, elsewhere, home }
-import ./scenes { Team, test_keys, with_order }
+import ./scenes { Team, test_keys, with_cameras }
 
 with scenarios, Keys, keys.KeyChecks = test_keys()
 
@@ -342,7 +342,7 @@ type Walk = List<Step> where it.size <= 20
 
 test "no sequence of steps breaks a rule" (walk: Walk) {
   set_time_limit(5m)
-  with_order(team => {
+  with_cameras(team => {
     team.record(camera_order("1002").replace("visa", "amex"))
     var before = all_orders(team), all_gone = List<Cancelled>(), all_refunds = List<Refund>()
     for step in walk {
@@ -406,7 +406,7 @@ test "no sequence of steps breaks a rule" (walk: Walk) {
 
 test "after any steps, cancelling all that's left brings each payment back in full" (walk: Walk) {
   set_time_limit(5m)
-  with_order(team => {
+  with_cameras(team => {
     team.record(camera_order("1002").replace("visa", "amex"))
     for step in walk {
       if step is :pick_and_ship(_) | :ship_picked(_) { continue }
