@@ -14,7 +14,8 @@ with scenarios, Keys, keys.KeyChecks = test_keys()
 fn expect_refused(rule: Str, statement: Sql) {
   with db.Pool = db.new_pool(), db.Db = test_db.of_scene() {
     db.transaction(tx => tx.execute(db.unchecked(statement))) catch error.Error(e) {
-      expect e.operator_message().contains(rule)
+      // The name has to match whole, since a rule's may begin with that of one that it replaced.
+      expect e.operator_message().trim_suffix(")").ends_with(" {rule}")
       return
     }
   }
@@ -24,22 +25,43 @@ fn expect_refused(rule: Str, statement: Sql) {
 
 test "the database refuses to gain or lose a unit or a cent" {
   with_cameras(_ => {
-    expect_refused("item_adds_up", "update line set quantity = 2 where item_key = 'film'")
-    expect_refused("item_adds_up", "update line set tax = tax + 1 where item_key = 'film'")
-    expect_refused("item_adds_up", "delete from line where item_key = 'album'")
-    expect_refused("discount_adds_up", "update line set discounts[2] = 57 where item_key = 'film'")
-    expect_refused("payment_adds_up", "update line set payments[1] = 292 where item_key = 'film'")
+    expect_refused(
+      "item_adds_up_or_cancelled",
+      "update line set quantity = 2 where item_key = 'film'",
+    )
+    expect_refused(
+      "item_adds_up_or_cancelled",
+      "update line set tax = tax + 1 where item_key = 'film'",
+    )
+    expect_refused("item_adds_up_or_cancelled", "delete from line where item_key = 'album'")
+    expect_refused(
+      "discount_adds_up_or_cancelled",
+      "update line set discounts[2] = 57 where item_key = 'film'",
+    )
+    expect_refused(
+      "payment_adds_up_or_cancelled",
+      "update line set payments[1] = 292 where item_key = 'film'",
+    )
   })
 }
 
 test "the database counts cancelled units, and refuses to bring them back" {
   with_cameras(team => {
-    expect_refused("status_fits_lines", "update orders set status = 'cancelled'")
+    expect_refused("status_fits_lines_or_cancelled", "update orders set status = 'cancelled'")
     expect team.cancel("1001", [("strap", 1)]).status() == 200
-    expect_refused("item_adds_up", "update cancelled_item set quantity = 2")
-    expect_refused("item_adds_up", "update line set tax = tax + 1 where item_key = 'film'")
-    expect_refused("discount_adds_up", "update line set discounts[2] = 57 where item_key = 'film'")
-    expect_refused("payment_adds_up", "update line set payments[1] = 292 where item_key = 'film'")
+    expect_refused("item_adds_up_or_cancelled", "update cancelled_item set quantity = 2")
+    expect_refused(
+      "item_adds_up_or_cancelled",
+      "update line set tax = tax + 1 where item_key = 'film'",
+    )
+    expect_refused(
+      "discount_adds_up_or_cancelled",
+      "update line set discounts[2] = 57 where item_key = 'film'",
+    )
+    expect_refused(
+      "payment_adds_up_or_cancelled",
+      "update line set payments[1] = 292 where item_key = 'film'",
+    )
     expect_refused("cancelled_line_is_fixed", "update cancelled_line set tax = 0")
     expect_refused(
       "cancelled_item_stays",
@@ -119,13 +141,19 @@ test "the database refuses to move a locked line, or to reopen a shipped order" 
         select 2, purchase_id, item_key, quantity, tax, discounts, payments from gone
         """,
     )
-    expect_refused("status_fits_lines", "update orders set status = 'shipped' where id = 1")
-    expect_refused("status_fits_lines", "update orders set status = 'emptied' where id = 1")
+    expect_refused(
+      "status_fits_lines_or_cancelled",
+      "update orders set status = 'shipped' where id = 1",
+    )
+    expect_refused(
+      "status_fits_lines_or_cancelled",
+      "update orders set status = 'emptied' where id = 1",
+    )
 
     _ = team.lock("1001.2", "strap")
     expect team.picker.post("/orders/1001.2/ship", "").status() == 200
     expect_refused(
-      "status_fits_lines",
+      "status_fits_lines_or_cancelled",
       "update line set order_id = 2 where item_key in ('film', 'album')",
     )
     expect_refused("closed_order_is_fixed", "update orders set status = 'open' where id = 2")
