@@ -1,9 +1,7 @@
 #!/usr/bin/env python3
 """A purchase whose gifts each name many items can be shown, however far it's divided."""
+from support.samples import ADDRESS, WIDE
 from support.service import running
-
-ADDRESS = {"recipient": "Ann Lee", "line1": "1 Elm St", "city": "Leeds", "country": "GB"}
-WIDE = "\U0001f381"  # It takes four bytes.
 
 with running() as admin:
     shop, agent = admin.account("shop"), admin.account("agent")

@@ -2,11 +2,10 @@
 """Sends the largest purchases, and the largest order, through each route."""
 import time
 
+from support.samples import ADDRESS, WIDE
 from support.service import running
 
-ADDRESS = {"recipient": "Ann Lee", "line1": "1 Elm St", "city": "Leeds", "country": "GB"}
 OTHER = {"reason": "other"}
-WIDE = "\U0001f381"  # It takes four bytes.
 
 
 def largest_purchase(number):
@@ -32,72 +31,65 @@ def largest_purchase(number):
     }
 
 
-def timed(client, method, path, body=None):
-    started = time.monotonic()
-    reply = client.ok(method, path, body)
-    print(f"{time.monotonic() - started:5.2f} s  {method} {path}", flush=True)
-    return reply
-
-
 with running() as admin:
     shop, agent, picker = (admin.account(role) for role in ["shop", "agent", "warehouse"])
-    recorded = [timed(shop, "POST", "/purchases", largest_purchase(f"n{at}")) for at in range(6)]
+    recorded = [shop.timed("POST", "/purchases", largest_purchase(f"n{at}")) for at in range(6)]
     for at in range(1, 5):
-        whole = timed(agent, "POST", f"/orders/n{at}/combine", {"into": "n0"})["to"]
+        whole = agent.timed("POST", f"/orders/n{at}/combine", {"into": "n0"})["to"]
     assert len(whole["lines"]) == 1000 and whole["totals"]["paid"] == 5 * 950 * 10**9 - 1750
 
     status, reply = agent.call("POST", "/orders/n5/combine", {"into": "n0"})
     assert (status, reply["code"]) == (409, "order_too_large")
 
     # One line of each purchase takes a third of every other line along.
-    picks = [{"line": line["id"], "quantity": 333_333} for line in whole["lines"][::200]]
-    part = timed(agent, "POST", "/orders/n0/split", {"lines": picks})["to"]
+    asked = [{"line": line["id"], "quantity": 333_333} for line in whole["lines"][::200]]
+    part = agent.timed("POST", "/orders/n0/split", {"lines": asked})["to"]
     assert [line["quantity"] for line in part["lines"]] == [333_333] * 1000
-    timed(agent, "POST", "/orders/n0/move", {"lines": picks, "to": "n0.2"})
+    agent.timed("POST", "/orders/n0/move", {"lines": asked, "to": "n0.2"})
     for before in recorded[:5]:
-        after = timed(agent, "GET", f"/purchases/{before['number']}")
+        after = agent.timed("GET", f"/purchases/{before['number']}")
         assert all(after[part] == before[part] for part in ["totals", "discounts", "payments"])
 
-    assert timed(agent, "POST", "/orders/n0.2/combine", {"into": "n0"})["to"] == whole
-    assert timed(picker, "GET", "/orders/n0") == whole
-    timed(agent, "GET", "/purchases/n0/moves")
+    assert agent.timed("POST", "/orders/n0.2/combine", {"into": "n0"})["to"] == whole
+    assert picker.timed("GET", "/orders/n0") == whole
+    agent.timed("GET", "/purchases/n0/moves")
 
     locks = [f"/orders/n0/lines/{line['id']}/lock" for line in whole["lines"]]
-    timed(picker, "POST", locks[0])
-    timed(picker, "DELETE", locks[0])
+    picker.timed("POST", locks[0])
+    picker.timed("DELETE", locks[0])
     started = time.monotonic()
     for lock in locks:
         picker.ok("POST", lock)
     print(f"{time.monotonic() - started:5.2f} s  locking every line")
-    assert timed(picker, "POST", "/orders/n0/ship")["status"] == "shipped"
+    assert picker.timed("POST", "/orders/n0/ship")["status"] == "shipped"
 
     first = {"lines": [{"line": recorded[5]["items"][0]["lines"][0]["line"], "quantity": 90_001}]}
     for _ in range(9):
         agent.ok("POST", "/orders/n5/split", first)
     status, reply = agent.call("POST", "/orders/n5/split", first)
     assert (status, reply["code"]) == (409, "purchase_too_divided")
-    divided = timed(agent, "GET", "/purchases/n5")
+    divided = agent.timed("GET", "/purchases/n5")
     assert sum(len(item["lines"]) for item in divided["items"]) == 2000
     assert divided["payments"] == recorded[5]["payments"]
 
     # The limits on lines don't stop a cancellation, though a split of the same units is refused.
-    assert len(timed(agent, "POST", "/orders/n5/cancel", first | OTHER)["cancelled"]) == 200
+    assert len(agent.timed("POST", "/orders/n5/cancel", first | OTHER)["cancelled"]) == 200
 
     recorded = [shop.ok("POST", "/purchases", largest_purchase(f"c{at}")) for at in range(5)]
     for at in range(1, 5):
         whole = agent.ok("POST", f"/orders/c{at}/combine", {"into": "c0"})["to"]
-    picks = [{"line": line["id"], "quantity": 333_333} for line in whole["lines"][::200]]
-    for body in [{"lines": picks} | OTHER, OTHER]:
-        preview = timed(agent, "POST", "/orders/c0/cancel/preview", body)
-        reply = timed(agent, "POST", "/orders/c0/cancel", body)
+    asked = [{"line": line["id"], "quantity": 333_333} for line in whole["lines"][::200]]
+    for body in [{"lines": asked} | OTHER, OTHER]:
+        preview = agent.timed("POST", "/orders/c0/cancel/preview", body)
+        reply = agent.timed("POST", "/orders/c0/cancel", body)
         assert len(reply["cancelled"]) == 1000 and len(reply["refunds"]) == 250
         assert reply["cancelled"] == preview["cancelled"]
     assert reply["order"]["status"] == "cancelled"
 
-    refund = timed(shop, "GET", "/refunds?purchase=c0&status=due")["items"][0]
-    timed(shop, "POST", f"/refunds/{refund['id']}/paid", {"reference": WIDE * 100})
+    refund = shop.timed("GET", "/refunds?purchase=c0&status=due")["items"][0]
+    shop.timed("POST", f"/refunds/{refund['id']}/paid", {"reference": WIDE * 100})
     for before in recorded:
-        after = timed(agent, "GET", f"/purchases/{before['number']}")
+        after = agent.timed("GET", f"/purchases/{before['number']}")
         assert after["totals"] == before["totals"] and len(after["payments"]) == 50
         assert all(each["refund_due"] + each["refunded"] == each["amount"]
                    for each in after["payments"])
@@ -110,6 +102,6 @@ with running() as admin:
         whole = agent.ok("POST", f"/orders/s{at}/combine", {"into": "s0"})["to"]
     picked = whole["lines"].pop(800)
     picker.ok("POST", f"/orders/s0/lines/{picked['id']}/lock")
-    reply = timed(picker, "POST", "/orders/s0/ship-picked")
+    reply = picker.timed("POST", "/orders/s0/ship-picked")
     assert reply["shipped"]["lines"] == [picked | {"is_locked": True}]
     assert reply["rest"]["lines"] == whole["lines"] and len(whole["lines"]) == 999

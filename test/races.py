@@ -4,9 +4,9 @@ import collections
 import concurrent.futures
 import random
 
+from support.samples import ADDRESS
 from support.service import Client, running
 
-ADDRESS = {"recipient": "Ann Lee", "line1": "1 Elm St", "city": "Leeds", "country": "GB"}
 NUMBERS = ["1001", "1002", "1003"]
 
 
@@ -38,7 +38,7 @@ def work(agent, picker, seed):
         if not lines:
             continue
         line = choose.choice(lines)
-        picks = [{"line": line["id"], "quantity": choose.randint(1, line["quantity"])}]
+        asked = [{"line": line["id"], "quantity": choose.randint(1, line["quantity"])}]
         kind = choose.choices(["split", "move", "combine", "cancel", "lock"], [6, 6, 3, 2, 1])[0]
         if number == other and kind in ["move", "combine"]:
             kind = "split"
@@ -46,8 +46,8 @@ def work(agent, picker, seed):
             status, reply = picker.call("POST", f"/orders/{number}/lines/{line['id']}/lock")
             locked += [(number, reply)] if status == 200 else []
         else:
-            bodies = {"split": {"lines": picks}, "move": {"lines": picks, "to": other},
-                      "combine": {"into": other}, "cancel": {"lines": picks, "reason": "other"}}
+            bodies = {"split": {"lines": asked}, "move": {"lines": asked, "to": other},
+                      "combine": {"into": other}, "cancel": {"lines": asked, "reason": "other"}}
             status, reply = agent.call("POST", f"/orders/{number}/{kind}", bodies[kind])
             refunds += reply["refunds"] if kind == "cancel" and status == 200 else []
         if kind != "lock" or reply.get("code") != "order_cancelled":

@@ -6,9 +6,8 @@ import random
 from collections import Counter
 from fractions import Fraction
 
+from support.samples import ADDRESS
 from support.service import running
-
-ADDRESS = {"recipient": "Ann Lee", "line1": "1 Elm St", "city": "Leeds", "country": "GB"}
 
 
 def random_purchase(choose, number):
@@ -64,10 +63,10 @@ def ledger(orders):
     return sums
 
 
-def should_go(purchases, lines, picks):
+def should_go(purchases, lines, named):
     """Returns the units that should leave these lines, or None if the move should be refused."""
     held, going = units(lines), Counter()
-    asked = {(line["purchase"], line["item"]): count for line, count in picks}
+    asked = {(line["purchase"], line["item"]): count for line, count in named}
     for purchase in purchases:
         number, items = purchase["number"], {item["key"]: item for item in purchase["items"]}
         for key in items:
@@ -85,7 +84,7 @@ def should_go(purchases, lines, picks):
                 going[number, key] = int(share) + (share % 1 > Fraction(1, 2))
 
     unlocked = units(line for line in lines if not line["is_locked"])
-    is_fair = (not any(line["is_locked"] for line, _ in picks)
+    is_fair = (not any(line["is_locked"] for line, _ in named)
                and all(going[item] == count for item, count in asked.items())
                and all(count <= unlocked[item] for item, count in going.items()))
     return going if is_fair else None
@@ -144,14 +143,14 @@ def take_step(choose, purchases, orders):
 
     kind = "split" if target is source else choose.choice(["split", "move", "move", "combine"])
     if kind == "combine":
-        picks, body = [(line, line["quantity"]) for line in lines], {"into": target["number"]}
+        named, body = [(line, line["quantity"]) for line in lines], {"into": target["number"]}
     else:
-        picks = [(line, choose.choice([line["quantity"], choose.randint(1, line["quantity"])]))
+        named = [(line, choose.choice([line["quantity"], choose.randint(1, line["quantity"])]))
                  for line in choose.sample(lines, choose.randint(1, min(3, len(lines))))]
-        body = {"lines": [{"line": line["id"], "quantity": count} for line, count in picks]}
+        body = {"lines": [{"line": line["id"], "quantity": count} for line, count in named]}
         body |= {"to": target["number"]} if kind == "move" else {}
 
-    going = should_go(purchases, lines, picks)
+    going = should_go(purchases, lines, named)
     status, reply = agent.call("POST", f"{path}/{kind}", body)
     assert status == (409 if going is None else 201 if kind == "split" else 200), (body, reply)
     if going is None:

@@ -4,9 +4,9 @@ import random
 import time
 from collections import Counter
 
+from support.samples import ADDRESS
 from support.service import running
 
-ADDRESS = {"recipient": "Ann Lee", "line1": "1 Elm St", "city": "Leeds", "country": "GB"}
 KEYS = [str(at).rjust(40, "-") for at in range(200)]
 SHARE = 10**10
 

@@ -27,6 +27,22 @@ class Client:
         assert status < 300, (method, path, status, reply)
         return reply
 
+    def timed(self, method, path, body=None):
+        """Like `ok`, and prints how long the request took."""
+        started = time.monotonic()
+        reply = self.ok(method, path, body)
+        print(f"{time.monotonic() - started:5.2f} s  {method} {path}", flush=True)
+        return reply
+
+    def combine_all(self, numbers):
+        """Combines two or more orders into the first, and returns that. They're combined in pairs,
+        since each reply shows all that has been combined so far."""
+        while len(numbers) > 1:
+            for into, number in zip(numbers[::2], numbers[1::2]):
+                whole = self.ok("POST", f"/orders/{number}/combine", {"into": into})["to"]
+            numbers = numbers[::2]
+        return whole
+
     def account(self, role):
         added = self.ok("POST", "/accounts", {"name": role, "role": role})
         return Client(self.port, self.ok("POST", f"/accounts/{added['id']}/token")["token"])
