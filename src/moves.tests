@@ -3,7 +3,7 @@ import tasks
 import server/scenarios
 import ./bodies
 import ./samples { camera_order, elsewhere }
-import ./scenes { Team, account, admin, expect_conflict, test_keys, with_cameras }
+import ./scenes { Team, account, admin, expect_conflict, test_keys, with_cameras, with_two_orders }
 
 with scenarios, Keys, keys.KeyChecks = test_keys()
 
@@ -127,6 +127,40 @@ test "goods don't join an order of another customer, currency or address" {
 
     _ = team.split("1001", "strap", 1, elsewhere)
     expect_conflict(team.combine("1001.2", "1001"), "address_differs")
+  })
+}
+
+test "a combination with several faults is refused for the first" {
+  with_two_orders(team => {
+    foreign = samples.plain_order("?").replace("GBP", "EUR").replace("Leeds", "York")
+    team.record(foreign.replace("?", "X").replace(`"ann"`, `"bo"`))
+    team.record(foreign.replace("?", "Y"))
+    expect_conflict(team.combine("A", "X"), "customer_differs")
+    expect_conflict(team.combine("A", "Y"), "currency_differs")
+
+    reply = team.combine("A", "A")
+    expect reply.status() == 400 and reply.text_at("code") == "same_order"
+    expect team.combine("A", "B").status() == 200
+    expect_conflict(team.combine("A", "A"), "order_emptied")
+  })
+}
+
+test "each move is rounded by itself, and tax isn't worked out again for another country" {
+  with_two_orders(team => {
+    goods = `"items":[{"key":"film","sku":"FLM","quantity":6,"unit_price":100,"tax":3},`
+      + `{"key":"album","sku":"ALB","quantity":2,"unit_price":0,"gift_for":["film"]}],`
+      + `"payments":[{"reference":"C","amount":603}]`
+    for number in ["F", "G"] { team.record(samples.purchase(number, "ann", goods)) }
+
+    at_once = team.split("F", "film", 3, elsewhere.replace("GB", "FR"))
+    expect team.contents("F.2") == "3 film, 1 album"
+    expect at_once.int_at("to.totals.tax") == 1 and at_once.int_at("to.totals.paid") == 301
+
+    for (tax, paid) in [(0, 100), (1, 101), (0, 100)] {
+      singly = team.split("G", "film", 1)
+      expect team.contents(singly.text_at("to.number")) == "1 film"
+      expect singly.int_at("to.totals.tax") == tax and singly.int_at("to.totals.paid") == paid
+    }
   })
 }
 

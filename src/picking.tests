@@ -4,7 +4,8 @@ import server/scenarios
 import ./bodies { cancel_everything }
 import ./samples { camera_order }
 import ./scenes {
-  Team, account, expect_conflict, refunds_in, test_keys, with_lamp, with_mugs, with_cameras,
+  Team, account, expect_conflict, expect_conflict_saying, refunds_in, test_keys, with_cameras,
+  with_lamp, with_mugs, with_two_orders,
 }
 
 with scenarios, Keys, keys.KeyChecks = test_keys()
@@ -75,6 +76,19 @@ test "an order ships once every line is locked, and then never changes" {
     expect_conflict(team.picker.delete(team.lock_path("1001.2", "strap")), "order_shipped")
     expect_conflict(team.split("1001.2", "strap", 1), "order_shipped")
     expect_conflict(team.combine("1001", "1001.2"), "order_shipped")
+  })
+}
+
+test "a line that an order never had gets 404 once it's shipped, and 409 once it's cancelled" {
+  method = each("POST", "DELETE")
+  with_two_orders(team => {
+    team.lock_all("A", ["mug", "lamp"])
+    expect team.picker.post("/orders/A/ship", "").status() == 200
+    expect team.agent.post("/orders/B/cancel", cancel_everything).status() == 200
+
+    expect_conflict(team.picker.call(method, team.lock_path("A", "mug"), ""), "order_shipped")
+    expect team.picker.call(method, "/orders/A/lines/1/lock", "").status() == 404
+    expect_conflict(team.picker.call(method, "/orders/B/lines/1/lock", ""), "order_cancelled")
   })
 }
 
@@ -372,6 +386,35 @@ test "what's picked doesn't ship if that would break up a bundle or strand a gif
     expect team.cancel("A", [("coaster", 3)]).status() == 200
     expect team.ship_picked("A").status() == 200
     expect team.contents("A") == "3 mug" and team.contents("A.2") == "1 pot, 2 filter"
+  })
+}
+
+test "a split and a shipment each say in their own words that goods would be parted" {
+  with_mugs(team => {
+    expect_conflict_saying(
+      team.split("A", "filter", 1),
+      "splits_bundle",
+      "those quantities aren't a whole number of bundles",
+    )
+    expect_conflict_saying(
+      team.split("A", "coaster", 1),
+      "gift_stays_with_items",
+      "a gift only moves with its qualifying items",
+    )
+
+    team.lock_all("A", ["mug", "pot"])
+    expect_conflict_saying(
+      team.ship_picked("A"),
+      "splits_bundle",
+      "only part of a bundle has been picked",
+    )
+
+    team.lock_all("A", ["filter"])
+    expect_conflict_saying(
+      team.ship_picked("A"),
+      "gift_stays_with_items",
+      "a gift would be parted from its qualifying items",
+    )
   })
 }
 

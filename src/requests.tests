@@ -2,7 +2,7 @@ import keys
 import server/scenarios { TestClient, anonymous }
 import ./bodies { cancel_everything }
 import ./samples
-import ./scenes { Team, account, admin, test_keys, with_two_orders }
+import ./scenes { Team, account, admin, test_keys, with_token, with_two_orders }
 
 with scenarios, Keys, keys.KeyChecks = test_keys()
 
@@ -180,5 +180,36 @@ test "no route ignores a query name, and a caller who may not send it is told th
     }
 
     expect wrong == []
+  })
+}
+
+test "a GET and a request for a token ignore a body" {
+  with_two_orders(team => {
+    reply = team.agent.call("GET", "/orders/A", "oops")
+    expect reply.status() == 200 and reply.body == team.agent.get("/orders/A").body
+
+    // Account 3 is the agent's.
+    replaced = admin().post("/accounts/3/token", `{"role": "admin"}`)
+    expect replaced.status() == 201 and team.agent.get("/orders/A").status() == 401
+    expect with_token("sam", replaced.text_at("token")).get("/accounts").status() == 403
+  })
+}
+
+test "a list refuses a bad value, then an unknown name, then a missing purchase, then a bad cursor" {
+  with_two_orders(_ => {
+    for (target, field) in [
+      ("/orders?stauts=open&limit=0", "limit"),
+      ("/refunds?status=due&status=paid", "status"),
+      ("/refunds?stauts=due&after=x", "stauts"),
+      ("/purchases/Z/moves?limt=1", "limt"),
+    ] {
+      reply = admin().get(target)
+      expect reply.status() == 400 and reply.text_at("field") == field
+    }
+
+    expect admin().get("/purchases/Z/moves?after=x").status() == 404
+    expect admin().get("/accounts?after=x").status() == 400
+    past_the_end = admin().get("/purchases/A/moves?after=5")
+    expect past_the_end.status() == 200 and past_the_end.body == `{"items":[]}`
   })
 }

@@ -154,3 +154,8 @@ pub fn refunds_in(reply: Reply, field: Str = "refunds") -> Text {
 pub fn expect_conflict(reply: Reply, code: Str) {
   expect reply.status() == 409 and reply.text_at("code") == code
 }
+
+pub fn expect_conflict_saying(reply: Reply, code: Str, message: Str) {
+  expect_conflict(reply, code)
+  expect reply.text_at("error") == message
+}

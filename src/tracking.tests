@@ -2,7 +2,7 @@ import keys
 import server/scenarios
 import ./bodies { cancel_everything }
 import ./samples { camera_order }
-import ./scenes { account, test_keys, with_mugs, with_cameras }
+import ./scenes { account, refunds_in, test_keys, with_cameras, with_mugs, with_two_orders }
 
 with scenarios, Keys, keys.KeyChecks = test_keys()
 
@@ -137,5 +137,29 @@ test "a discount or a payment of 0 is accepted, and isn't shown" {
       reply = team.agent.get(path)
       expect reply.int_at("totals.paid") == 5500 and not reply.contains("ZERO")
     }
+  })
+}
+
+test "goods that are combined, split off and cancelled stay in their own purchase's history" {
+  with_two_orders(team => {
+    expect team.combine("B", "A").status() == 200
+    split = team.split("A", "lamp", 1)
+    expect split.text_at("to.number") == "A.2" and split.int_at("to.totals.paid") == 2500
+    expect split.text_at("to.lines.0.purchase") == "B"
+    expect refunds_in(team.agent.post("/orders/A.2/cancel", `{"reason":"out_of_stock"}`))
+      == "2500 to B's C"
+
+    moves = team.agent.get("/purchases/B/moves")
+    expect moves.int_at("items.size") == 4
+    for at, fields in [
+      `"item":"mug","quantity":3,"from":"B","to":"A","agent_id"`,
+      `"item":"lamp","quantity":1,"from":"B","to":"A","agent_id"`,
+      `"item":"lamp","quantity":1,"from":"A","to":"A.2","agent_id"`,
+      `"item":"lamp","quantity":1,"from":"A.2","reason":"out_of_stock","agent_id"`,
+    ] {
+      expect moves.json_at("items.{at}").contains(fields)
+    }
+
+    expect team.agent.get("/purchases/A/moves").int_at("items.size") == 0
   })
 }
