@@ -6,12 +6,13 @@ import server/http { Noted }
 import server/verbs { Verbs }
 import ./access { Agent }
 import ./amounts { Amounts, Labels }
+import ./asked_lines { AskedLines }
 import ./cancelled { Cancelled, Reason }
 import ./lines { Line }
 import ./orders { Order, OrderView }
 import ./refunds { Refund, Terms }
 import ./requests { NoQuery }
-import ./transfers { Picks }
+import ./transfers
 
 pub fn add_routes(edit router: http.Router<Text>) {
   router.change_then("POST /orders/:number/cancel", cancel, show_cancelled)
@@ -20,14 +21,14 @@ pub fn add_routes(edit router: http.Router<Text>) {
 
 // With no `lines`, the whole order goes. A null is refused, since some clients send that for an
 // empty list.
-data Cancel { reason: Reason, lines: Picks? }
+data Cancel { reason: Reason, lines: AskedLines? }
 Cancel is Json { null_is_none = false }
 
 // Returns each line that would lose units, and how many. Every refusal is made here, so a preview
 // gets the same one.
 fn Cancel.departures(self, order: Order, held: [Line]) -> List<(Line, Int)> {
   order.check_open()
-  transfers.departures(held, @lines else transfers.everything(held), :cancellation)
+  transfers.departures(held, @lines else asked_lines.everything(held), :cancellation)
 }
 
 // All that's kept for a repeated request.

@@ -5,11 +5,12 @@ import server/http { Created, Noted }
 import server/verbs { Verbs }
 import ./access { Agent }
 import ./addresses { Address }
+import ./asked_lines { AskedLines }
 import ./lines
 import ./names { Name }
 import ./orders { Order, OrderView }
 import ./requests { NoQuery }
-import ./transfers { Picks }
+import ./transfers
 
 pub fn add_routes(edit router: http.Router<Text>) {
   router.change_then("POST /orders/:number/split", split, show_created)
@@ -18,7 +19,7 @@ pub fn add_routes(edit router: http.Router<Text>) {
 }
 
 // With no address, the new order goes to the same one.
-data Split is Json { lines: Picks, address: Address? }
+data Split is Json { lines: AskedLines, address: Address? }
 
 fn split(
   agent: Agent,
@@ -32,7 +33,7 @@ fn split(
   moved(from, to)
 }
 
-data Move is Json { lines: Picks, to: Name }
+data Move is Json { lines: AskedLines, to: Name }
 
 fn move(
   agent: Agent,
@@ -58,7 +59,7 @@ fn combine(
 ) -> Noted<(), Numbers> {
   from = orders.find(edit tx, agent.viewer, number)
   to = orders.find(edit tx, agent.viewer, wanted.into)
-  everything = transfers.everything(lines.in_order(edit tx, agent.viewer, from.id))
+  everything = asked_lines.everything(lines.in_order(edit tx, agent.viewer, from.id))
   transfers.join(edit tx, agent, from, to, everything)
   moved(from, to)
 }

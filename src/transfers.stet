@@ -1,50 +1,45 @@
 // Moves goods from one order to another. Every split, move and combination goes through here.
 import error
-import json { Json }
 import server/db { Tx }
 import ./access { Agent, Picker, Viewer }
 import ./addresses { Address }
+import ./asked_lines { AskedLine }
 import ./cancelled { Reason }
-import ./items { Quantity }
 import ./lines { Line }
 import ./orders { Order }
 import ./plans { Holding }
-
-// A line that an agent asks to move or cancel. With no quantity, that's all of it. A null is
-// refused, since some clients send that for a number that they couldn't read.
-pub data Pick { line: Int, quantity: Quantity? }
-pub Pick is Json { null_is_none = false }
-pub type Picks = List<Pick> where not it.is_empty(), "can't be empty"
-
-pub fn everything(held: [Line]) -> List<Pick> {
-  held.map(line => { Pick { line: line.id, quantity: none } })
-}
 
 // These keep an order and a purchase small enough to show in one reply.
 const max_order_lines = 1000
 const max_purchase_lines = 2000
 
 // Moves goods into a new order, which may have any address, and returns that.
-pub fn split_off(edit tx: Tx, agent: Agent, from: Order, address: Address, picks: [Pick]) -> Order {
+pub fn split_off(
+  edit tx: Tx,
+  agent: Agent,
+  from: Order,
+  address: Address,
+  asked: [AskedLine],
+) -> Order {
   from.check_open()
   to = orders.open_beside(edit tx, agent.viewer, from, address)
-  transfer(edit tx, agent, from, to, picks)
+  transfer(edit tx, agent, from, to, asked)
   to
 }
 
 // Moves goods into an order that's there already. That's combining, so the two have to agree.
-pub fn join(edit tx: Tx, agent: Agent, from: Order, to: Order, picks: [Pick]) {
+pub fn join(edit tx: Tx, agent: Agent, from: Order, to: Order, asked: [AskedLine]) {
   from.check_open()
   to.check_open()
   error.check(from.id != to.id, "those are the same order", code: "same_order")
   from.check_combines_with(to)
-  transfer(edit tx, agent, from, to, picks)
+  transfer(edit tx, agent, from, to, asked)
 }
 
-fn transfer(edit tx: Tx, agent: Agent, from: Order, to: Order, picks: [Pick]) {
+fn transfer(edit tx: Tx, agent: Agent, from: Order, to: Order, asked: [AskedLine]) {
   there = lines.in_order(edit tx, agent.viewer, to.id)
   held = lines.in_order(edit tx, agent.viewer, from.id)
-  leaving = departures(held, picks, :move)
+  leaving = departures(held, asked, :move)
   added = leaving.count(((line, _)) => lines.unlocked_twin(there, line) is none)
   if there.size + added > max_order_lines {
     fail error.conflict(
@@ -118,14 +113,14 @@ pub fn add_to_history(
 }
 
 // Returns each line that loses units, and how many. `held` has all of one order's lines.
-pub fn departures(held: [Line], picks: [Pick], purpose: plans.Purpose) -> List<(Line, Int)> {
+pub fn departures(held: [Line], asked: [AskedLine], purpose: plans.Purpose) -> List<(Line, Int)> {
   claim if succeeds {
     every each in result { held.has(each.0) and each.0.picker_id is none }
   }
 
-  asked = asked_units(held, picks)
+  asked_units = asked_lines.units_by_line(held, asked)
   groups = by_item(held)
-  holdings = groups.map(same => holding(same, asked))
+  holdings = groups.map(same => holding(same, asked_units))
   going = plans.plan(holdings, purpose) catch plans.Refusal(refusal) { fail refused(refusal) }
 
   var leaving = List<(Line, Int)>()
@@ -138,30 +133,6 @@ pub fn departures(held: [Line], picks: [Pick], purpose: plans.Purpose) -> List<(
   }
 
   leaving
-}
-
-// Returns how many units are asked for, by the line's id.
-fn asked_units(held: [Line], picks: [Pick]) -> Map<Int, Int> {
-  var asked = Map<Int, Int>()
-  for pick in picks {
-    id = pick.line
-    error.check(not asked.has(id), "line {id} is listed twice", code: "duplicate")
-    line = held.first_where(line => line.id == id)
-      else fail error.conflict("line {id} isn't in this order", code: "unknown_line")
-    if line.is_locked() {
-      fail error.conflict("line {id} is being picked", code: "line_locked")
-    }
-
-    most = line.portion.quantity
-    units = pick.quantity else most
-    if units > most {
-      fail error.conflict("line {id} has only {most}", code: "too_many")
-    }
-
-    asked[id] = units
-  }
-
-  asked
 }
 
 fn by_item(held: [Line]) -> List<List<Line>> {
