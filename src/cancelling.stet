@@ -7,7 +7,7 @@ import server/verbs { Verbs }
 import ./access { Agent }
 import ./amounts { Amounts, Labels }
 import ./asked_lines { AskedLines }
-import ./cancelled { Cancelled, Reason }
+import ./cancelled_units { Cancelled, Reason }
 import ./lines { Line }
 import ./orders { Order, OrderView }
 import ./refunds { Refund, Terms }
@@ -45,11 +45,11 @@ fn cancel(
   held = lines.in_order(edit tx, agent.viewer, order.id)
   leaving = wanted.departures(order, held)
 
-  cancellation_id = cancelled.begin(edit tx, agent, order.id)
+  cancellation_id = cancelled_units.begin(edit tx, agent, order.id)
   gone = leaving.map(((line, units)) => Cancelled(line, units))
   for at, (line, units) in leaving {
     lines.remove(edit tx, agent, line, units)
-    cancelled.record(edit tx, agent, cancellation_id, gone[at])
+    cancelled_units.record(edit tx, agent, cancellation_id, gone[at])
     transfers.add_to_history(edit tx, agent.viewer, line, units, order, reason: wanted.reason)
   }
 
@@ -72,7 +72,7 @@ data CancelledView is Json {
 data Outcome is Json { order: OrderView, cancelled: List<CancelledView>, refunds: List<Refund> }
 
 fn show_cancelled(agent: Agent, edit tx: Tx, saved: Saved) -> Outcome? {
-  gone = cancelled.of_cancellation(edit tx, agent, saved.cancellation_id)
+  gone = cancelled_units.of_cancellation(edit tx, agent, saved.cancellation_id)
   purchases = amounts.labels(edit tx, agent.viewer, gone.map(each => each.purchase_id))
   Outcome {
     order: orders.show(agent.viewer, edit tx, saved.order),

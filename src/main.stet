@@ -10,7 +10,7 @@ import server/db { Db, Tx }
 import server/http
 import ./access { Role }
 import ./accounts
-import ./cancelled
+import ./cancelled_units
 import ./cancelling
 import ./database
 import ./lines
@@ -93,7 +93,7 @@ claim before lines.in_order(_, viewer, id) inside db.snapshot, db.change {
 }
 
 // The same goes for what's been cancelled of a purchase.
-claim before cancelled.of_purchase(_, viewer, id) inside db.snapshot, db.change {
+claim before cancelled_units.of_purchase(_, viewer, id) inside db.snapshot, db.change {
   any tracking.find(_, _, _) returned found { found.id == id and viewer.may_see(found.customer) }
 }
 
@@ -118,8 +118,8 @@ spec fn has_no_body() -> Bool { NoBody.read returned _ }
 claim never uses Db.write except [
   accounts.add_account,
   accounts.replace_token,
-  cancelled.begin,
-  cancelled.record,
+  cancelled_units.begin,
+  cancelled_units.record,
   lines.lock,
   lines.move,
   lines.remove,

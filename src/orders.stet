@@ -101,9 +101,11 @@ pub fn open_beside(edit tx: Tx, viewer: Viewer, from: Order, address: Address) -
 pub fn Order.check_open(self) {
   claim succeeds == (@status == :open)
 
-  if @status != :open {
-    fail error.conflict("the order is {@status}", code: "order_{@status}")
-  }
+  if @status != :open { fail @closed_error() }
+}
+
+pub fn Order.closed_error(self) -> error.Error {
+  error.conflict("the order is {@status}", code: "order_{@status}")
 }
 
 pub fn Order.check_combines_with(self, other: Order) {

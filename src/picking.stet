@@ -17,11 +17,18 @@ pub fn add_routes(edit router: http.Router<Text>) {
   router.change_then("POST /orders/:number/ship-picked", ship_picked, show_shipment)
 }
 
-// A line that has moved to another order gets 404, so it isn't picked for the wrong parcel.
+// Finds a line of an open order.
 fn find_line(edit tx: Tx, picker: Picker, number: Str, id: Int) -> (Order, Line) {
   order = orders.find(edit tx, picker.viewer, number)
-  if order.status == :cancelled { order.check_open() }  // Its lines haven't gone anywhere else.
+
+  // A cancelled order gets 409 for any id, since its lines haven't gone anywhere else.
+  if order.status == :cancelled { fail order.closed_error() }
+
+  // A line that has moved gets 404, even if that emptied the order, so it isn't picked for the
+  // wrong parcel.
   line = error.found(lines.find(edit tx, picker, order.id, id))
+
+  // A shipped order only gets 409 for a line that it has.
   order.check_open()
   (order, line)
 }

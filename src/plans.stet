@@ -309,7 +309,7 @@ fn bundles_asked(holdings: [Holding], purchase_id: Int, bundle: Str) -> Int {
   most
 }
 
-// A cancellation may name more of a gift than would go anyway.
+// Returns how many of a gift go. A cancellation may name more than would go anyway.
 fn gifts_taken(holdings: [Holding], goods: [Int], gift: Holding, purpose: Purpose) -> Int {
   require goods.size == holdings.size
   claim is_gift_share(
@@ -320,12 +320,12 @@ fn gifts_taken(holdings: [Holding], goods: [Int], gift: Holding, purpose: Purpos
     purpose,
   )
 
-  earned = gifts_going(holdings, goods, gift)
+  earned = gifts_in_proportion(holdings, goods, gift)
   if purpose == :cancellation { max(earned, gift.asked) } else { earned }
 }
 
-// Gifts go in proportion to their qualifying units. `goods` is what goes of each holding.
-fn gifts_going(holdings: [Holding], goods: [Int], gift: Holding) -> Int {
+// Returns how many of a gift its qualifying units take along. `goods` is what goes of each holding.
+fn gifts_in_proportion(holdings: [Holding], goods: [Int], gift: Holding) -> Int {
   require goods.size == holdings.size
   claim 0 <= result <= gift.units
   claim is_nearest(

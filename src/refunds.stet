@@ -8,7 +8,7 @@ import server/http { Noted }
 import server/owned
 import server/verbs { Verbs }
 import ./access { Agent, Shop, Viewer }
-import ./cancelled { Cancelled }
+import ./cancelled_units { Cancelled }
 import ./ids
 import ./names { Name }
 import ./requests { NoQuery }

@@ -9,7 +9,7 @@ import server/owned
 import server/verbs { Verbs }
 import ./access { Viewer }
 import ./amounts { Amounts, Discount, Labels, Totals }
-import ./cancelled { Reason }
+import ./cancelled_units { Reason }
 import ./items { Item }
 import ./lines { Line }
 import ./orders { Order, Status, Summary }
@@ -87,7 +87,7 @@ pub fn show(viewer: Viewer, edit tx: Tx, number: Str) -> PurchaseView {
   all_labels = amounts.labels(edit tx, viewer, [purchase.id])
   labels = all_labels.get(purchase.id) else panic("the purchase was just found")
   sold = lines.of_purchase(edit tx, viewer, purchase.id)
-  gone = cancelled.of_purchase(edit tx, viewer, purchase.id)
+  gone = cancelled_units.of_purchase(edit tx, viewer, purchase.id)
   holders = orders.by_id(edit tx, viewer, sold.map(line => line.order_id))
 
   var by_item = Map<Int, Whereabouts>()

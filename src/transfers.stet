@@ -4,7 +4,7 @@ import server/db { Tx }
 import ./access { Agent, Picker, Viewer }
 import ./addresses { Address }
 import ./asked_lines { AskedLine }
-import ./cancelled { Reason }
+import ./cancelled_units { Reason }
 import ./lines { Line }
 import ./orders { Order }
 import ./plans { Holding }
