@@ -1,5 +1,4 @@
 // Units that have been cancelled, with the money that they had.
-import json { Json }
 import sql { Row }
 import server/db { Tx }
 import server/row
@@ -8,10 +7,6 @@ import ./items { Item }
 import ./lines { Line }
 import ./money { Cents }
 import ./portions { Portion, Units }
-
-pub type Reason = shopper_request | out_of_stock | other
-pub Reason is Json
-pub Reason is Row
 
 pub data Cancelled { purchase_id: Int, item: Frozen<Item>, portion: Portion }
 

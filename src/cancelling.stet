@@ -7,7 +7,8 @@ import server/verbs { Verbs }
 import ./access { Agent }
 import ./amounts { Amounts, Labels }
 import ./asked_lines { AskedLines }
-import ./cancelled_units { Cancelled, Reason }
+import ./cancelled_units { Cancelled }
+import ./history { Reason }
 import ./lines { Line }
 import ./orders { Order, OrderView }
 import ./refunds { Refund, Terms }
@@ -50,7 +51,7 @@ fn cancel(
   for at, (line, units) in leaving {
     lines.remove(edit tx, agent, line, units)
     cancelled_units.record(edit tx, agent, cancellation_id, gone[at])
-    transfers.add_to_history(edit tx, agent.viewer, line, units, order, reason: wanted.reason)
+    history.add(edit tx, agent.viewer, line, units, order, :cancelled(wanted.reason))
   }
 
   refunds.add(edit tx, agent, cancellation_id, refunds.owed(gone))

@@ -13,6 +13,7 @@ import ./accounts
 import ./cancelled_units
 import ./cancelling
 import ./database
+import ./history
 import ./lines
 import ./moves
 import ./orders
@@ -21,7 +22,6 @@ import ./purchases
 import ./refunds
 import ./requests { NoBody }
 import ./tracking
-import ./transfers
 
 // In any route, a line only leaves an open order that the same transaction has read it from. It
 // goes to an open order that agrees with that one, or else to one that's just been opened beside
@@ -120,6 +120,7 @@ claim never uses Db.write except [
   accounts.replace_token,
   cancelled_units.begin,
   cancelled_units.record,
+  history.add,
   lines.lock,
   lines.move,
   lines.remove,
@@ -129,7 +130,6 @@ claim never uses Db.write except [
   purchases.record,
   refunds.add,
   refunds.mark_paid,
-  transfers.add_to_history,
 ]
 
 fn add_routes(edit router: http.Router<Text>) {

@@ -9,7 +9,8 @@ import server/owned
 import server/verbs { Verbs }
 import ./access { Viewer }
 import ./amounts { Amounts, Discount, Labels, Totals }
-import ./cancelled_units { Reason }
+import ./cancelled_units
+import ./history { Movement }
 import ./items { Item }
 import ./lines { Line }
 import ./orders { Order, Status, Summary }
@@ -170,24 +171,6 @@ fn item_view(units: Whereabouts, labels: Labels, holders: Map<Int, Order>) -> It
   }
 }
 
-data Movement is Row {
-  id: Int,  // Its place in its purchase's history, from 1. The row's id would count others' moves.
-  item_key: Text,
-  quantity: Int,
-  from_order: Text,
-  to_order: Text?,
-  reason: Reason?,  // Cancelled units have this in place of an order to go to.
-  agent_id: Int,
-  moved_at: Moment,
-}
-
-Movement is Json {
-  item_key as "item"
-  from_order as "from"
-  to_order as "to"
-}
-
-// Oldest first.
 fn list_moves(
   viewer: Viewer,
   edit tx: Tx,
@@ -197,18 +180,5 @@ fn list_moves(
 ) -> Page<Movement> {
   requests.check_query(request, ["after", "limit"])
   purchase = find(edit tx, viewer, number)
-  wanted = paging.page()
-  seen = count_in(wanted.after else "0")
-    else fail error.bad_request("`after` isn't the `next` of a page")
-  var items = tx.all<Movement>("""
-    select row_number() over (order by movement.id) as id,
-      item_key, quantity, from_order, to_order, reason, agent_id, moved_at
-    from {access.movements(viewer)} where purchase_id = {purchase.id}
-    order by movement.id offset {seen} limit {wanted.limit + 1}
-    """)
-  has_more = items.size > wanted.limit
-  items.truncate(wanted.limit)
-  Page { items, next: if has_more { "{seen + wanted.limit}" } else { none } }
+  history.page(edit tx, viewer, purchase.id, paging.page())
 }
-
-fn count_in(text: Str) -> Size? { Size.of(try text.to_int()) }

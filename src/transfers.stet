@@ -1,10 +1,10 @@
 // Moves goods from one order to another. Every split, move and combination goes through here.
 import error
 import server/db { Tx }
-import ./access { Agent, Picker, Viewer }
+import ./access { Agent, Picker }
 import ./addresses { Address }
 import ./asked_lines { AskedLine }
-import ./cancelled_units { Reason }
+import ./history
 import ./lines { Line }
 import ./orders { Order }
 import ./plans { Holding }
@@ -50,7 +50,7 @@ fn transfer(edit tx: Tx, agent: Agent, from: Order, to: Order, asked: [AskedLine
 
   for (line, units) in leaving {
     lines.move(edit tx, agent.viewer, line, units, to.id, lines.unlocked_twin(there, line))
-    add_to_history(edit tx, agent.viewer, line, units, from, to: to.number)
+    history.add(edit tx, agent.viewer, line, units, from, :order(to.number))
   }
 
   purchase_ids = leaving.map(((line, _)) => line.purchase_id)
@@ -85,7 +85,7 @@ pub fn split_off_unpicked(edit tx: Tx, picker: Picker, from: Order, held: [Line]
   for line in held {
     if line.is_locked() { continue }
     lines.move(edit tx, picker.viewer, line, line.portion.quantity, to.id, none)
-    add_to_history(edit tx, picker.viewer, line, line.portion.quantity, from, to: to.number)
+    history.add(edit tx, picker.viewer, line, line.portion.quantity, from, :order(to.number))
   }
 
   to
@@ -93,23 +93,6 @@ pub fn split_off_unpicked(edit tx: Tx, picker: Picker, from: Order, held: [Line]
 
 pub fn takes_everything(held: [Line], leaving: [(Line, Int)]) -> Bool {
   leaving.sum(((_, units)) => units) == held.sum(line => line.portion.quantity)
-}
-
-// Units either go `to` another order, or are cancelled for a `reason`.
-pub fn add_to_history(
-  edit tx: Tx,
-  viewer: Viewer,
-  line: Line,
-  units: Int,
-  from: Order,
-  to: Str? = none,
-  reason: Reason? = none,
-) {
-  tx.execute("""
-    insert into {access.movements(viewer).under_parent(line.purchase_id)}
-      (item_key, quantity, from_order, to_order, reason, agent_id)
-    values ({line.item.key}, {units}, {from.number}, {to}, {reason}, {viewer.account_id})
-    """)
 }
 
 // Returns each line that loses units, and how many. `held` has all of one order's lines.
