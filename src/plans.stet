@@ -1,13 +1,6 @@
-// Decides what leaves an order, given what an agent asked to move or cancel, and whether what's
-// been picked can ship without the rest.
-import ./items { Item, Quantity }
+// Decides how many units of each item leave an order, given what an agent asked to move or cancel.
+import ./holdings { Holding, are_bundled, earns, has_earned_gifts, has_whole_bundles, is_gift }
 import ./money
-import ./portions { Units }
-
-// All the units that an order has of one item, how many of them are being picked, and how many the
-// agent asked for.
-pub data Holding { purchase_id: Int, item: Item, units: Quantity, locked: Units, asked: Units }
-  where locked <= units, asked <= units
 
 pub type Purpose = move | cancellation
 pub type Refusal = line_locked | splits_bundle | gift_stays_with_items
@@ -229,45 +222,13 @@ pub fn plan_never_panics(holdings: [Holding], purpose: Purpose) {
   _ = plan(holdings, purpose)
 }
 
-spec fn has_whole_bundles(holdings: [Holding]) -> Bool {
-  every one in holdings {
-    every other in holdings {
-      if are_bundled(one, other) {
-        one.units % one.item.per_bundle == 0
-          and one.units / one.item.per_bundle == other.units / other.item.per_bundle
-      }
-    }
-  }
-}
-
-spec fn has_earned_gifts(holdings: [Holding]) -> Bool {
-  every gift in holdings {
-    if is_gift(gift) {
-      any held in holdings { earns(held, gift) }
-    }
-  }
-}
-
 spec fn asks_for_unlocked_gifts(holdings: [Holding]) -> Bool {
   every held in holdings {
     held.asked == 0 or (is_gift(held) and held.asked <= held.units - held.locked)
   }
 }
 
-spec fn is_gift(held: Holding) -> Bool { held.item.gift_for.size > 0 }
 spec fn is_loose(held: Holding) -> Bool { held.item.bundle is none and not is_gift(held) }
-
-spec fn are_bundled(one: Holding, other: Holding) -> Bool {
-  one.purchase_id == other.purchase_id
-    and one.item.bundle is not none
-    and one.item.bundle == other.item.bundle
-}
-
-spec fn earns(held: Holding, gift: Holding) -> Bool {
-  held.purchase_id == gift.purchase_id
-    and gift.item.gift_for.has(held.item.key)
-    and not is_gift(held)
-}
 
 // ## Working out what goes
 
@@ -361,94 +322,4 @@ fn gifts_in_proportion(holdings: [Holding], goods: [Int], gift: Holding) -> Int 
 
   if going + staying == 0 { panic("a gift is always with a qualifying item") }
   money.pro_rata(gift.units, going, going + staying)
-}
-
-// ## Shipping what's been picked
-
-// Refuses to part the locked units from the rest, if either would be left with some of a bundle or
-// with a gift that nothing there earned. Gifts needn't be in proportion.
-pub fn check_picked_can_ship(holdings: [Holding]) {
-  // Both parcels keep the rules, and it's only refused if one wouldn't.
-  claim if has_whole_bundles(holdings) {
-    succeeds == (is_sound(holdings, :picked) and is_sound(holdings, :rest))
-  }
-
-  // A refusal gives a true reason.
-  claim if fails :splits_bundle { not keeps_bundles_whole(holdings, :picked) }
-  claim if fails :gift_stays_with_items {
-    any gift in holdings {
-      is_alone(holdings, gift, :picked) or is_alone(holdings, gift, :rest)
-    }
-  }
-
-  for held in holdings {
-    if is_partly_picked_bundle(holdings, held) { fail Refusal.splits_bundle }
-  }
-
-  for held in holdings {
-    if is_stranded_gift(holdings, held) { fail Refusal.gift_stays_with_items }
-  }
-}
-
-type Parcel = picked | rest
-
-spec fn units_in(parcel: Parcel, held: Holding) -> Int {
-  if parcel == :picked { held.locked } else { held.units - held.locked }
-}
-
-spec fn is_sound(holdings: [Holding], parcel: Parcel) -> Bool {
-  keeps_bundles_whole(holdings, parcel)
-    and every gift in holdings { not is_alone(holdings, gift, parcel) }
-}
-
-spec fn keeps_bundles_whole(holdings: [Holding], parcel: Parcel) -> Bool {
-  every one in holdings { matches_its_bundle(holdings, one, parcel) }
-}
-
-// The parcel has the same whole number of bundles of this item as of each other in its bundle.
-spec fn matches_its_bundle(holdings: [Holding], one: Holding, parcel: Parcel) -> Bool {
-  every other in holdings {
-    if are_bundled(one, other) {
-      units_in(parcel, one) % one.item.per_bundle == 0
-        and units_in(parcel, one) / one.item.per_bundle
-          == units_in(parcel, other) / other.item.per_bundle
-    }
-  }
-}
-
-// The parcel has some of this gift, and nothing that earns it.
-spec fn is_alone(holdings: [Holding], gift: Holding, parcel: Parcel) -> Bool {
-  is_gift(gift)
-    and units_in(parcel, gift) > 0
-    and every held in holdings { not earns(held, gift) or units_in(parcel, held) == 0 }
-}
-
-fn is_partly_picked_bundle(holdings: [Holding], held: Holding) -> Bool {
-  claim result == not matches_its_bundle(holdings, held, :picked)
-
-  bundle = held.item.bundle else return false
-  (bundles, spare) = (held.locked / held.item.per_bundle, held.locked % held.item.per_bundle)
-  holdings.any(other => {
-    other.purchase_id == held.purchase_id
-      and other.item.bundle == bundle
-      and (spare != 0 or other.locked / other.item.per_bundle != bundles)
-  })
-}
-
-fn is_stranded_gift(holdings: [Holding], gift: Holding) -> Bool {
-  claim result == (is_alone(holdings, gift, :picked) or is_alone(holdings, gift, :rest))
-
-  if not gift.item.is_gift() { return false }
-  var ships_alone = gift.locked > 0, waits_alone = gift.locked < gift.units
-  for at, held in holdings {
-    invariant ships_alone == is_alone(holdings[..at], gift, :picked)
-    invariant waits_alone == is_alone(holdings[..at], gift, :rest)
-
-    if held.purchase_id != gift.purchase_id or held.item.is_gift() { continue }
-    if not gift.item.gift_for.has(held.item.key) { continue }
-    if held.locked > 0 { ships_alone = false }
-    if held.locked < held.units { waits_alone = false }
-  }
-
-  ships_alone or waits_alone
 }

@@ -1,34 +1,5 @@
-fn holding(
-  key: Str,
-  units: Quantity,
-  bundle: Text? = none,
-  per_bundle: Quantity = 1,
-  gift_for: List<Text> = [],
-  purchase_id: Int = 1,
-) -> Holding {
-  item = Item {
-    key,
-    position: 0,
-    sku: key,
-    quantity: units,
-    unit_price: 0,
-    tax: 0,
-    bundle,
-    per_bundle,
-    gift_for,
-  }
-
-  Holding { purchase_id, item, units, locked: 0, asked: 0 }
-}
-
-fn camera_order(purchase_id: Int = 1) -> List<Holding> {
-  [
-    holding("camera", 2, bundle: "kit", purchase_id: purchase_id),
-    holding("battery", 4, bundle: "kit", per_bundle: 2, purchase_id: purchase_id),
-    holding("film", 3, purchase_id: purchase_id),
-    holding("album", 1, gift_for: ["film"], purchase_id: purchase_id),
-  ]
-}
+import ./portions { Units }
+import ./sample_holdings { camera_order, holding }
 
 fn planned(
   take holdings: List<Holding>,
@@ -109,32 +80,4 @@ test "a gift can be cancelled while its item is locked, but not while it's locke
   expect mugs_cancelled([0, 3], locked: [3]) == [0, 3]
   expect mugs_cancelled([0, 1], locked: [3, 2]) == [0, 1]
   expect mugs_cancelled([1], locked: [0, 3]) fails :line_locked
-}
-
-fn ship_picked(holdings: [Holding], locked: [Units]) {
-  check_picked_can_ship(List.filled_by(holdings.size, at => {
-    Holding { ..copy holdings[at], locked: locked.get(at) else 0 }
-  }))
-}
-
-test "what's picked can ship if it's a whole number of bundles" {
-  ship_picked(camera_order(), [2, 4])
-  ship_picked(camera_order(), [1, 2])
-  expect ship_picked(camera_order(), [each(0, 1), 4]) fails :splits_bundle
-  expect ship_picked(camera_order(), [2, each(0, 2)]) fails :splits_bundle
-  expect ship_picked(camera_order(), [1, 3]) fails :splits_bundle
-}
-
-test "a gift doesn't ship or wait without a qualifying item, but needn't be in proportion" {
-  ship_picked(camera_order(), [0, 0, 3, 1])
-  ship_picked(camera_order(), [0, 0, each(1, 2), each(0, 1)])
-  expect ship_picked(camera_order(), [0, 0, 3, 0]) fails :gift_stays_with_items
-  expect ship_picked(camera_order(), [0, 0, 0, 1]) fails :gift_stays_with_items
-}
-
-test "another purchase's picked goods don't complete a bundle or earn a gift" {
-  both = camera_order(1) + camera_order(2)
-  ship_picked(both, [2, 4, 3, 1])
-  expect ship_picked(both, [2, 0, 0, 0, 0, 4]) fails :splits_bundle
-  expect ship_picked(both, [0, 0, 0, 1, 0, 0, 3, 1]) fails :gift_stays_with_items
 }

@@ -5,9 +5,11 @@ import ./access { Agent, Picker }
 import ./addresses { Address }
 import ./asked_lines { AskedLine }
 import ./history
+import ./holdings { Holding }
 import ./lines { Line }
 import ./orders { Order }
-import ./plans { Holding }
+import ./parcels
+import ./plans
 
 // These keep an order and a purchase small enough to show in one reply.
 const max_order_lines = 1000
@@ -76,8 +78,8 @@ pub fn split_off_unpicked(edit tx: Tx, picker: Picker, from: Order, held: [Line]
   }
 
   if held.all(line => line.is_locked()) { return none }
-  holdings = by_item(held).map(same => holding(same, Map()))
-  plans.check_picked_can_ship(holdings) catch plans.Refusal(refusal) {
+  counted = holdings.lines_by_item(held).map(same => Holding(same))
+  parcels.check_picked_can_ship(counted) catch parcels.Refusal(refusal) {
     fail refused_to_ship(refusal)
   }
 
@@ -102,9 +104,12 @@ pub fn departures(held: [Line], asked: [AskedLine], purpose: plans.Purpose) -> L
   }
 
   asked_units = asked_lines.units_by_line(held, asked)
-  groups = by_item(held)
-  holdings = groups.map(same => holding(same, asked_units))
-  going = plans.plan(holdings, purpose) catch plans.Refusal(refusal) { fail refused(refusal) }
+  groups = holdings.lines_by_item(held)
+  counted = groups.map(same => {
+    Holding { ..Holding(same), asked: same.sum(line => asked_units.get(line.id) else 0) }
+  })
+
+  going = plans.plan(counted, purpose) catch plans.Refusal(refusal) { fail refused(refusal) }
 
   var leaving = List<(Line, Int)>()
   for at, same in groups {
@@ -118,21 +123,6 @@ pub fn departures(held: [Line], asked: [AskedLine], purpose: plans.Purpose) -> L
   leaving
 }
 
-fn by_item(held: [Line]) -> List<List<Line>> {
-  held.group_by(line => (line.purchase_id, line.item.position)).values()
-}
-
-// `same` has all of an order's lines of one item.
-fn holding(same: [Line], asked: Map<Int, Int>) -> Holding {
-  Holding {
-    purchase_id: same[0].purchase_id,
-    item: same[0].item,
-    units: same.sum(line => line.portion.quantity),
-    locked: same.sum(line => if line.is_locked() { line.portion.quantity } else { 0 }),
-    asked: same.sum(line => asked.get(line.id) else 0),
-  }
-}
-
 fn refused(refusal: plans.Refusal) -> error.Error {
   reason: error.Sentence = match refusal {
     :line_locked => "a gift or part of a bundle would have to go too, and it's being picked"
@@ -143,11 +133,10 @@ fn refused(refusal: plans.Refusal) -> error.Error {
   error.conflict(reason, code: "{refusal}")
 }
 
-fn refused_to_ship(refusal: plans.Refusal) -> error.Error {
-  reason: error.Sentence = if refusal == :splits_bundle {
-    "only part of a bundle has been picked"
-  } else {
-    "a gift would be parted from its qualifying items"
+fn refused_to_ship(refusal: parcels.Refusal) -> error.Error {
+  reason: error.Sentence = match refusal {
+    :splits_bundle => "only part of a bundle has been picked"
+    :gift_stays_with_items => "a gift would be parted from its qualifying items"
   }
 
   error.conflict(reason, code: "{refusal}")
