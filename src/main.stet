@@ -21,6 +21,7 @@ import ./picking
 import ./purchases
 import ./refunds
 import ./requests { NoBody }
+import ./shipping
 import ./tracking
 
 // In any route, a line only leaves an open order that the same transaction has read it from. It
@@ -141,6 +142,7 @@ fn add_routes(edit router: http.Router<Text>) {
   cancelling.add_routes(edit router)
   refunds.add_routes(edit router)
   picking.add_routes(edit router)
+  shipping.add_routes(edit router)
   router.health("/healthz", () => true)
 }
 

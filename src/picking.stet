@@ -1,4 +1,4 @@
-// Warehouse staff lock a line as they begin picking it, and ship what they've locked.
+// Warehouse staff lock a line as they begin picking it.
 import error
 import json { Json }
 import server/db { Tx }
@@ -6,15 +6,12 @@ import server/http { Attempt, Noted }
 import server/verbs { Verbs }
 import ./access { Picker }
 import ./lines { Line }
-import ./orders { LineView, Order, OrderView }
+import ./orders { LineView, Order }
 import ./requests { NoBody, NoQuery }
-import ./transfers
 
 pub fn add_routes(edit router: http.Router<Text>) {
   router.change_then("POST /orders/:number/lines/:id/lock", lock, show_locked)
   router.change("DELETE /orders/:number/lines/:id/lock", unlock)
-  router.change_then("POST /orders/:number/ship", ship, show_shipped)
-  router.change_then("POST /orders/:number/ship-picked", ship_picked, show_shipment)
 }
 
 // Finds a line of an open order.
@@ -80,60 +77,4 @@ fn unlock(picker: Picker, edit tx: Tx, number: Str, id: Int, _query: NoQuery, _b
   if not line.is_locked() { return }
   held = lines.in_order(edit tx, picker.viewer, order.id)
   lines.unlock(edit tx, picker, line, lines.unlocked_twin(held, line))
-}
-
-// A line that an agent has only just moved in isn't locked, so it can't be shipped unseen.
-fn ship(
-  picker: Picker,
-  edit tx: Tx,
-  number: Str,
-  _query: NoQuery,
-  _body: NoBody,
-) -> Noted<(), Text> {
-  order = orders.find(edit tx, picker.viewer, number)
-  order.check_open()
-  for line in lines.in_order(edit tx, picker.viewer, order.id) {
-    if not line.is_locked() {
-      fail error.conflict("line {line.id} hasn't been picked", code: "not_picked")
-    }
-  }
-
-  orders.close(edit tx, picker.viewer, order, :shipped)
-  Noted { note: (), reply: order.number }
-}
-
-fn show_shipped(picker: Picker, edit tx: Tx, number: Text) -> OrderView? {
-  orders.show(picker.viewer, edit tx, number)
-}
-
-// All that's kept for a repeated request, whose reply shows the orders as they are by then.
-data Numbers is Json { shipped: Text, rest: Text? }
-data Shipment is Json { shipped: OrderView, rest: OrderView? }
-
-// The locked lines ship, whoever locked them, and any others wait in a new order.
-fn ship_picked(
-  picker: Picker,
-  edit tx: Tx,
-  number: Str,
-  _query: NoQuery,
-  _body: NoBody,
-) -> Noted<(), Numbers> {
-  order = orders.find(edit tx, picker.viewer, number)
-  order.check_open()
-  held = lines.in_order(edit tx, picker.viewer, order.id)
-  if not held.any(line => line.is_locked()) {
-    fail error.conflict("no line has been picked", code: "not_picked")
-  }
-
-  rest = transfers.split_off_unpicked(edit tx, picker, order, held)
-  orders.close(edit tx, picker.viewer, order, :shipped)
-  Noted { note: (), reply: Numbers { shipped: order.number, rest: rest?.number } }
-}
-
-fn show_shipment(picker: Picker, edit tx: Tx, numbers: Numbers) -> Shipment? {
-  shipped = orders.show(picker.viewer, edit tx, numbers.shipped)
-  Shipment {
-    shipped,
-    rest: numbers.rest.map(number => orders.show(picker.viewer, edit tx, number)),
-  }
 }

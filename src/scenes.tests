@@ -126,6 +126,10 @@ pub fn Team.lock(self, number: Str, item: Str) -> Reply {
   @picker.post(@lock_path(number, item), "")
 }
 
+pub fn Team.lock_all(self, number: Str, items: [Str]) {
+  for item in items { expect @lock(number, item).status() == 200 }
+}
+
 pub fn Team.ship_picked(self, number: Str) -> Reply {
   @picker.post("/orders/{number}/ship-picked", "")
 }

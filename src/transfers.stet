@@ -1,14 +1,13 @@
 // Moves goods from one order to another. Every split, move and combination goes through here.
 import error
 import server/db { Tx }
-import ./access { Agent, Picker }
+import ./access { Agent }
 import ./addresses { Address }
 import ./asked_lines { AskedLine }
 import ./history
 import ./holdings { Holding }
 import ./lines { Line }
 import ./orders { Order }
-import ./parcels
 import ./plans
 
 // These keep an order and a purchase small enough to show in one reply.
@@ -66,33 +65,6 @@ fn transfer(edit tx: Tx, agent: Agent, from: Order, to: Order, asked: [AskedLine
   if takes_everything(held, leaving) { orders.close(edit tx, agent.viewer, from, :emptied) }
 }
 
-// Moves each line that isn't locked to a new order, and returns that, or none if they're all
-// locked. `held` has all of `from`'s lines. They go whole, so the limits on lines still hold.
-pub fn split_off_unpicked(edit tx: Tx, picker: Picker, from: Order, held: [Line]) -> Order? {
-  claim if succeeds {
-    every line in held {
-      line.picker_id is not none or any lines.move(_, _, moved, units, _, _) returned _ {
-        moved == line and units == line.portion.quantity
-      }
-    }
-  }
-
-  if held.all(line => line.is_locked()) { return none }
-  counted = holdings.lines_by_item(held).map(same => Holding(same))
-  parcels.check_picked_can_ship(counted) catch parcels.Refusal(refusal) {
-    fail refused_to_ship(refusal)
-  }
-
-  to = orders.open_beside(edit tx, picker.viewer, from, from.address)
-  for line in held {
-    if line.is_locked() { continue }
-    lines.move(edit tx, picker.viewer, line, line.portion.quantity, to.id, none)
-    history.add(edit tx, picker.viewer, line, line.portion.quantity, from, :order(to.number))
-  }
-
-  to
-}
-
 pub fn takes_everything(held: [Line], leaving: [(Line, Int)]) -> Bool {
   leaving.sum(((_, units)) => units) == held.sum(line => line.portion.quantity)
 }
@@ -128,15 +100,6 @@ fn refused(refusal: plans.Refusal) -> error.Error {
     :line_locked => "a gift or part of a bundle would have to go too, and it's being picked"
     :splits_bundle => "those quantities aren't a whole number of bundles"
     :gift_stays_with_items => "a gift only moves with its qualifying items"
-  }
-
-  error.conflict(reason, code: "{refusal}")
-}
-
-fn refused_to_ship(refusal: parcels.Refusal) -> error.Error {
-  reason: error.Sentence = match refusal {
-    :splits_bundle => "only part of a bundle has been picked"
-    :gift_stays_with_items => "a gift would be parted from its qualifying items"
   }
 
   error.conflict(reason, code: "{refusal}")
