@@ -8,12 +8,12 @@ import ./access { Agent }
 import ./amounts { Amounts, Labels }
 import ./asked_lines { AskedLines }
 import ./cancelled_units { Cancelled }
+import ./departures
 import ./history { Reason }
 import ./lines { Line }
 import ./orders { Order, OrderView }
 import ./refunds { Refund, Terms }
 import ./requests { NoQuery }
-import ./transfers
 
 pub fn add_routes(edit router: http.Router<Text>) {
   router.change_then("POST /orders/:number/cancel", cancel, show_cancelled)
@@ -29,7 +29,7 @@ Cancel is Json { null_is_none = false }
 // gets the same one.
 fn Cancel.departures(self, order: Order, held: [Line]) -> List<(Line, Int)> {
   order.check_open()
-  transfers.departures(held, @lines else asked_lines.everything(held), :cancellation)
+  departures.planned(held, @lines else asked_lines.everything(held), :cancellation)
 }
 
 // All that's kept for a repeated request.
@@ -55,7 +55,7 @@ fn cancel(
   }
 
   refunds.add(edit tx, agent, cancellation_id, refunds.owed(gone))
-  if transfers.takes_everything(held, leaving) {
+  if departures.takes_everything(held, leaving) {
     orders.close(edit tx, agent.viewer, order, :cancelled)
   }
 
