@@ -4,16 +4,15 @@ import server/db { Tx }
 import server/row
 import ./access { Agent, Viewer }
 import ./items { Item }
-import ./lines { Line }
+import ./lines { Departure }
 import ./money { Cents }
 import ./portions { Portion, Units }
 
 pub data Cancelled { purchase_id: Int, item: Frozen<Item>, portion: Portion }
 
-// Some of a line's units, with the money that a split of them would take.
-pub fn Cancelled.new(line: Line, units: Units) -> Cancelled {
-  (portion, _) = line.portion.divide(units)
-  Cancelled { purchase_id: line.purchase_id, item: line.item, portion }
+pub fn Cancelled.new(departure: Departure) -> Cancelled {
+  Departure { line, taken, .. } = departure
+  Cancelled { purchase_id: line.purchase_id, item: line.item, portion: taken }
 }
 
 // What one cancellation took, by purchase and then by item.

@@ -10,7 +10,7 @@ import ./asked_lines { AskedLines }
 import ./cancelled_units { Cancelled }
 import ./departures
 import ./history { Reason }
-import ./lines { Line }
+import ./lines { Departure }
 import ./orders { Order, OrderView }
 import ./refunds { Refund, Terms }
 import ./requests { NoQuery }
@@ -25,11 +25,23 @@ pub fn add_routes(edit router: http.Router<Text>) {
 data Cancel { reason: Reason, lines: AskedLines? }
 Cancel is Json { null_is_none = false }
 
-// Returns each line that would lose units, and how many. Every refusal is made here, so a preview
-// gets the same one.
-fn Cancel.departures(self, order: Order, held: [Line]) -> List<(Line, Int)> {
+// What a cancellation would do to an order.
+data Proposal {
+  order: Order,
+  leaving: List<Departure>,
+  gone: List<Cancelled>,
+  takes_everything: Bool,
+}
+
+// Every refusal is made here, so a preview gets the same one.
+fn propose(edit tx: Tx, agent: Agent, number: Str, wanted: Cancel) -> Proposal {
+  order = orders.find(edit tx, agent.viewer, number)
+  held = lines.in_order(edit tx, agent.viewer, order.id)
   order.check_open()
-  departures.planned(held, @lines else asked_lines.everything(held), :cancellation)
+  leaving = departures.planned(held, wanted.lines else asked_lines.everything(held), :cancellation)
+  gone = leaving.map(departure => Cancelled(departure))
+  takes_everything = departures.takes_everything(held, leaving)
+  Proposal { order, leaving, gone, takes_everything }
 }
 
 // All that's kept for a repeated request.
@@ -42,23 +54,16 @@ fn cancel(
   _query: NoQuery,
   wanted: Cancel,
 ) -> Noted<(), Saved> {
-  order = orders.find(edit tx, agent.viewer, number)
-  held = lines.in_order(edit tx, agent.viewer, order.id)
-  leaving = wanted.departures(order, held)
-
+  Proposal { order, leaving, gone, takes_everything } = propose(edit tx, agent, number, wanted)
   cancellation_id = cancelled_units.begin(edit tx, agent, order.id)
-  gone = leaving.map(((line, units)) => Cancelled(line, units))
-  for at, (line, units) in leaving {
-    lines.remove(edit tx, agent, line, units)
+  for at, departure in leaving {
+    lines.remove(edit tx, agent, departure)
     cancelled_units.record(edit tx, agent, cancellation_id, gone[at])
-    history.add(edit tx, agent.viewer, line, units, order, :cancelled(wanted.reason))
+    history.add(edit tx, agent.viewer, departure, order, :cancelled(wanted.reason))
   }
 
   refunds.add(edit tx, agent, cancellation_id, refunds.owed(gone))
-  if departures.takes_everything(held, leaving) {
-    orders.close(edit tx, agent.viewer, order, :cancelled)
-  }
-
+  if takes_everything { orders.close(edit tx, agent.viewer, order, :cancelled) }
   Noted { note: (), reply: Saved { order: order.number, cancellation_id } }
 }
 
@@ -85,10 +90,7 @@ fn show_cancelled(agent: Agent, edit tx: Tx, saved: Saved) -> Outcome? {
 data Preview is Json { cancelled: List<CancelledView>, refunds: List<Terms> }
 
 fn preview(agent: Agent, edit tx: Tx, number: Str, _query: NoQuery, wanted: Cancel) -> Preview {
-  order = orders.find(edit tx, agent.viewer, number)
-  held = lines.in_order(edit tx, agent.viewer, order.id)
-  gone = wanted.departures(order, held).map(((line, units)) => Cancelled(line, units))
-
+  Proposal { order, gone, .. } = propose(edit tx, agent, number, wanted)
   purchases = amounts.labels(edit tx, agent.viewer, gone.map(each => each.purchase_id))
   due = refunds.owed(gone).map(owed => {
     labels = purchases.get(owed.purchase_id) else panic("a refund has a purchase")

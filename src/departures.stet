@@ -3,13 +3,13 @@
 import error
 import ./asked_lines { AskedLine }
 import ./holdings { Holding }
-import ./lines { Line }
+import ./lines { Departure, Line }
 import ./plans
 
-// Returns each line that loses units, and how many. `held` has all of one order's lines.
-pub fn planned(held: [Line], asked: [AskedLine], purpose: plans.Purpose) -> List<(Line, Int)> {
+// Returns a departure for each line that loses units. `held` has all of one order's lines.
+pub fn planned(held: [Line], asked: [AskedLine], purpose: plans.Purpose) -> List<Departure> {
   claim if succeeds {
-    every each in result { held.has(each.0) and each.0.picker_id is none }
+    every each in result { held.has(each.line) and each.line.picker_id is none }
   }
 
   asked_units = asked_lines.units_by_line(held, asked)
@@ -20,20 +20,20 @@ pub fn planned(held: [Line], asked: [AskedLine], purpose: plans.Purpose) -> List
 
   going = plans.plan(counted, purpose) catch plans.Refusal(refusal) { fail refused(refusal) }
 
-  var leaving = List<(Line, Int)>()
+  var leaving = List<Departure>()
   for at, same in groups {
     if going[at] == 0 { continue }
 
     // An order has at most one unlocked line of an item, so that has all the units that can go.
     line = same.first_where(line => not line.is_locked()) else panic("a plan spares locked units")
-    leaving.push((line, going[at]))
+    leaving.push(Departure(line, going[at]))
   }
 
   leaving
 }
 
-pub fn takes_everything(held: [Line], leaving: [(Line, Int)]) -> Bool {
-  leaving.sum(((_, units)) => units) == held.sum(line => line.portion.quantity)
+pub fn takes_everything(held: [Line], leaving: [Departure]) -> Bool {
+  leaving.sum(each => each.taken.quantity) == held.sum(line => line.portion.quantity)
 }
 
 fn refused(refusal: plans.Refusal) -> error.Error {

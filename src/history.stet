@@ -4,7 +4,7 @@ import json { Json }
 import sql { Row }
 import server/db { Page, Tx }
 import ./access { Viewer }
-import ./lines { Line }
+import ./lines { Departure }
 import ./orders { Order }
 
 // Why units were cancelled.
@@ -15,7 +15,8 @@ pub Reason is Row
 // Units either go to the order that has this number, or are cancelled.
 pub type Destination = order(Text) | cancelled(Reason)
 
-pub fn add(edit tx: Tx, viewer: Viewer, line: Line, units: Int, from: Order, to: Destination) {
+pub fn add(edit tx: Tx, viewer: Viewer, departure: Departure, from: Order, to: Destination) {
+  Departure { line, taken, .. } = departure
   (to_order, reason): (Text?, Reason?) = match to {
     :order(number) => (number, none)
     :cancelled(why) => (none, why)
@@ -24,7 +25,8 @@ pub fn add(edit tx: Tx, viewer: Viewer, line: Line, units: Int, from: Order, to:
   tx.execute("""
     insert into {access.movements(viewer).under_parent(line.purchase_id)}
       (item_key, quantity, from_order, to_order, reason, agent_id)
-    values ({line.item.key}, {units}, {from.number}, {to_order}, {reason}, {viewer.account_id})
+    values ({line.item.key}, {taken.quantity}, {from.number}, {to_order}, {reason},
+      {viewer.account_id})
     """)
 }
 

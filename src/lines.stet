@@ -141,20 +141,29 @@ pub spec fn is_unlocked_twin(twin: Line, line: Line) -> Bool {
   twin.picker_id is none and twin.purchase_id == line.purchase_id and twin.item.key == line.item.key
 }
 
-// Moves some of a line's units to another order, where they join `twin` if there's one. Otherwise a
-// line that goes whole keeps its id.
-pub fn move(
-  edit tx: Tx,
-  viewer: Viewer,
-  line: Line,
-  units: Units,
-  order_id: Int,
-  twin: read Line?,
-) {
-  require not line.is_locked()
+// A line that's divided into the units that leave its order and those that stay, each with their
+// money.
+pub type Departure {
+  pub readonly line: Line,
+  pub readonly taken: Portion,
+  pub readonly left: Portion,
+}
+  claim portions.add_up(@taken, @left, @line.portion)
 
-  rows = access.lines(viewer)
+pub fn Departure.new(line: Line, units: Units) -> Departure {
+  claim result.line == line and result.taken.quantity == units
+
   (taken, left) = line.portion.divide(units)
+  Departure { line, taken, left }
+}
+
+// Moves units to another order, where they join `twin` if there's one. Otherwise a line that goes
+// whole keeps its id.
+pub fn move(edit tx: Tx, viewer: Viewer, departure: Departure, order_id: Int, twin: read Line?) {
+  require not departure.line.is_locked()
+
+  Departure { line, taken, left } = departure
+  rows = access.lines(viewer)
   if left.quantity == 0 and twin is none {
     return tx.must_change("update {rows} set order_id = {order_id} where id = {line.row_id}")
   }
@@ -167,12 +176,11 @@ pub fn move(
   }
 }
 
-// Takes some of a line's units out of its order, for the caller to record as cancelled.
-pub fn remove(edit tx: Tx, agent: Agent, line: Line, units: Units) {
-  require not line.is_locked()
+// Takes units out of their order, for the caller to record as cancelled.
+pub fn remove(edit tx: Tx, agent: Agent, departure: Departure) {
+  require not departure.line.is_locked()
 
-  (_, left) = line.portion.divide(units)
-  set_portion(edit tx, agent.viewer, line, left)
+  set_portion(edit tx, agent.viewer, departure.line, departure.left)
 }
 
 pub fn lock(edit tx: Tx, picker: Picker, line: Line) {

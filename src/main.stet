@@ -27,11 +27,13 @@ import ./tracking
 // In any route, a line only leaves an open order that the same transaction has read it from. It
 // goes to an open order that agrees with that one, or else to one that's just been opened beside
 // it.
-claim before lines.move(_, _, line, _, order_id, _) inside db.change {
+claim before lines.move(_, _, departure, order_id, _) inside db.change {
   any orders.find(_, _, _) returned from {
     from.status == :open
-      and line.picker_id is none
-      and (any lines.in_order(_, _, id) returned held { id == from.id and held.has(line) })
+      and departure.line.picker_id is none
+      and (any lines.in_order(_, _, id) returned held {
+        id == from.id and held.has(departure.line)
+      })
       and ((any orders.find(_, _, _) returned to {
         to.id == order_id and to.status == :open and orders.may_combine(from, to)
       })
@@ -43,9 +45,9 @@ claim before lines.move(_, _, line, _, order_id, _) inside db.change {
 
 // Units that join another line end up in that line's order, whichever order was named. So it has to
 // be an unlocked line of the same item, read from the order where they belong.
-claim before lines.move(_, _, line, _, order_id, twin) inside db.change {
+claim before lines.move(_, _, departure, order_id, twin) inside db.change {
   if twin is some(joined) {
-    lines.is_unlocked_twin(joined, line)
+    lines.is_unlocked_twin(joined, departure.line)
       and any lines.in_order(_, _, id) returned there { id == order_id and there.has(joined) }
   }
 }
@@ -62,11 +64,11 @@ claim before lines.unlock(_, _, line, twin) inside db.change {
 
 // In any route, units are only cancelled from a line that the same transaction has read, unlocked,
 // from an open order.
-claim before lines.remove(_, _, line, _) inside db.change {
+claim before lines.remove(_, _, departure) inside db.change {
   any orders.find(_, _, _) returned from {
     from.status == :open
-      and line.picker_id is none
-      and any lines.in_order(_, _, id) returned held { id == from.id and held.has(line) }
+      and departure.line.picker_id is none
+      and any lines.in_order(_, _, id) returned held { id == from.id and held.has(departure.line) }
   }
 }
 
@@ -76,8 +78,8 @@ claim before orders.close(_, _, order, status) inside db.change {
   if status == :shipped {
     any lines.in_order(_, _, id) returned held {
       id == order.id and every line in held {
-        line.picker_id is not none or any lines.move(_, _, moved, units, _, _) returned _ {
-          moved == line and units == line.portion.quantity
+        line.picker_id is not none or any lines.move(_, _, moved, _, _) returned _ {
+          moved.line == line and moved.taken.quantity == line.portion.quantity
         }
       }
     }

@@ -7,7 +7,7 @@ import server/verbs { Verbs }
 import ./access { Picker }
 import ./history
 import ./holdings { Holding }
-import ./lines { Line }
+import ./lines { Departure, Line }
 import ./orders { Order, OrderView }
 import ./parcels
 import ./requests { NoBody, NoQuery }
@@ -78,8 +78,8 @@ fn show_shipment(picker: Picker, edit tx: Tx, numbers: Numbers) -> Shipment? {
 fn split_off_unpicked(edit tx: Tx, picker: Picker, from: Order, held: [Line]) -> Order? {
   claim if succeeds {
     every line in held {
-      line.picker_id is not none or any lines.move(_, _, moved, units, _, _) returned _ {
-        moved == line and units == line.portion.quantity
+      line.picker_id is not none or any lines.move(_, _, moved, _, _) returned _ {
+        moved.line == line and moved.taken.quantity == line.portion.quantity
       }
     }
   }
@@ -91,8 +91,9 @@ fn split_off_unpicked(edit tx: Tx, picker: Picker, from: Order, held: [Line]) ->
   to = orders.open_beside(edit tx, picker.viewer, from, from.address)
   for line in held {
     if line.is_locked() { continue }
-    lines.move(edit tx, picker.viewer, line, line.portion.quantity, to.id, none)
-    history.add(edit tx, picker.viewer, line, line.portion.quantity, from, :order(to.number))
+    whole = Departure(line, line.portion.quantity)
+    lines.move(edit tx, picker.viewer, whole, to.id, none)
+    history.add(edit tx, picker.viewer, whole, from, :order(to.number))
   }
 
   to

@@ -41,7 +41,7 @@ fn transfer(edit tx: Tx, agent: Agent, from: Order, to: Order, asked: [AskedLine
   there = lines.in_order(edit tx, agent.viewer, to.id)
   held = lines.in_order(edit tx, agent.viewer, from.id)
   leaving = departures.planned(held, asked, :move)
-  added = leaving.count(((line, _)) => lines.unlocked_twin(there, line) is none)
+  added = leaving.count(each => lines.unlocked_twin(there, each.line) is none)
   if there.size + added > max_order_lines {
     fail error.conflict(
       "an order can have at most {max_order_lines} lines",
@@ -49,12 +49,12 @@ fn transfer(edit tx: Tx, agent: Agent, from: Order, to: Order, asked: [AskedLine
     )
   }
 
-  for (line, units) in leaving {
-    lines.move(edit tx, agent.viewer, line, units, to.id, lines.unlocked_twin(there, line))
-    history.add(edit tx, agent.viewer, line, units, from, :order(to.number))
+  for departure in leaving {
+    lines.move(edit tx, agent.viewer, departure, to.id, lines.unlocked_twin(there, departure.line))
+    history.add(edit tx, agent.viewer, departure, from, :order(to.number))
   }
 
-  purchase_ids = leaving.map(((line, _)) => line.purchase_id)
+  purchase_ids = leaving.map(each => each.line.purchase_id)
   if lines.most_in_a_purchase(edit tx, agent.viewer, purchase_ids) > max_purchase_lines {
     fail error.conflict(
       "a purchase can be divided into at most {max_purchase_lines} lines",
