@@ -20,7 +20,10 @@ pub fn totals(portions: [Portion]) -> Totals {
 }
 
 pub data Discount is Json { code: Text, amount: Int }
-pub data Payment is Json { reference: Text, amount: Int }
+
+// `position` is its place in its purchase, since two payments may share a reference.
+pub data Payment { reference: Text, amount: Int, position: Int = 0 }
+pub Payment is Json { skip position }
 
 // A purchase's number, and the names of its discounts and payments, by position.
 pub data Labels is Row { id: Int, number: Text, codes: List<Text>, payment_references: List<Text> }
@@ -49,7 +52,7 @@ pub fn Labels.amounts(self, portions: [Portion]) -> Amounts {
 
   for at, reference in @payment_references {
     amount = portions.sum(portion => portion.payments[at])
-    if amount > 0 { payments.push(Payment { reference, amount }) }
+    if amount > 0 { payments.push(Payment { reference, amount, position: at }) }
   }
 
   Amounts { totals: totals(portions), discounts, payments }

@@ -5,8 +5,7 @@ import server/row
 import ./access { Agent, Viewer }
 import ./items { Item }
 import ./lines { Departure }
-import ./money { Cents }
-import ./portions { Portion, Units }
+import ./portions { Portion, StoredPortion }
 
 pub data Cancelled { purchase_id: Int, item: Frozen<Item>, portion: Portion }
 
@@ -15,49 +14,33 @@ pub fn Cancelled.new(departure: Departure) -> Cancelled {
   Cancelled { purchase_id: line.purchase_id, item: line.item, portion: taken }
 }
 
-// What one cancellation took, by purchase and then by item.
+// What one cancellation took of each item.
 pub fn of_cancellation(edit tx: Tx, agent: Agent, cancellation_id: Int) -> List<Cancelled> {
-  found = tx.all<Stored>("""
-    select item.*, cancelled_line.quantity as units, cancelled_line.tax as units_tax,
-      cancelled_line.discounts, cancelled_line.payments
-    from {access.cancelled_lines(agent.viewer)} join {access.items(agent.viewer)}
-      on item.purchase_id = cancelled_line.purchase_id and item.key = cancelled_line.item_key
-    where cancelled_line.cancellation_id = {cancellation_id}
-    order by item.purchase_id, item.position
-    """)
-  found.map(stored => stored.cancelled())
+  rows = access.cancelled_lines(agent.viewer).where("cancellation_id = {cancellation_id}")
+  load(edit tx, agent.viewer, rows.read_only())
 }
 
 // All that's been cancelled of each item. There's no limit on cancellations, so that's kept as a
 // running total.
 pub fn of_purchase(edit tx: Tx, viewer: Viewer, purchase_id: Int) -> List<Cancelled> {
   rows = access.cancelled_items(viewer).where("purchase_id = {purchase_id}")
-  totals(edit tx, viewer, rows.read_only())
+  load(edit tx, viewer, rows.read_only())
 }
 
-fn totals(edit tx: Tx, viewer: Viewer, rows: sql.Rows<access.CancelledItems>) -> List<Cancelled> {
+data Stored is Row { purchase_id: Int, item: Item, portion: StoredPortion }
+
+// Reads rows of either table of cancelled units, by purchase and then by item.
+fn load<T: sql.Named>(edit tx: Tx, viewer: Viewer, rows: sql.Rows<T>) -> List<Cancelled> {
   found = tx.all<Stored>("""
-    select item.*, cancelled_item.quantity as units, cancelled_item.tax as units_tax,
-      cancelled_item.discounts, cancelled_item.payments
-    from {rows} join {access.items(viewer)}
-      on item.purchase_id = cancelled_item.purchase_id and item.key = cancelled_item.item_key
+    select item.*, gone.quantity as units, gone.tax as units_tax, gone.discounts, gone.payments
+    from {rows} gone join {access.items(viewer)}
+      on item.purchase_id = gone.purchase_id and item.key = gone.item_key
+    order by item.purchase_id, item.position
     """)
-  found.map(stored => stored.cancelled())
-}
-
-data Stored is Row {
-  purchase_id: Int,
-  item: Item,
-  units: Units,
-  units_tax: Cents,
-  discounts: List<Cents>,
-  payments: List<Cents>,
-}
-
-fn Stored.cancelled(self) -> Cancelled {
-  portion = Portion.of(@units, @item.unit_price, @units_tax, @discounts, @payments)
-    else panic("cancelled money added up when it was saved")
-  Cancelled { purchase_id: @purchase_id, item: Frozen.of(@item), portion }
+  found.map(stored => {
+    Stored { purchase_id, item, portion } = stored
+    Cancelled { purchase_id, portion: portion.at_price(item.unit_price), item: Frozen.of(item) }
+  })
 }
 
 // Adds a cancellation that has taken nothing yet, and returns its id.
@@ -78,7 +61,7 @@ pub fn record(edit tx: Tx, agent: Agent, cancellation_id: Int, gone: Cancelled) 
 
   rows = access.cancelled_items(agent.viewer)
   same = rows.where("purchase_id = {purchase_id} and item_key = {item.key}")
-  if totals(edit tx, agent.viewer, same.read_only()).first() is some(earlier) {
+  if load(edit tx, agent.viewer, same.read_only()).first() is some(earlier) {
     total = earlier.portion.plus(portion)
     tx.must_change("""
       update {same} set quantity = {total.quantity}, tax = {total.tax},

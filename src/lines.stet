@@ -5,7 +5,7 @@ import ./access { Agent, Picker, Viewer }
 import ./ids
 import ./items { Item }
 import ./money { Cents }
-import ./portions { Portion, Units }
+import ./portions { Portion, StoredPortion, Units }
 
 // Callers know a line by its `id`, which is random. The row's own id counts every customer's lines,
 // so it never leaves this module.
@@ -27,10 +27,7 @@ data Stored is Row {
   order_id: Int,
   purchase_id: Int,
   item_key: Text,
-  units: Units,
-  line_tax: Cents,
-  discounts: List<Cents>,
-  payments: List<Cents>,
+  portion: StoredPortion,
   picker_id: Int?,
 }
 
@@ -60,27 +57,14 @@ fn load(edit tx: Tx, viewer: Viewer, rows: sql.Rows<access.Lines>) -> List<Line>
   bought = items_of(edit tx, viewer, rows)
   found = tx.all<Stored>("""
     select line.id as row_id, coalesce(line.public_id, line.id) as id, line.order_id,
-      line.purchase_id, line.item_key, line.quantity as units, line.tax as line_tax,
+      line.purchase_id, line.item_key, line.quantity as units, line.tax as units_tax,
       line.discounts, line.payments, line.picker_id
     from {rows} order by line.id
     """)
   var loaded = found.map(stored => {
-    Stored {
-      row_id,
-      id,
-      order_id,
-      purchase_id,
-      item_key,
-      units,
-      line_tax,
-      discounts,
-      payments,
-      picker_id,
-    } = stored
-
+    Stored { row_id, id, order_id, purchase_id, item_key, picker_id, .. } = stored
     item = bought.get((purchase_id, copy item_key)) else panic("a line has an item")
-    portion = Portion.of(units, item.unit_price, line_tax, discounts, payments)
-      else panic("a line's money added up when it was saved")
+    portion = stored.portion.at_price(item.unit_price)
     Line { row_id, id, order_id, purchase_id, item, portion, picker_id }
   })
 

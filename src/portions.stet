@@ -1,4 +1,5 @@
 // Some units of one purchased item, with the money that belongs to them.
+import sql { Row }
 import ./money { Cents }
 
 pub const max_units = 1_000_000
@@ -37,6 +38,20 @@ pub fn Portion.of(
   net = quantity * unit_price - discounts.sum()
   if quantity == 0 or net < 0 or payments.sum() != net + tax { return none }
   Portion { quantity, unit_price, tax, discounts, payments }
+}
+
+// A portion as it's read from a line or from cancelled units. Their `quantity` and `tax` are
+// selected under other names, since an item has such columns too.
+pub data StoredPortion is Row {
+  units: Units,
+  units_tax: Cents,
+  discounts: List<Cents>,
+  payments: List<Cents>,
+}
+
+pub fn StoredPortion.at_price(self, unit_price: Cents) -> Portion {
+  Portion.of(@units, unit_price, @units_tax, @discounts, @payments)
+    else panic("a portion's money added up when it was saved")
 }
 
 // Whether `first` and `second` have exactly the units, tax, discounts and payments of `whole`.

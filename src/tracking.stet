@@ -8,7 +8,7 @@ import server/http
 import server/owned
 import server/verbs { Verbs }
 import ./access { Viewer }
-import ./amounts { Amounts, Discount, Labels, Totals }
+import ./amounts { Amounts, Discount, Labels, Payment, Totals }
 import ./cancelled_units
 import ./history { Movement }
 import ./items { Item }
@@ -58,7 +58,7 @@ data ItemView is Json {
   cancelled: CancelledUnits?,
 }
 
-data PaymentView is Json { reference: Text, amount: Int, refunds: Flat<Sums> }
+data PaymentView is Json { payment: Flat<Payment>, refunds: Flat<Sums> }
 
 pub data PurchaseView is Json {
   number: Text,
@@ -103,7 +103,7 @@ pub fn show(viewer: Viewer, edit tx: Tx, number: Str) -> PurchaseView {
 
   bought = by_item.values().sorted_by(each => each.item.position)
   portions = bought.flat_map(each => each.portions())
-  Amounts { totals, discounts, .. } = labels.amounts(portions)
+  Amounts { totals, discounts, payments } = labels.amounts(portions)
   sums = refunds.sums(edit tx, viewer, purchase.id)
   PurchaseView {
     number: purchase.number,
@@ -112,7 +112,9 @@ pub fn show(viewer: Viewer, edit tx: Tx, number: Str) -> PurchaseView {
     recorded_at: purchase.recorded_at,
     totals,
     discounts,
-    payments: payment_views(portions, labels, sums),
+    payments: payments.map(payment => {
+      PaymentView { payment: Flat(payment), refunds: Flat(sums[payment.position]) }
+    }),
     refunds: Flat(Sums {
       refund_due: sums.sum(each => each.refund_due),
       refunded: sums.sum(each => each.refunded),
@@ -120,19 +122,6 @@ pub fn show(viewer: Viewer, edit tx: Tx, number: Str) -> PurchaseView {
     items: bought.map(each => item_view(each, labels, holders)),
     orders: holders.map((_, order) => order.summary()),
   }
-}
-
-// As in a line, this leaves out a payment of nothing.
-fn payment_views(portions: [Portion], labels: Labels, sums: [Sums]) -> List<PaymentView> {
-  var views = List<PaymentView>()
-  for at, reference in labels.payment_references {
-    amount = portions.sum(portion => portion.payments[at])
-    if amount > 0 {
-      views.push(PaymentView { reference, amount, refunds: Flat(sums[at]) })
-    }
-  }
-
-  views
 }
 
 // All of one item's units.
