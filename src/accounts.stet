@@ -5,10 +5,10 @@ import sql { Row }
 import server/auth
 import server/db { Page, Tx }
 import server/http { Created, Staff }
-import server/owned
 import server/row
 import server/verbs { Verbs }
 import ./access { Role }
+import ./lists { NoFilter, Paging }
 import ./names { Name }
 import ./requests { NoQuery }
 
@@ -26,9 +26,9 @@ fn list(
   admin: Staff<Text>,
   edit tx: Tx,
   request: http.Request,
-  paging: owned.Wanted<100>,
+  paging: Paging,
 ) -> Page<ListedAccount> {
-  requests.check_query(request, ["after", "limit"])
+  lists.check_query<NoFilter>(request)
   tx.page<ListedAccount>(access.accounts(admin), "id", paging.page())
 }
 

@@ -1,10 +1,10 @@
 // A purchase's history lists each time that some of its units were moved or cancelled.
-import error
 import json { Json }
 import sql { Row }
 import server/db { Page, Tx }
 import ./access { Viewer }
 import ./lines { Departure }
+import ./lists
 import ./orders { Order }
 
 // Why units were cancelled.
@@ -54,8 +54,7 @@ pub fn page(
   purchase_id: Int,
   wanted: db.PageRequest,
 ) -> Page<Movement> {
-  seen = count_in(wanted.after else "0")
-    else fail error.bad_request("`after` isn't the `next` of a page")
+  seen = count_in(wanted.after else "0") else fail lists.bad_cursor()
   var items = tx.all<Movement>("""
     select row_number() over (order by movement.id) as id,
       item_key, quantity, from_order, to_order, reason, agent_id, moved_at

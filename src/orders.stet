@@ -5,13 +5,13 @@ import json { Json }
 import sql { Row }
 import server/db { Page, Tx }
 import server/http
-import server/owned
 import server/row
 import server/verbs { Verbs }
 import ./access { Viewer }
 import ./addresses { Address }
 import ./amounts { Amounts, Totals }
 import ./lines { Line }
+import ./lists { Paging }
 import ./names { Name }
 import ./requests { NoQuery }
 
@@ -148,14 +148,12 @@ data Listed is Row { id: Int, summary: Summary }
 data Filter { customer: Name?, status: Status? }
 Filter is http.Query { null_is_none = false }
 
-// Oldest first. A page's `next` is its last order's number, since an id would count other
-// customers' orders.
 fn list(
   viewer: Viewer,
   edit tx: Tx,
   request: http.Request,
   filter: Filter,
-  paging: owned.Wanted<100>,
+  paging: Paging,
 ) -> Page<Summary> {
   claim if succeeds {
     every order in result.items { viewer.may_see(order.customer) }
@@ -165,21 +163,24 @@ fn list(
     any order in result.items { order.number == next }
   }
 
-  requests.check_query(request, ["customer", "status", "after", "limit"])
+  lists.check_query<Filter>(request)
   var rows = access.orders(viewer)
   if filter.customer is some(customer) { rows = rows.where("customer = {customer}") }
   if filter.status is some(status) { rows = rows.where("status = {status}") }
-  wanted = paging.page()
-  if wanted.after is some(number) {
-    last_id = tx.one<Int>("select id from {access.orders(viewer)} where number = {number}")
-      else fail error.bad_request("`after` isn't the `next` of a page")
-    rows = rows.where("id > {last_id}")
-  }
-
-  page = tx.page<Listed>(rows, "id", db.PageRequest { limit: wanted.limit })
+  page = lists.page<Listed, access.Orders>(
+    edit tx,
+    rows.read_only(),
+    paging.page(),
+    cursor_of: listed => listed.summary.number,
+    id_of: (same, number) => row_id(edit same, viewer, number),
+  )
   items = page.items.map(listed => listed.summary)
   for order in items { viewer.check_sees(order.customer) }
-  Page { next: if page.next is none { none } else { items.last()?.number }, items }
+  Page { items, next: page.next }
+}
+
+fn row_id(edit tx: Tx, viewer: Viewer, number: Str) -> Int? {
+  tx.one<Int>("select id from {access.orders(viewer)} where number = {number}")
 }
 
 pub fn Order.summary(self) -> Summary {

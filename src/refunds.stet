@@ -5,11 +5,11 @@ import json { Json }
 import sql { Row }
 import server/db { Page, Tx }
 import server/http { Noted }
-import server/owned
 import server/verbs { Verbs }
 import ./access { Agent, Shop, Viewer }
 import ./cancelled_units { Cancelled }
 import ./ids
+import ./lists { Paging }
 import ./names { Name }
 import ./requests { NoQuery }
 
@@ -146,18 +146,16 @@ fn find(edit tx: Tx, viewer: Viewer, id: Int) -> Refund? {
 data Filter { status: Status?, purchase: Name? }
 Filter is http.Query { null_is_none = false }
 
-data RowId is Row { id: Int }
+data Listed is Row { id: Int, public_id: Int }
 
-// Oldest first. A page's `next` is its last refund's public id, since a row's id would count other
-// customers' refunds.
 fn list(
   viewer: Viewer,
   edit tx: Tx,
   request: http.Request,
   filter: Filter,
-  paging: owned.Wanted<100>,
+  paging: Paging,
 ) -> Page<Refund> {
-  requests.check_query(request, ["purchase", "status", "after", "limit"])
+  lists.check_query<Filter>(request)
   var rows = access.refunds(viewer)
   if filter.status is some(status) { rows = rows.where("status = {status}") }
   if filter.purchase is some(number) {
@@ -165,17 +163,16 @@ fn list(
     rows = rows.where("purchase_id in (select purchase.id from {purchases})")
   }
 
-  wanted = paging.page()
-  if wanted.after is some(after) {
-    last_id = row_id(edit tx, viewer, after)
-      else fail error.bad_request("`after` isn't the `next` of a page")
-    rows = rows.where("id > {last_id}")
-  }
-
-  page = tx.page<RowId>(rows, "id", db.PageRequest { limit: wanted.limit })
-  row_ids = page.items.map(row => row.id)
+  page = lists.page<Listed, access.Refunds>(
+    edit tx,
+    rows.read_only(),
+    paging.page(),
+    cursor_of: listed => "{listed.public_id}",
+    id_of: (same, cursor) => row_id(edit same, viewer, cursor),
+  )
+  row_ids = page.items.map(listed => listed.id)
   items = load(edit tx, viewer, access.refunds(viewer).where("id = any({row_ids})").read_only())
-  Page { next: if page.next is none { none } else { items.last().map(last => "{last.id}") }, items }
+  Page { items, next: page.next }
 }
 
 // This ignores the list's filter, since a page's last refund may have been paid since.

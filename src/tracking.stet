@@ -5,7 +5,6 @@ import json { Json }
 import sql { Row }
 import server/db { Page, Tx }
 import server/http
-import server/owned
 import server/verbs { Verbs }
 import ./access { Viewer }
 import ./amounts { Amounts, Discount, Labels, Payment, Totals }
@@ -13,6 +12,7 @@ import ./cancelled_units
 import ./history { Movement }
 import ./items { Item }
 import ./lines { Line }
+import ./lists { NoFilter, Paging }
 import ./orders { Order, Status, Summary }
 import ./portions { Portion }
 import ./refunds { Sums }
@@ -165,9 +165,9 @@ fn list_moves(
   edit tx: Tx,
   number: Str,
   request: http.Request,
-  paging: owned.Wanted<100>,
+  paging: Paging,
 ) -> Page<Movement> {
-  requests.check_query(request, ["after", "limit"])
+  lists.check_query<NoFilter>(request)
   purchase = find(edit tx, viewer, number)
   history.page(edit tx, viewer, purchase.id, paging.page())
 }
