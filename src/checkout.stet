@@ -1,4 +1,6 @@
 // An order as the shop sends it, and the checks that it has to pass.
+part checkout_plain
+
 import error
 import json { Json }
 import ./addresses { Address }
@@ -183,6 +185,7 @@ pub fn NewPurchase.priced(self) -> Priced {
     }
   }
 
+  // If no discount or payment names items, it's enough that the totals are right.
   claim if is_plainly_paid(self) { succeeds }
 
   total = @items.sum(item => i128(item.quantity) * item.unit_price + item.tax)
@@ -195,25 +198,7 @@ pub fn NewPurchase.priced(self) -> Priced {
   payments = @ordered_payments()
   off = @credits(discounts.map(each => (each.amount, each.items)))
   paid = @credits(payments.map(each => (each.amount, each.items)))
-  prove if is_plainly_paid(self) { pricing.is_plain(goods, off, paid) } by {
-    prove pricing.total(off)
-      == discounts.sum(each => each.amount)
-      == @discounts.sum(each => each.amount)
-    prove pricing.total(paid)
-      == payments.sum(each => each.amount)
-      == @payments.sum(each => each.amount)
-    prove pricing.prices(goods).sum() == @items.sum(item => item.quantity * item.unit_price)
-    prove pricing.taxed_prices(goods).sum()
-      == @items.sum(item => item.quantity * item.unit_price + item.tax)
-    prove every credit in off {
-      every i in 0..goods.size { credit.covers.has(i) }
-    }
-
-    prove every credit in paid {
-      every i in 0..goods.size { credit.covers.has(i) }
-    }
-  }
-
+  proof plainly_paid_is_plain(self, discounts, payments, goods, off, paid)
   prove every rows: Spreading {
     if has_distinct_keys(@items) and fits(@items, discounts, payments, rows) {
       pricing.fits(goods, off, paid, rows)
@@ -271,17 +256,6 @@ spec fn fits(
       pricing.taken(rows[..discounts.size], i) <= item.quantity * item.unit_price
         and pricing.taken(rows, i) == item.quantity * item.unit_price + item.tax
     }
-}
-
-// Whether every discount and payment is for the whole purchase, and the totals are right.
-spec fn is_plainly_paid(new: NewPurchase) -> Bool {
-  discount = new.discounts.sum(each => each.amount)
-  total = new.items.sum(item => item.quantity * item.unit_price + item.tax)
-  (every each in new.discounts { each.items is none })
-    and (every each in new.payments { each.items is none })
-    and total <= 1_000_000_000_000
-    and discount <= new.items.sum(item => item.quantity * item.unit_price)
-    and new.payments.sum(each => each.amount) == total - discount
 }
 
 spec fn is_for_named(items: [NewItem], keys: Keys?, amount: Int, shares: [Cents]) -> Bool {

@@ -1,5 +1,5 @@
 // Works out which of a purchase's goods each discount and payment was for.
-part pricing_ledger, pricing_lemmas
+part pricing_ledger, pricing_lemmas, pricing_plain
 
 import ./money { Cents }
 import ./portions { Portion, Units }
@@ -173,15 +173,6 @@ pub spec fn total(credits: [Credit]) -> Int { credits.sum(credit => credit.amoun
 
 pub spec fn adds_up(goods: [Goods], discounts: [Credit], payments: [Credit]) -> Bool {
   total(discounts) + total(payments) == taxed_prices(goods).sum()
-}
-
-// Whether every discount and payment is for all the goods, and the totals are right.
-pub spec fn is_plain(goods: [Goods], discounts: [Credit], payments: [Credit]) -> Bool {
-  adds_up(goods, discounts, payments)
-    and total(discounts) <= prices(goods).sum()
-    and every credit in discounts + payments {
-      every i in 0..goods.size { credit.covers.has(i) }
-    }
 }
 
 // ## Portions
