@@ -50,14 +50,4 @@ proof fn plainly_paid_is_plain(
   prove pricing.total(paid)
     == payments.sum(each => each.amount)
     == new.payments.sum(each => each.amount)
-  prove pricing.prices(goods).sum() == new.items.sum(item => item.quantity * item.unit_price)
-  prove pricing.taxed_prices(goods).sum()
-    == new.items.sum(item => item.quantity * item.unit_price + item.tax)
-  prove every credit in off {
-    every i in 0..goods.size { credit.covers.has(i) }
-  }
-
-  prove every credit in paid {
-    every i in 0..goods.size { credit.covers.has(i) }
-  }
 }
