@@ -1,26 +1,29 @@
 # Splitting and Combining Orders
 
-An HTTP service on Postgres that divides, combines or cancels unshipped orders. It keeps bundles
-whole, takes free gifts along with their qualifying items, and divides discounts, tax, payments and
-refunds to the cent.
+This is an HTTP service that divides, combines and cancels a shop's unshipped orders, and keeps them
+in Postgres. A shopper may want one item sent elsewhere, or two orders to arrive together. A support
+agent moves the goods, and the service keeps bundles whole, takes free gifts along with the items
+that earned them, and divides discounts, tax and payments to the cent. Warehouse staff lock goods as
+they begin picking them, and locked goods never move.
 
 A *purchase* is an order as the shopper placed it, and never changes. Its goods start in one *order*
-of the same number. Agents split that into 1001.2, 1001.3 and so on, or combine it with others, and
-`GET /purchases/1001` always shows where each item is and what was paid for it.
+of the same number, such as 1001, and a *line* is some units of one item in an order. Agents split
+that order into 1001.2, 1001.3 and so on, or combine it with others. Whatever they do,
+`GET /purchases/1001` shows where each item is and what was paid for it.
 
-## Running it
-It needs Postgres 14 or later. `stet build` writes tmp/main, and `stet release` writes out/.
+NOTES.md lists the rules that must always hold, and
+[the last section here](#whats-proved-and-whats-only-tested) says what stands behind each.
+
+## Splitting and combining an order
+You need Stet, Postgres 14 or later, openssl, and curl 7.82 or later. Run these steps in one shell,
+from the project's top. First build the service, and start it on a development database:
 
     export ADMIN_TOKEN=$(openssl rand -hex 16)
     stet build
     kit/bin/with-database tmp/main &
+    curl -s --retry 60 --retry-delay 1 --retry-connrefused 127.0.0.1:8080/healthz
 
-That serves http://127.0.0.1:8080 on a development database. In production, run the program itself
-with DATABASE_URL and ADMIN_TOKEN, and optionally HOST, PORT and HOSTS (the names it answers to).
-Several copies can share a database. A build from before cancellations leaves cancelled units out of
-a purchase, and fails on a cancelled order, so stop every such copy before anything is cancelled.
-
-Once it's listening, add three accounts, record a purchase, and send one mug elsewhere:
+Add an account each for the shop, an agent and the warehouse:
 
     call() { curl -s "127.0.0.1:8080$2" -H "Authorization: Bearer $1" ${3:+--json "$3"}; echo; }
     account() {
@@ -28,6 +31,9 @@ Once it's listening, add three accounts, record a purchase, and send one mug els
       call "$ADMIN_TOKEN" "/accounts/$id/token" '{}' | cut -d '"' -f 4
     }
     shop=$(account shop) agent=$(account agent) warehouse=$(account warehouse)
+
+As the shop, record two purchases by Ann. The first has three mugs, three coasters as their gifts,
+and a tea set, which is a bundle of a pot and two filters. The second has a lamp.
 
     call "$shop" /purchases '{
       "number": "1001", "customer": "ann", "currency": "GBP",
@@ -40,16 +46,44 @@ Once it's listening, add three accounts, record a purchase, and send one mug els
       "bundles": [{"name": "tea set", "quantity": 1, "items": ["pot", "filter"]}],
       "discounts": [{"code": "MUGS", "amount": 100, "items": ["mug"]}],
       "payments": [{"reference": "ch_1", "amount": 6100}]}'
+    call "$shop" /purchases '{
+      "number": "1002", "customer": "ann", "currency": "GBP",
+      "address": {"recipient": "Ann Lee", "line1": "1 Elm St", "city": "Leeds", "country": "GB"},
+      "items": [{"key": "lamp", "sku": "LMP", "quantity": 1, "unit_price": 2500}],
+      "payments": [{"reference": "ch_2", "amount": 2500}]}'
+
+As the agent, look up the ids of the mugs' line and the pot's, and send one mug elsewhere:
 
     line() { call "$agent" /orders/1001 | grep -o '"id":[0-9]*' | sed -n "$1s/.*://p"; }
     mugs=$(line 1) pot=$(line 3)
     call "$agent" /orders/1001/split '{"lines": [{"line": '$mugs', "quantity": 1}],
       "address": {"recipient": "Mo Lee", "line1": "9 Oak Rd", "city": "York", "country": "GB"}}'
-    call "$warehouse" "/orders/1001/lines/$pot/lock" '{}'
-    call "$agent" /purchases/1001
 
-Order 1001.2 now has one mug and one coaster, with 33 of the discount, 67 of the tax and 1034 of the
-payment. The tea set is being picked, so it can't move.
+The new order, 1001.2, has one mug and one coaster, with 33 of the discount, 67 of the tax and 1034
+of the payment. Now combine the lamp's order into what's left of the first:
+
+    call "$agent" /orders/1002/combine '{"into": "1001"}'
+
+Order 1002 is now `emptied`. Order 1001 has 7566 paid, and its lamp is still paid for by `ch_2`.
+Once the warehouse locks the pot, the tea set can't move, so this split gets `line_locked`:
+
+    call "$warehouse" "/orders/1001/lines/$pot/lock" '{}'
+    call "$agent" /orders/1001/split '{"lines": [{"line": '$pot'}]}'
+
+Finally, see where each purchase's goods went, and stop the service:
+
+    call "$agent" /purchases/1001
+    call "$agent" /purchases/1002
+    kill $!
+
+The development database keeps these purchases, so use other numbers if you run the example again.
+
+## Running it in production
+`stet release` writes the program to out/. Run it with DATABASE_URL and ADMIN_TOKEN, and optionally
+HOST, PORT and HOSTS (the names it answers to). Several copies can share a database.
+
+A build from before cancellations leaves cancelled units out of a purchase, and fails on a cancelled
+order. Nothing keeps one from starting, so stop every such copy before anything is cancelled.
 
 ## Routes
 | Route | Role | Body or query |
@@ -80,54 +114,50 @@ payment. The tea set is being picked, so it can't move.
 - Money is in the currency's smallest unit, and an item's `tax` is for all of its units. A discount
   or a payment with no `items` is for all of them. An address may also have a `line2`, a `region`
   and a `postal_code`.
-- Each of `lines` has a `line` id, and a `quantity` unless all of it goes. The rest of its bundles
-  and its gifts go too. The reply has both orders, as `from` and `to`. A null `quantity` gets 400.
 - Locking, unlocking, `ship` and `ship-picked` accept no body or `{}`. Any other body gets 400.
 - A list has up to 100 `items`, or `limit`. Pass its `next` as `after` to get more. An empty `after`
   asks for the first page.
 - On every route but `/healthz`, a query name that it doesn't take gets 400. So does an empty
   `customer`, `purchase` or `status`.
 - A caller with no token gets 401, and one with the wrong role 403, ahead of any of those 400s.
-- Send an `Idempotency-Key` header with a write, and a retry within a day isn't done twice. The
-  exception is a request for a token, which makes a new one each time.
-- Such a retry of a lock never takes the line again. It gets 200 while that picker holds the line in
-  that order, and otherwise 409 `lock_lost`.
-- An error has a message in `error`, and most have a `code`. A move that's refused gets 409, with
-  `line_locked`, `splits_bundle`, `gift_stays_with_items`, `customer_differs`, `currency_differs`,
-  `address_differs`, `order_shipped`, `order_emptied`, `order_cancelled`, `unknown_line`,
-  `too_many`, `order_too_large` or `purchase_too_divided`.
+- Send an `Idempotency-Key` header with a write, and a retry within a day isn't done twice. A later
+  one is a new request. The exception is a request for a token, which makes a new one each time.
+- A lock that's retried within that day never takes the line again. It gets 200 while that picker
+  holds the line in that order, even by a later request or after shipping, and otherwise 409
+  `lock_lost`.
+- An error has a message in `error`, and most have a `code`.
 - A purchase may have 200 items of a million units each, 50 discounts, 50 payments and a total of
   10^12, in a body of 1 MiB. It may be divided into 2,000 lines, and an order may have 1,000. With
   the longest texts, a reply can then be 200 MB, so one request may use up to 1 GiB of memory.
 
-NOTES.md has the rules.
+## How goods move
+A split moves goods into a new order, which may have any address. An order's own address never
+changes, so to send all of it elsewhere, split it all off. `move` and `combine` put goods in an
+existing order, which has to have the same customer and currency, and an address that agrees. Each
+reply has both orders, as `from` and `to`.
 
-## When addresses agree
-Orders are only combined if their countries are equal and every other part agrees, including the
-recipient. The order that receives the goods keeps its spelling.
+- **Quantities.** Each of `lines` has a `line` id, and a `quantity` unless all of it goes. A null
+  `quantity` gets 400. A quantity that's named moves exactly, or the request is refused.
+- **Bundles.** One item of a bundle takes the rest of that bundle along. Half a bundle isn't rounded
+  up, and gets `splits_bundle`.
+- **Gifts.** A gift's `gift_for` names its *qualifying items*. It has a price of 0, isn't in a
+  bundle and can't earn another gift, but it may be taxed. An order's gifts go in proportion to the
+  qualifying units that leave it, to the nearest whole gift, and stay on a tie. Naming a gift in any
+  other quantity gets `gift_stays_with_items`.
+- **Locks.** A locked line never moves. A request that names it, or would take it along as a gift or
+  as part of a bundle, gets `line_locked`. Its order can still gain and lose other lines, so if only
+  one of two orders is being picked, combine the other into it.
+- **Money.** Units take their share of their line's tax, discounts and payments, and half a cent of
+  tax or discount stays behind. Nothing is priced or taxed again, even for another country.
+- **Rounding.** Each request is rounded by itself, for both gifts and cents. Of 6 films with 2
+  gifts, 3 moved at once take a gift, and 3 moved one by one take none.
 
-- Case doesn't count, and for any country `i`, `I`, `ı` and `İ` are one letter, however the dot was
-  typed. Other accents do count. So `Aydın` agrees with `AYDIN`, but `Şile` doesn't with `Sile`.
-- In a postal code, spaces don't count at all, so `LS1 4AP` agrees with `ls14ap`. In the other parts
-  a space between two words counts, but repeated or outer ones don't.
-- Nothing else is guessed, such as abbreviations or hyphens. `St` isn't `Street`, and `LS1-4AP`
-  isn't `LS1 4AP`.
+An order whose last line moves away is `emptied`. Only an `open` order can gain or lose goods.
 
-## After a token leaks
-If it isn't an admin's, replace it with `POST /accounts/:id/token`. An admin's token can add
-accounts and take over others, and those outlast a change of ADMIN_TOKEN. So for any admin's token:
-
-1. If it's ADMIN_TOKEN, change that, and restart every copy. If you can, let nobody else reach the
-   service until you've done step 4.
-2. As account 1, list the accounts with `GET /accounts`, following `next` to the last page.
-3. Replace the token of every account but account 1, the admins first. That includes those that you
-   know, since any of them may have been taken over. Keep the new tokens to yourself for now.
-4. Check that each new token still works, and then list the accounts again. If a token has stopped
-   working or an account has appeared, someone was still an admin, so go back to step 3.
-5. Give each token to its account's rightful holder, and discard those of the accounts that you
-   don't know. They stay listed, but nobody can use them. Go by ids, since names needn't differ.
-6. Check what was done meanwhile. `GET /refunds?status=due` has the refunds still to be paid, and a
-   purchase's moves have the id of the account that made each, as `agent_id`.
+A move that's refused gets 409, with one of the codes above or with `customer_differs`,
+`currency_differs`, `address_differs`, `order_shipped`, `order_emptied`, `order_cancelled`,
+`unknown_line`, `too_many`, `order_too_large` or `purchase_too_divided`. Moving goods into their own
+order gets 400 `same_order`, and naming a line twice gets 400 `duplicate`.
 
 ## Shipping what's been picked
 `ship-picked` ships an order's locked lines under its own number, whoever locked them. Each other
@@ -140,6 +170,7 @@ numbered as a split's would be. The purchase's history lists those moves under t
   part of a bundle, it gets 409 `splits_bundle`. If a gift would ship or wait with none of its
   qualifying items, it gets 409 `gift_stays_with_items`. Either lock what's missing, or unlock the
   part that was found so that it waits too. An agent can also cancel a gift that can't be found.
+- Otherwise the locks alone say where gifts go, so they needn't be in proportion.
 
 ## Cancelling and refunds
 A cancellation takes the units and money that a split of its `lines` would, and is refused with the
@@ -156,6 +187,17 @@ than would go anyway. Its `reason` is `shopper_request`, `out_of_stock` or `othe
   none of its `lines`, and the purchase and each of its `payments` have `refund_due` and `refunded`.
   In its moves, a cancelled item has a `reason` and no `to`.
 - One cancellation can make 50,000 refunds, which takes about 8 s.
+
+## When addresses agree
+Orders are only combined if their countries are equal and every other part agrees, including the
+recipient. The order that receives the goods keeps its spelling.
+
+- Case doesn't count, and for any country `i`, `I`, `ı` and `İ` are one letter, however the dot was
+  typed. Other accents do count. So `Aydın` agrees with `AYDIN`, but `Şile` doesn't with `Sile`.
+- In a postal code, spaces don't count at all, so `LS1 4AP` agrees with `ls14ap`. In the other parts
+  a space between two words counts, but repeated or outer ones don't.
+- Nothing else is guessed, such as abbreviations or hyphens. `St` isn't `Street`, and `LS1-4AP`
+  isn't `LS1 4AP`.
 
 ## How discounts and payments are spread
 A purchase is recorded whenever some spreading *fits*: each discount and payment is shared out in
@@ -178,115 +220,100 @@ be placed, else `overpaid` if the discounts and payments together can't, else `u
 The slowest purchase that a search found takes about half a second alone, and test/tight.py allows
 it two. It takes longer beside other writes, and if several come at once, some may get 500 or 503.
 
-## What's proved, and what isn't
-A proof can't see what a SQL statement reads or writes. So the proofs are about the functions that
-decide, and the calls that routes make. Saving and showing their answers is only tested, apart from
-the database's checks below.
+## After a token leaks
+If it isn't an admin's, replace it with `POST /accounts/:id/token`. An admin's token can add
+accounts and take over others, and those outlast a change of ADMIN_TOKEN. So for any admin's token:
 
-Unless it says so, a proof doesn't rule out a panic, which would fail that request with 500. A write
-is saved whole or not at all, but most replies are made afterward. So a write that gets 500 may have
-been saved, and is only safe to retry under its idempotency key.
+1. If it's ADMIN_TOKEN, change that, and restart every copy. If you can, let nobody else reach the
+   service until you've done step 4.
+2. As account 1, list the accounts with `GET /accounts`, following `next` to the last page.
+3. Replace the token of every account but account 1, the admins first. That includes those that you
+   know, since any of them may have been taken over. Keep the new tokens to yourself for now.
+4. Check that each new token still works, and then list the accounts again. If a token has stopped
+   working or an account has appeared, someone was still an admin, so go back to step 3.
+5. Give each token to its account's rightful holder, and discard those of the accounts that you
+   don't know. They stay listed, but nobody can use them. Go by ids, since names needn't differ.
+6. Check what was done meanwhile. `GET /refunds?status=due` has the refunds still to be paid, and a
+   purchase's moves have the id of the account that made each, as `agent_id`.
 
-**Proved of pricing a purchase:**
-- Each discount and payment is shared out in full, and only among the items that it names.
-- If any spreading fits, pricing doesn't refuse the purchase. That assumes that no two items share a
-  key, no unknown key is named, and the price and tax come to at most 10^12.
-- If no discount or payment names items, it's enough that the totals are right and the discounts are
-  within the price.
-- If spreading in proportion (step 2 above) fits, those are the shares, and each is less than a cent
-  from its exact proportion. If nothing fits, the reason is the first of the three that applies.
-  These two are proved of the function that spreads. Passing its answer on is only tested.
-- These are only tested: the order in step 1, which shares give way in step 3, the checks on keys,
-  bundles and gifts, and that pricing ends without a panic.
+## What's proved, and what's only tested
+`stet prove --thorough` checks the proofs, and `stet test --thorough --scripts` runs the tests. The
+numbers below are those of the rules in NOTES.md.
 
-**Proved of a line's money:**
-- Dividing a line, or joining two, keeps its units, its tax, and each discount and payment exactly.
-  When it's divided, each part's tax and total discount are within half a cent of their proportion
-  of that line. Over several moves or cancellations, those halves can add up.
-- A line's payments always equal its price, less its discounts, plus its tax, and its discounts are
-  never more than its price.
+- **Proved** holds for every input to the function that decides. Where it says "no route", that
+  includes any that's added later, going by the orders and lines as its transaction read them.
+- **Database** means that Postgres refuses to commit anything else.
+- **Only tested** has neither behind it. A proof can't see what a SQL statement does, so for every
+  rule, reading the right rows and saving and showing the answer are only tested.
 
-**Proved of the plan for a move or a cancellation,** given each item's units, and how many are
-locked and asked for:
-- It takes no locked unit, and exactly the quantities that were asked for. It takes the same whole
-  number of bundles from each item of a bundle that was named, and gifts in proportion to their
-  qualifying units, to the nearest whole gift and staying on a tie. A cancellation that asks for
-  more of a gift takes that many. Nothing else goes.
-- Those rules allow only one plan, and it's only refused if they allow none.
-- Whatever could be moved can be cancelled, and the same units go. Unlocked gifts can always be
-  cancelled by themselves.
-- A gift is never left without a qualifying item, or taken without one unless it's cancelled by
-  name.
-- If an order's bundles are whole and its gifts are with their items, planning never panics, and if
-  none of it is locked, all of it can go at once.
-- Counting those units from the request and the lines is only tested. A route may also refuse a plan
-  that keeps these rules, as it does for the limits on lines.
+A proof doesn't rule out a panic unless it says so. A panic fails its request with 500, perhaps
+after the write was saved, so such a write is only safe to retry under its idempotency key.
 
-**Proved of the check before shipping what's picked:** in an order whose bundles are whole, it
-passes just when the locked units and the rest would each have whole bundles, and no gift without a
-qualifying item. One such item is enough for any number of gifts. Counting the units and acting on
-the answer are only tested, though the database checks both orders' bundles and gifts.
+1. **Everything adds up.**
+   - Proved: Dividing a line, or joining two, keeps its units, tax and each discount and payment
+     exactly. Each division puts tax and total discount within half a cent of their proportion.
+   - Database: A purchase's lines and cancelled units add up to its quantities, tax, discounts and
+     payments, which are never edited.
+   - Only tested: How a part's share is divided among several discounts or payments.
+2. **Money stays with its goods.**
+   - Proved: A line is paid for exactly, and its discounts never exceed its price. Pricing shares
+     out each discount and payment in full, and only among the items that it names. If spreading in
+     proportion fits, the function that spreads gives those shares.
+   - Only tested: The order of spreading, and which shares give way.
+3. **Bundles and gifts stay together.**
+   - Proved: The plan for a move or a cancellation takes just what was asked for, the rest of its
+     bundles and its share of gifts, and is only refused if no plan keeps those rules and the locks.
+     It never parts a gift from all its qualifying items, unless the gift is cancelled by name. If
+     an order keeps this rule, planning never panics, and the check before `ship-picked` passes just
+     when both parts would keep it too.
+   - Database: Each order has whole bundles, and a qualifying item for each gift.
+   - Only tested: Counting the units for the plan or the check, and acting on its answer.
+4. **Picked and shipped goods don't change.**
+   - Proved: No route moves or cancels units from a locked line, or from an order that isn't open.
+     Units that move only join an unlocked line of the same item.
+   - Database: A locked line isn't moved, changed or deleted, and a closed order isn't reopened.
+5. **Only orders that agree are combined.**
+   - Proved: No route moves goods into an existing order unless it's open, and its customer,
+     currency and address agree. Two addresses that agree with a third agree with each other.
+   - Database: Goods are only in orders of their own customer and currency, and an order's address
+     is never edited.
+   - Only tested: Evening out an address's case, spacing and dots, and a new order's address.
+6. **A shopper sees their own goods, and nobody else's.**
+   - Checked on every call: An order, a purchase or a refund that's read for a shopper is theirs, or
+     the request fails. It's proved that today's routes check orders and purchases before showing
+     them, their lines or their cancelled units.
+   - Only tested: That check for refunds and the history, whose a token is, which role may do what,
+     and that no reply depends on another customer's orders. How long replies take isn't compared.
+7. **A refusal changes nothing, and a retry happens once.** This is only tested, with lost replies,
+   crashes and races.
+8. **A picker is only told that a line is theirs while it is.**
+   - Proved: A lock's reply is only a success if the caller has just been found to hold the line.
+   - Only tested: That it's the line that was named, and that its holder does get 200.
+9. **A purchase is only refused over its money if no spreading fits.**
+   - Proved: Pricing doesn't refuse a purchase that any spreading fits, if its keys are distinct and
+     known and its total is within the limit. If no discount or payment names items, it's enough
+     that the totals are right and within the limit, and the discounts are within the price. The
+     function that spreads gives the first reason for a refusal that applies.
+   - Only tested: Passing that reason on, and the checks on keys, bundles and gifts.
+10. **Refunds are exact.**
+    - Proved: Given some cancelled units, each payment that paid for them gets one refund, for
+      exactly what it paid, and no other gets any.
+    - Database: Each payment's refunds add up to what it paid for the cancelled units.
+    - Only tested: That a preview agrees with its cancellation.
+11. **Cancellations and paid refunds are final.** Nothing is proved.
+    - Database: An item's cancelled quantity never falls. A refund is never deleted, and only
+      changes by being paid, once.
+12. **Only picked goods ship.**
+    - Proved: No route ships an order unless each of its lines was locked, or has been moved whole.
+    - Database: Every line of a shipped order is locked.
+    - Only tested: That an order does ship when it should.
+13. **Only admins list accounts, and they find them all, without tokens.** This is only tested.
+14. **No part of a request that changes goods is ignored.**
+    - Proved: No route moves, cancels, locks, unlocks or ships goods before its query has been
+      checked, and for the last three, its body.
+    - Only tested: What those checks refuse, and refusing a null quantity or an unknown field.
 
-**Proved of working out refunds,** given the cancelled units and their money: each payment that paid
-anything for them gets one refund, for exactly that, and no other gets any. They're in order of
-purchase and then of payment. That they're worked out from the right units is only tested, though
-the database checks their sums.
-
-**Proved of a lock's reply,** first or retried: it's only a success if the caller has just been
-found to hold the line. These are only tested: that it's the line that the request named, that a
-retry changes nothing, and that the holder gets 200 and anyone else `lock_lost`.
-
-**Proved of every route,** including any that's added later:
-- Units are only moved or cancelled from an unlocked line of an open order.
-- They move either to a new order that's split from that one, or to an open order with the same
-  customer and currency and an address that agrees. That a new order gets the right address is only
-  tested.
-- An order only ships if each of its lines was locked, or has been moved whole.
-- Units that move only join an unlocked line of the same item, in the order that they're going to.
-  A line that's unlocked only takes in such a line from its own order.
-- Addresses agree just when their countries are equal, and each other part is equal once it's
-  evened out. So two addresses that agree with a third agree with each other. Evening out one part's
-  case, spacing and dots is only tested.
-- Goods are only moved, cancelled, locked, unlocked or shipped once the request has passed the check
-  that it has no query, and for the last three, the check of its body. What those checks refuse is
-  only tested, as is refusing a null quantity or an unknown field.
-- Apart from migrations, only the functions that src/main.stet lists write to the service's tables.
-  That their statements do what their names say is only tested.
-
-These go by the orders and lines as the same transaction read them. They wouldn't catch a route that
-read an order, unlocked a line and then shipped it, though the database would refuse that.
-
-**Checked on every call:** each order, purchase and listed refund that's read for a shopper is their
-customer's, or the request fails with 500. It's proved that today's routes make that check before
-they show a shopper an order or a purchase, with its lines and cancelled units. For refunds and the
-history of moves, that's only tested. So is finding the right customer and role for a token.
-
-**Checked by the database at every commit:**
-- A purchase's lines and cancelled units add up to each item's quantity and tax, and to each
-  discount and payment.
-- Each payment's refunds add up to what it paid for the cancelled units.
-- An item's cancelled quantity never falls. A refund is never deleted, its payment and amount never
-  change, and nor does anything else once it's paid.
-- Each order has whole bundles, and each gift in it is with a qualifying item of the same purchase.
-- Goods are only in orders of their own customer and currency.
-- A locked line isn't moved, changed or deleted, every line of a shipped order is locked, and a
-  shipped, emptied or cancelled order isn't reopened.
-- A purchase, its items, discounts and payments, and an order's address are never edited.
-
-**Only tested:**
-- That no reply to a shopper depends on another customer's orders. That hangs on which rows the
-  statements find, so it can't be proved here. One test plays a scene with and without another
-  customer's orders, tries every route, and compares the replies byte for byte, including ids,
-  cursors and refusals. It doesn't compare how long they take.
-- That routes accept fair moves and cancellations, and save just what was planned, which random
-  sequences of splits, moves, cancellations and locks compare with a plain model. Those also check
-  that a preview agrees with its cancellation, and that cancelling everything returns every payment.
-- That shipping what's picked is accepted when it should be, keeps each line's id and money, and is
-  listed in the history. Random sequences compare that with a plain model too.
-- That each route refuses the query names that it doesn't take, and a list an empty filter. The test
-  of names asks the server for its routes, so it covers any that's added later.
-- That admins find every account, that nobody else can list them, and that the list has no token.
-- How a line's share is divided among several discounts or payments, what replies show, which role
-  may do what, and retries, crashes and races. The scripts in test/ send the largest orders through
-  the built program, and race two copies of it. The gate doesn't run slow/heaviest.py, which sends
-  the orders that take the most memory, or slow/most_refunds.py, which makes the most refunds.
+src/walks.tests and test/shapes.py compare random sequences of requests with plain models. The other
+scripts in test/ send the largest orders through the built program, and race two copies of it. Run
+those in slow/ by hand, as each one's heading says. They take the most memory and make the most
+refunds.

@@ -1,5 +1,5 @@
 // Agents and pickers do things at random. After each step, what the replies show is checked against
-// the rules in NOTES.md. Nothing here calls the service's own code.
+// the rules in NOTES.md and README.md. Nothing here calls the service's own code.
 import json { Json }
 import keys
 import server/scenarios { Reply }

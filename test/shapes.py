@@ -1,6 +1,6 @@
 #!/usr/bin/env python3
 """Moves several lines at a time between purchases of random shapes, ships what's picked of them,
-and compares each reply with a plain model of NOTES.md's rules. src/walks.tests has one shape, and
+and compares each reply with a plain model of README.md's rules. src/walks.tests has one shape, and
 asks for one line at a time."""
 import random
 from collections import Counter
