@@ -175,7 +175,9 @@ numbered as a split's would be. The purchase's history lists those moves under t
 ## Cancelling and refunds
 A cancellation takes the units and money that a split of its `lines` would, and is refused with the
 same codes, but never for the limits on lines. It may also name a gift by itself, or more of one
-than would go anyway. Its `reason` is `shopper_request`, `out_of_stock` or `other`.
+than would go anyway, even while its qualifying item is locked. The gifts that are left then go in
+proportion to what the order still has. The `reason` is `shopper_request`, `out_of_stock` or
+`other`.
 
 - The reply has the `order` as it's left, what was `cancelled`, and the `refunds`. A preview has the
   last two, without ids. An order that loses its last line this way is `cancelled`.
@@ -243,8 +245,9 @@ numbers below are those of the rules in NOTES.md.
 - **Proved** holds for every input to the function that decides. Where it says "no route", that
   includes any that's added later, going by the orders and lines as its transaction read them.
 - **Database** means that Postgres refuses to commit anything else.
-- **Only tested** has neither behind it. A proof can't see what a SQL statement does, so for every
-  rule, reading the right rows and saving and showing the answer are only tested.
+- **Only tested** has neither behind it. A proof can't see what a SQL statement does. So for every
+  rule, reading the right rows and saving and showing the answer are only tested, apart from what
+  the database checks.
 
 A proof doesn't rule out a panic unless it says so. A panic fails its request with 500, perhaps
 after the write was saved, so such a write is only safe to retry under its idempotency key.
@@ -282,8 +285,9 @@ after the write was saved, so such a write is only safe to retry under its idemp
    - Checked on every call: An order, a purchase or a refund that's read for a shopper is theirs, or
      the request fails. It's proved that today's routes check orders and purchases before showing
      them, their lines or their cancelled units.
-   - Only tested: That check for refunds and the history, whose a token is, which role may do what,
-     and that no reply depends on another customer's orders. How long replies take isn't compared.
+   - Only tested: Keeping refunds and the history private, finding a token's customer and role, what
+     each role may do, and that no reply depends on another customer's orders. No test compares how
+     long replies take.
 7. **A refusal changes nothing, and a retry happens once.** This is only tested, with lost replies,
    crashes and races.
 8. **A picker is only told that a line is theirs while it is.**
